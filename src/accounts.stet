@@ -1,0 +1,55 @@
+// Signing up, logging in and appointing staff.
+import error
+import json { Json }
+import server/account
+import server/http { Anyone, NoLimit, Request, Response, SignedIn, Staff }
+import server/members
+import server/verbs { Verbs }
+import ./state { database, Role }
+
+pub fn add_routes(edit router: http.Router<Text>) {
+  router.write("POST /logout", log_out)
+  router.write("PUT /members/:name/role", set_role)
+
+  // These hash a password, so they get a longer time limit.
+  router.with(members.slow, group => {
+    group.write("POST /join", join)
+    group.write("POST /login", log_in)
+    group.write("POST /password", change_password)
+  })
+}
+
+// server/members limits the rate of these two itself.
+fn join(_: Anyone<NoLimit>, request: Request) -> Response {
+  members.sign_up_by_name(request, database)
+}
+
+fn log_in(_: Anyone<NoLimit>, request: Request) -> Response {
+  members.log_in_by_name(request, database)
+}
+
+fn log_out(caller: SignedIn<Text>, request: Request) -> Response {
+  members.log_out(request, caller, database)
+}
+
+data NewPassword is Json { password: account.Password, new_password: account.Password }
+
+fn change_password(caller: SignedIn<Text>, request: Request, form: NewPassword) -> Response {
+  members.new_password(request, caller, form.password, form.new_password, database, (_, member) => {
+    member.to_response()
+  })
+}
+
+data Appointment is Json { role: Role }
+
+fn set_role(admin: Staff<Text>, request: Request, name: Str, given: Appointment) -> Response {
+  database.write(request, admin, (state, tx) => {
+    member = error.found(tx.members.by_name(name))
+    if state.role_of(member.id) != given.role {
+      state.roles.put(member.id, given.role)
+      tx.withhold_stored_responses(member.id)  // They may show what the old role could see.
+    }
+
+    http.json_of(200, given)
+  })
+}
