@@ -2,6 +2,7 @@
 //
 // What must never happen, and what stops it:
 // - Someone makes themselves a clerk or an agronomist. `State.rules` refuses that.
+// - Manure releases more than it contained. `Manure.releases` has a claim against that.
 
 import cores
 import settings
@@ -12,10 +13,12 @@ import server/http
 import server/members
 import server/saved_state
 import ./accounts
+import ./agronomy
 import ./state { admin_rank, database }
 
 fn add_routes(edit router: http.Router<Text>) {
   accounts.add_routes(edit router)
+  agronomy.add_routes(edit router)
   router.health("/healthz", () => true)
 }
 
@@ -25,7 +28,7 @@ fn sign_in(request: http.SignInRequest) -> auth.SignIn<Text> {
 
 // HOSTS lists the names that the server answers to, and DATA is the folder for its data. ADMIN_NAME
 // and ADMIN_PASSWORD make the admin's account.
-fn main() {
+pub fn main() {
   system.private_file_modes()  // so that this machine's other users can't read what it saves
   host = settings.host("HOST") else "127.0.0.1"
   port = settings.port("PORT") else 8080

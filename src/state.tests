@@ -3,7 +3,7 @@
 
 // Returns the name of the rule that refuses this edit by `user_id`, or "" if it's allowed.
 fn refusal(user_id: Str, make_edit: fn(edit State)) -> Text {
-  var before = State {}
+  var before = State { season: 2027 }
   before.roles.put("agnes", :agronomist)
   before.roles.put("clem", :clerk)
   rank = if user_id == "admin" { admin_rank } else { 0 }
@@ -17,4 +17,34 @@ test "only the admin gives roles" {
   expect refusal("admin", state => state.roles.put("ann", :clerk)) == ""
   expect refusal(each("ann", "agnes"), state => state.roles.put("ann", :clerk))
     == "only the admin gives roles"
+}
+
+test "only an agronomist changes the catalog or the season" {
+  user = each("agnes", "clem", "ann", "admin")
+  expected = if user == "agnes" {
+    ""
+  } else {
+    "only an agronomist changes the catalog or the season"
+  }
+
+  expect refusal(user, state => state.season = 2028) == expected
+  expect refusal(user, state => state.crops.put("rice", Crop { need_kg_per_ha: 90 })) == expected
+
+  urea = Fertilizer { nitrogen_percent: 46, bag_kg: 50 }
+  expect refusal(user, state => state.fertilizers.put("urea", urea)) == expected
+
+  goat = Manure { nitrogen_percent: 1, release_percent: [50] }
+  expect refusal(user, state => state.manures.put("goat", goat)) == expected
+}
+
+test "seasons are opened one after another" {
+  season: Season? = each(some(2026), some(2029), none)
+  expect refusal("agnes", state => state.season = season) == "seasons are opened one after another"
+}
+
+test "the catalog has at most 1,000 of each kind" {
+  crop = Crop { need_kg_per_ha: 90 }
+  expect refusal("agnes", state => for i in 0..1_000 { state.crops.put("{i}", crop) }) == ""
+  expect refusal("agnes", state => for i in 0..1_001 { state.crops.put("{i}", crop) })
+    == "The catalog is full."
 }

@@ -1,24 +1,11 @@
-// These tests run the real server on a simulated network, disk and clock.
-import server/scenarios { TestClient, anonymous, as_user, kill, start }
+import server/scenarios { anonymous, kill, start }
+import ./coop { sign_up, with_server }
 
 with scenarios
 
-fn with_server(scene: fn()) {
-  scenarios.run(main, settings: ["ADMIN_NAME=admin", "ADMIN_PASSWORD=admin password"], scene)
-}
-
-fn sign_up(name: Str) -> TestClient {
-  as_user(name).with_login(anonymous().post("/join", "name={name}&password={name}+password", :form))
-}
-
-fn log_in(name: Str) -> TestClient {
-  as_user(name)
-    .with_login(anonymous().post("/login", "name={name}&password={name}+password", :form))
-}
-
 test "only the admin gives roles" {
   with_server(() => {
-    (admin, ann) = (log_in("admin"), sign_up("ann"))
+    (admin, ann) = (coop.log_in("admin"), sign_up("ann"))
     expect ann.put("/members/ann/role", `{"role":"clerk"}`).status() == 403
     expect admin.put("/members/ann/role", `{"role":"clerk"}`).status() == 200
     expect admin.put("/members/ann/role", `{"role":"queen"}`).status() == 400

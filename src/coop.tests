@@ -1,0 +1,44 @@
+// Helpers for the scenes, which run the real server on a simulated network, disk and clock.
+import server/scenarios { Reply, TestClient, anonymous, as_user }
+import ./main as service
+
+pub fn with_server(scene: fn()) {
+  scenarios.run(
+    service.main,
+    settings: ["ADMIN_NAME=admin", "ADMIN_PASSWORD=admin password"],
+    scene,
+  )
+}
+
+pub fn sign_up(name: Str) -> TestClient {
+  as_user(name).with_login(anonymous().post("/join", "name={name}&password={name}+password", :form))
+}
+
+pub fn log_in(name: Str) -> TestClient {
+  as_user(name)
+    .with_login(anonymous().post("/login", "name={name}&password={name}+password", :form))
+}
+
+// Returns a reply's status and error code, as in "409 no_season".
+pub fn refusal(reply: Reply) -> Text { "{reply.status()} {reply.text_at("error")}" }
+
+pub fn appoint(name: Str, role: Str) -> TestClient {
+  member = sign_up(name)
+  expect log_in("admin").put("/members/{name}/role", "\{\"role\":\"{role}\"}").status() == 200
+  member
+}
+
+// Opens season 2027 and fills the catalog. A bag of urea has 23 kg of nitrogen, and a tonne of
+// cattle manure has 5 kg.
+pub fn open_cooperative(agronomist: TestClient) {
+  for (path, body) in [
+    ("/season", `{"season":2027}`),
+    ("/crops/maize", `{"need_kg_per_ha":120}`),
+    ("/crops/beans", `{"need_kg_per_ha":20,"residue_kg_per_ha":[30,10]}`),
+    ("/fertilizers/urea", `{"nitrogen_percent":46,"bag_kg":50}`),
+    ("/fertilizers/npk", `{"nitrogen_percent":10,"bag_kg":25}`),
+    ("/manures/cattle", `{"nitrogen_percent":0.5,"release_percent":[40,20,10]}`),
+  ] {
+    expect agronomist.put(path, body).status() == 200
+  }
+}
