@@ -1,0 +1,99 @@
+// The nitrogen that's been recorded for one piece of land, by where it came from and when it
+// reaches a crop. Grams are fixed as they're recorded, and after that are only moved.
+import server/store
+import ./units { Grams, Season, SquareMeters }
+
+pub type Source = fertilizer | manure | beans
+
+// What one spreading or planting releases in its own season, and in each that follows.
+pub data Batch { source: Source, season: Season, releases: List<Grams> }
+
+// Nitrogen that went on the land in the season `applied`, and reaches a crop in the season `due`.
+pub data Release { source: Source, applied: Season, due: Int }
+
+pub type Ledger { grams: Map<Release, Grams> = Map() }
+pub Ledger is store.Row
+
+pub spec fn Ledger.at(self, release: Release) -> Int { @grams.get(release) else 0 }
+
+pub spec fn Ledger.all_grams(self) -> Int { @grams.values().sum() }
+
+pub spec fn Ledger.grams_due(self, source: Source, season: Int) -> Int {
+  @grams.entry_list()
+    .sum(it => if it.key.source == source and it.key.due == season { it.value } else { 0 })
+}
+
+pub spec fn Batch.grams_due(self, source: Source, season: Int) -> Int {
+  if source == @source and 0 <= season - @season < @releases.size {
+    @releases[season - @season]
+  } else {
+    0
+  }
+}
+
+// Returns all of the nitrogen, whether it's been released or is still to come.
+pub fn Ledger.total(self) -> Grams {
+  claim result == @all_grams()
+
+  var total = 0
+  for _, grams in @grams { total += grams }
+  total
+}
+
+// Returns what one source releases in a season, whenever it was applied.
+pub fn Ledger.due(self, source: Source, season: Season) -> Grams {
+  claim result == @grams_due(source, season)
+
+  var total = 0
+  for release, grams in @grams {
+    if release.source == source and release.due == season { total += grams }
+  }
+
+  total
+}
+
+pub fn Ledger.add(edit self, batch: Batch) {
+  claim @all_grams() == (old self).all_grams() + batch.releases.sum()
+  claim every source: Source, season: Int {
+    @grams_due(source, season)
+      == (old self).grams_due(source, season) + batch.grams_due(source, season)
+  }
+
+  for age, grams in batch.releases {
+    invariant every source: Source, season: Int {
+      @grams_due(source, season)
+        == (old self).grams_due(source, season)
+          + if season < batch.season + age { batch.grams_due(source, season) } else { 0 }
+    }
+
+    @grams.get_or_insert(batch.release(age), 0) += grams
+  }
+}
+
+fn Batch.release(self, age: Size) -> Release {
+  Release { source: @source, applied: @season, due: @season + age }
+}
+
+// Takes out the share that goes with `part` of an area of `whole`. What rounding leaves stays here.
+pub fn Ledger.split_off(edit self, part: SquareMeters, whole: SquareMeters) -> Ledger {
+  require part <= whole
+  claim result.all_grams() + @all_grams() == (old self).all_grams()
+  claim every release: Release { result.at(release) + @at(release) == (old self).at(release) }
+  claim every release: Release { result.at(release) == (old self).at(release) * part / whole }
+
+  var taken = Map<Release, Grams>()
+  for release, grams in copy @grams {
+    share = grams.mul_div(part, whole, :floor) else never
+    @grams[release] -= share
+    taken.get_or_insert(release, 0) += share
+  }
+
+  Ledger { grams: taken }
+}
+
+pub fn Ledger.absorb(edit self, other: Ledger) {
+  claim @all_grams() == (old self).all_grams() + other.all_grams()
+  claim every release: Release { @at(release) == (old self).at(release) + other.at(release) }
+
+  for release, grams in other.grams { @grams.get_or_insert(release, 0) += grams }
+}
