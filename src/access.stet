@@ -1,10 +1,71 @@
-// Who may do what. Handlers don't test the caller themselves.
+// Who may do what. Handlers look inside farms only through these functions, and don't test the
+// caller themselves.
 import error
+import server/http { SignedIn }
+import server/members { Member }
+import server/private_rows { Private, Reader }
 import server/saved_state { Tx }
-import ./state { State }
+import ./events { Entry }
+import ./farm { Farm }
+import ./state { Role, State }
+
+pub type Action = register_land
+
+// Anyone who is let in to a farm may see all of it.
+table may(role: Role, action: Action) -> Bool {
+  :agronomist | :register_land => true
+  _           | _              => false
+}
 
 pub fn require_agronomist(state: State, tx: Tx) {
   if state.role_of(tx.user_id) is not :agronomist {
     fail error.forbidden("only an agronomist may do that", code: "not_allowed")
   }
+}
+
+// Someone who has been let in to one farm, and their role there.
+pub check Viewer { reader: Reader, role: Role }
+
+pub fn viewer_for(state: State, caller: SignedIn<Text>, farmer: Member?) -> Viewer {
+  claim if succeeds { is_rightful(state, caller.id, result) }
+
+  farmer_id = error.found(farmer).id
+  role = error.found(state.role_on(farmer_id, caller.id))
+  Viewer { reader: private_rows.read_as(farmer_id), role }
+}
+
+// The same inside a change, where a handler can't choose who is asking.
+pub fn writer_for(state: State, tx: Tx, farmer: Member?) -> Viewer {
+  claim if succeeds { is_rightful(state, tx.user_id, result) }
+
+  farmer_id = error.found(farmer).id
+  role = error.found(state.role_on(farmer_id, tx.user_id))
+  Viewer { reader: private_rows.read_as(farmer_id), role }
+}
+
+// **A farm is only for its farmer and the staff, and nobody is staff on their own.**
+spec fn is_rightful(state: State, user_id: Str, viewer: Viewer) -> Bool {
+  if viewer.reader.owner == user_id {
+    viewer.role is :farmer
+  } else {
+    viewer.role is not :farmer and state.roles.row(user_id) == viewer.role
+  }
+}
+
+pub fn Viewer.farmer_id(self) -> Str { @reader.owner }
+
+pub fn Viewer.permit(self, action: Action) {
+  if not may(@role, action) {
+    fail error.forbidden("your role on this farm doesn't allow that", code: "not_allowed")
+  }
+}
+
+// A member whose first field hasn't been registered has an empty farm.
+pub fn Viewer.farm(self, state: State) -> Farm {
+  stored = state.farms.get(@farmer_id()) else return Farm.new()
+  stored.read(@reader) else panic("a farm is kept under its owner's id")
+}
+
+pub fn Viewer.entry(self, stored: Private<Entry>) -> Entry {
+  stored.read(@reader) else panic("an entry is kept under its owner's id")
 }

@@ -1,4 +1,5 @@
 // Helpers for the scenes, which run the real server on a simulated network, disk and clock.
+import json
 import server/scenarios { Reply, TestClient, anonymous, as_user }
 import ./main as service
 
@@ -41,4 +42,21 @@ pub fn open_cooperative(agronomist: TestClient) {
   ] {
     expect agronomist.put(path, body).status() == 200
   }
+}
+
+pub data People { agnes: TestClient, clem: TestClient, ann: TestClient }
+
+// Opens the cooperative, with Agnes as its agronomist, Clem as its clerk and Ann as a farmer.
+pub fn with_people(scene: fn(People)) {
+  with_server(() => {
+    agnes = appoint("agnes", "agronomist")
+    open_cooperative(agnes)
+    scene(People { agnes, clem: appoint("clem", "clerk"), ann: sign_up("ann") })
+  })
+}
+
+// Registers a field for Ann, and returns its id.
+pub fn People.register(self, area_m2: Int) -> Text {
+  body = json.object().put("name", "Hill").put("area_m2", area_m2).finish()
+  @agnes.post("/farmers/ann/fields", body).text_at("event.field")
 }

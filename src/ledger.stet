@@ -12,7 +12,9 @@ pub data Batch { source: Source, season: Season, releases: List<Grams> }
 pub data Release { source: Source, applied: Season, due: Int }
 
 pub type Ledger { grams: Map<Release, Grams> = Map() }
-pub Ledger is store.Row
+pub Ledger is store.Row, Equal
+
+pub fn Ledger.new() -> Ledger { Ledger {} }
 
 pub spec fn Ledger.at(self, release: Release) -> Int { @grams.get(release) else 0 }
 

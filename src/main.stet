@@ -3,6 +3,8 @@
 // What must never happen, and what stops it:
 // - Someone makes themselves a clerk or an agronomist. `State.rules` refuses that.
 // - Manure releases more than it contained. `Manure.releases` has a claim against that.
+// - Nitrogen or land appears or vanishes with no entry in the history. `State.rules` refuses that.
+// - A farmer sees another's farm, or is staff on their own. access.stet has claims against that.
 
 import cores
 import settings
@@ -11,14 +13,27 @@ import server/auth
 import server/config
 import server/http
 import server/members
+import server/private_rows
 import server/saved_state
+import ./access
 import ./accounts
 import ./agronomy
+import ./history
+import ./land
 import ./state { admin_rank, database }
+
+// A farm or its history can only be read by the rules, or for someone whom access.stet lets in.
+claim never uses private_rows.read_as except [
+  access.viewer_for,
+  access.writer_for,
+  state.State.rules,
+]
 
 fn add_routes(edit router: http.Router<Text>) {
   accounts.add_routes(edit router)
   agronomy.add_routes(edit router)
+  land.add_routes(edit router)
+  history.add_routes(edit router)
   router.health("/healthz", () => true)
 }
 

@@ -1,8 +1,11 @@
 // The stored data, and the rules that every change to it has to pass.
 import error
+import server/private_rows { Private }
 import server/saved_state { Tx }
 import server/store
 import ./catalog { Crop, Fertilizer, Manure }
+import ./events { Entry }
+import ./farm { Farm }
 import ./units { Season }
 
 // Everyone who joins is a farmer until the admin gives them another role.
@@ -18,6 +21,8 @@ pub type State {
   pub crops: store.Table<Text, Crop> = store.Table(),
   pub fertilizers: store.Table<Text, Fertilizer> = store.Table(),
   pub manures: store.Table<Text, Manure> = store.Table(),
+  pub farms: store.Table<Text, Private<Farm>> = store.Table(),             // by farmer id
+  pub history: store.Table<(Text, Text), Private<Entry>> = store.Table(),  // by farmer and entry id
 }
 
 pub State is store.Tables
@@ -25,6 +30,13 @@ pub State is store.Tables
 pub const database = saved_state.Database<State>.new()
 
 pub fn State.role_of(self, member_id: Str) -> Role { @roles.get(member_id) else :farmer }
+
+// Returns none for another farmer. Staff who farm are only farmers on their own land.
+pub fn State.role_on(self, farmer_id: Str, member_id: Str) -> Role? {
+  if member_id == farmer_id { return :farmer }
+  role = @role_of(member_id)
+  if role is :farmer { none } else { role }
+}
 
 pub fn State.current_season(self) -> Season {
   @season else fail error.conflict("an agronomist has to open a season first", code: "no_season")
@@ -36,7 +48,7 @@ pub State is saved_state.Stored {
   // This runs after every change, whichever route made it. If a rule is broken, nothing is saved.
   fn rules(before: State, after: State, edit tx: Tx) {
     // A new table won't compile until it's listed here.
-    State { roles, season, crops, fertilizers, manures } = after
+    State { roles, season, crops, fertilizers, manures, farms, history } = after
     is_agronomist = before.role_of(tx.user_id) is :agronomist
 
     by_admin = roles.all_changes(before.roles, (_, _, _) => tx.role >= admin_rank)
@@ -65,5 +77,59 @@ pub State is saved_state.Stored {
       crops.size() <= 1_000 and fertilizers.size() <= 1_000 and manures.size() <= 1_000,
       message: "The catalog is full.",
     )
+
+    only_added = history.all_changes(before.history, ((farmer, _), old_entry, new_entry) => {
+      old_entry is none and new_entry?.owner == farmer
+    })
+
+    tx.guard_rule("a history is only added to", only_added)
+
+    is_recorded = farms.all_changes(before.farms, (farmer, _, new_farm) => {
+      new_farm?.owner == farmer and history.count_under(farmer) > before.history.count_under(farmer)
+    })
+
+    tx.guard_rule("each change to a farm is in its history", is_recorded)
+
+    by_insider = history.all_changes(before.history, ((farmer, _), _, _) => {
+      before.role_on(farmer, tx.user_id) is not none
+    })
+
+    tx.guard_rule("only its farmer or the staff change a farm", by_insider)
+
+    nitrogen_adds_up = history.totals_match(
+      before.history,
+      key: row => row.owner,
+      amount: row => contents(row, private_rows.read_as(row.owner)).event.nitrogen_change(),
+      totals: farms,
+      totals_before: before.farms,
+      total: row => contents(row, private_rows.read_as(row.owner)).total_nitrogen(),
+    )
+    tx.guard_rule("a farm's nitrogen is what its history adds up to", nitrogen_adds_up)
+
+    land_adds_up = history.totals_match(
+      before.history,
+      key: row => row.owner,
+      amount: row => contents(row, private_rows.read_as(row.owner)).event.area_change(),
+      totals: farms,
+      totals_before: before.farms,
+      total: row => contents(row, private_rows.read_as(row.owner)).total_area(),
+    )
+    tx.guard_rule("a farm's land is what its history adds up to", land_adds_up)
+
+    within_quota = farms.all_changes(before.farms, (farmer, _, new_farm) => {
+      new_farm is some(row)
+        and contents(row, private_rows.read_as(row.owner)).fields.size <= 500
+        and history.count_under(farmer) <= 100_000
+    })
+
+    tx.guard_rule(
+      "a farm has at most 500 fields and 100,000 entries",
+      within_quota,
+      message: "A farm may have at most 500 fields, and 100,000 entries in its history.",
+    )
   }
+}
+
+fn contents<T>(row: Private<T>, reader: private_rows.Reader) -> read T {
+  row.read(reader) else panic("the rules read each row as its owner")
 }

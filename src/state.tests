@@ -1,5 +1,7 @@
 // These tests break each rule in `State.rules` on purpose. The routes never do, so nothing else
 // would notice if a rule were weakened or removed.
+import ./field { Field }
+import ./ledger
 
 // Returns the name of the rule that refuses this edit by `user_id`, or "" if it's allowed.
 fn refusal(user_id: Str, make_edit: fn(edit State)) -> Text {
@@ -47,4 +49,49 @@ test "the catalog has at most 1,000 of each kind" {
   expect refusal("agnes", state => for i in 0..1_000 { state.crops.put("{i}", crop) }) == ""
   expect refusal("agnes", state => for i in 0..1_001 { state.crops.put("{i}", crop) })
     == "The catalog is full."
+}
+
+// Gives Ann a new farm with this field, and an entry which says that its area is 100.
+fn register(edit state: State, take new: Field) {
+  var land = Farm.new()
+  land.register("hill", new)
+  state.farms.put("ann", Private("ann", land))
+  state.history.put(("ann", "1"), registration())
+}
+
+fn registration() -> Private<Entry> {
+  plot = events.Plot { field: "hill", name: "Hill", area_m2: 100 }
+  Private("ann", Entry { at: Moment.epoch(), by: "agnes", season: 2027, event: :registered(plot) })
+}
+
+fn hill() -> Field { Field { name: "Hill", area: 100 } }
+
+test "only its farmer or the staff change a farm" {
+  expect refusal("agnes", state => register(edit state, hill())) == ""
+  expect refusal(each("bo", "admin", ""), state => register(edit state, hill()))
+    == "only its farmer or the staff change a farm"
+}
+
+test "each change to a farm is in its history" {
+  expect refusal("ann", state => state.farms.put("ann", Private("ann", Farm.new())))
+    == "each change to a farm is in its history"
+}
+
+test "a history is only added to" {
+  var before = State {}, tx = saved_state.fake_tx("ann", Moment.epoch())
+  register(edit before, hill())
+  var after = copy before
+  after.history.remove(("ann", "1"))
+  saved_state.run_rules(before, after, edit tx)
+  expect tx.broken_rule is some(rule) and "{rule.text()}" == "a history is only added to"
+}
+
+test "a farm's land and nitrogen are what its history adds up to" {
+  expect refusal("agnes", state => register(edit state, Field { ..hill(), area: 101 }))
+    == "a farm's land is what its history adds up to"
+
+  var manured = hill()
+  manured.nitrogen.add(ledger.Batch { source: :manure, season: 2027, releases: [1] })
+  expect refusal("agnes", state => register(edit state, manured))
+    == "a farm's nitrogen is what its history adds up to"
 }

@@ -1,0 +1,40 @@
+// One farmer's fields. Every change to them is a method here, and none uses the store or a request.
+import error
+import server/store
+import ./field { Field }
+import ./units { Grams }
+
+pub type Farm { pub readonly fields: Map<Text, Field> = Map() }  // by id
+pub Farm is store.Row, Equal
+
+pub spec fn Farm.all_grams(self) -> Int { @fields.values().sum(it => it.nitrogen.all_grams()) }
+
+pub spec fn Farm.all_land(self) -> Int { @fields.values().sum(it => it.area) }
+
+pub fn Farm.new() -> Farm { Farm {} }
+
+pub fn Farm.total_nitrogen(self) -> Grams {
+  claim result == @all_grams()
+
+  var total = 0
+  for _, it in @fields { total += it.nitrogen.total() }
+  total
+}
+
+pub fn Farm.total_area(self) -> Int {
+  claim result == @all_land()
+
+  var total = 0
+  for _, it in @fields { total += it.area }
+  total
+}
+
+pub fn Farm.field(self, id: Str) -> read Field {
+  @fields.get(id) else fail error.not_found("the farmer has no such field")
+}
+
+pub fn Farm.register(edit self, id: Str, take new: Field) {
+  require not @fields.has(id)
+
+  @fields[id] = new
+}

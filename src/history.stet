@@ -1,0 +1,65 @@
+// The one way to change a farm, and the route that lists its changes.
+import json { Json }
+import server/http { Request, Response, SignedIn }
+import server/members { Members }
+import server/private_rows { Private }
+import server/saved_state { Tx }
+import server/verbs { Verbs }
+import ./access { Action, Viewer }
+import ./events { Entry, Event }
+import ./farm { Farm }
+import ./state { database, State }
+import ./units { Season }
+
+pub fn add_routes(edit router: http.Router<Text>) {
+  router.read("GET /farmers/:farmer/history", list)
+}
+
+// A change to one farm that's under way.
+pub type Change {
+  pub readonly id: Text,  // the id that its entry will have
+  pub readonly season: Season,
+  pub farm: Farm,
+  viewer: Viewer,
+}
+
+// Fails unless the caller may do `action` on the farm of the member who is named `farmer`.
+pub fn begin(state: State, edit tx: Tx, farmer: Str, action: Action) -> Change {
+  viewer = access.writer_for(state, tx, tx.members.by_name(farmer))
+  viewer.permit(action)
+  Change { id: tx.new_id(), season: state.current_season(), farm: viewer.farm(state), viewer }
+}
+
+// Saves the farm along with its new entry, and replies with that entry.
+pub fn Change.save(take self, edit state: State, tx: Tx, take event: Event) -> Response {
+  owner: Text = @viewer.farmer_id()
+  entry = Entry { at: tx.now, by: tx.user_id, season: @season, event }
+  state.history.insert((owner, @id), Private(owner, entry))
+  state.farms.put(owner, Private(owner, take @farm))
+  http.json_of(201, view(@id, entry, tx.members))
+}
+
+data EntryView is Json { id: Text, at: Moment, by: Text, season: Season, event: Event }
+
+fn view(id: Str, entry: Entry, all: Members) -> EntryView {
+  author = all.get(entry.by) else panic("members are never removed")
+  EntryView { id, at: entry.at, by: author.name, season: entry.season, event: entry.event }
+}
+
+type PageSize = Int where 1 <= it <= 200
+data Wanted is http.Query { from: Text = "", limit: PageSize = 50 }
+
+data HistoryPage { entries: List<EntryView>, next: Text? }
+HistoryPage is Json { writes_null = true }
+
+// Lists the newest entries first.
+fn list(caller: SignedIn<Text>, farmer: Str, wanted: Wanted) -> HistoryPage {
+  // The state is read first, so that the members include every entry's author.
+  state = database.state()
+  all = database.members()
+  viewer = access.viewer_for(state, caller, all.by_name(farmer))
+  rows = state.history.all().under(viewer.farmer_id()).reversed()
+  page =
+    rows.page(wanted.from, wanted.limit, ((_, id), stored) => view(id, viewer.entry(stored), all))
+  HistoryPage { entries: page.items, next: page.next }
+}
