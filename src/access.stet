@@ -9,12 +9,13 @@ import ./events { Entry }
 import ./farm { Farm }
 import ./state { Role, State }
 
-pub type Action = register_land
+pub type Action = register_land | record_work | correct
 
 // Anyone who is let in to a farm may see all of it.
 table may(role: Role, action: Action) -> Bool {
-  :agronomist | :register_land => true
-  _           | _              => false
+  :agronomist | :register_land or :record_work or :correct => true
+  :farmer     | :record_work => true
+  _           | _            => false
 }
 
 pub fn require_agronomist(state: State, tx: Tx) {

@@ -60,3 +60,20 @@ pub fn People.register(self, area_m2: Int) -> Text {
   body = json.object().put("name", "Hill").put("area_m2", area_m2).finish()
   @agnes.post("/farmers/ann/fields", body).text_at("event.field")
 }
+
+// Registers a field for Ann, who plants it, and returns its id.
+pub fn People.plant(self, area_m2: Int, crop: Str) -> Text {
+  id = @register(area_m2)
+  expect @ann.post(path(id, "plantings"), json.object().put("crop", crop).finish()).status() == 201
+  id
+}
+
+pub fn People.field(self, id: Str) -> Reply { @ann.get("/farmers/ann/fields/{id}") }
+
+pub fn People.next_season(self) {
+  season = @agnes.get("/catalog").int_at("season") + 1
+  expect @agnes.put("/season", json.object().put("season", season).finish()).status() == 200
+}
+
+// The path of something that's done to one of Ann's fields.
+pub fn path(id: Str, action: Str) -> Text { "/farmers/ann/fields/{id}/{action}" }

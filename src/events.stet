@@ -1,19 +1,24 @@
 // The entries in a farm's history. Each change to a farm adds one, which is also the reply.
 import json { Json }
-import ./units { Name, Season, SquareMeters }
+import ./units { Grams, Name, Season, SquareMeters }
 
+// `season` is the one that it counts in, which may be earlier than the one that it was made in.
 pub data Entry { at: Moment, by: Text, season: Season, event: Event }
 
-pub type Event = registered(Plot)
+pub type Event = registered(Plot) | planted(Planted)
 pub Event is Json { tag = :member("type") }
 
 pub data Plot { field: Text, name: Name, area_m2: SquareMeters }
+
+// `replaced_g` is what the crop that this one replaces would have released.
+pub data Planted { field: Text, crop: Name, releases_g: List<Grams>, replaced_g: Grams }
 
 // Returns how many grams the event adds to the farm's nitrogen. `State.rules` holds each change to
 // this.
 pub fn Event.nitrogen_change(self) -> Int {
   match self {
     :registered(_) => 0
+    :planted(it) => it.releases_g.sum() - it.replaced_g
   }
 }
 
@@ -21,5 +26,6 @@ pub fn Event.nitrogen_change(self) -> Int {
 pub fn Event.area_change(self) -> Int {
   match self {
     :registered(plot) => plot.area_m2
+    :planted(_) => 0
   }
 }

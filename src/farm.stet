@@ -1,8 +1,9 @@
 // One farmer's fields. Every change to them is a method here, and none uses the store or a request.
 import error
 import server/store
-import ./field { Field }
-import ./units { Grams }
+import ./field { Field, Planting }
+import ./ledger { Batch }
+import ./units { Grams, Season }
 
 pub type Farm { pub readonly fields: Map<Text, Field> = Map() }  // by id
 pub Farm is store.Row, Equal
@@ -37,4 +38,16 @@ pub fn Farm.register(edit self, id: Str, take new: Field) {
   require not @fields.has(id)
 
   @fields[id] = new
+}
+
+// Records a field's crop for a season, and what that releases from then on. It replaces any other
+// crop of that season, and returns the grams that went with that one.
+pub fn Farm.plant(edit self, id: Str, season: Season, crop: Str, releases: [Grams]) -> Grams {
+  var planted = copy @field(id)
+  replaced = planted.nitrogen.remove_residue(season)
+  planted.nitrogen.add(Batch { source: :beans, season, releases })
+  has_later_crop = planted.planting is some(latest) and latest.season > season
+  if not has_later_crop { planted.planting = Planting { season, crop } }
+  @fields[id] = planted
+  replaced
 }

@@ -1,5 +1,53 @@
 // One field, and how its nitrogen compares with what its crop needs.
+import ./catalog
 import ./ledger { Ledger }
-import ./units { Name, SquareMeters }
+import ./units { Grams, KgPerHectare, Name, Season, SquareMeters }
 
-pub data Field { name: Name, area: SquareMeters, nitrogen: Ledger = Ledger.new() }
+pub data Planting { season: Season, crop: Text }
+
+pub data Field {
+  name: Name,
+  area: SquareMeters,
+  planting: Planting? = none,  // the latest
+  nitrogen: Ledger = Ledger.new(),
+}
+
+// The current season, and what each crop in the catalog needs.
+pub data Needs { season: Season, by_crop: Map<Text, KgPerHectare> }
+
+pub fn Field.crop_in(self, season: Season) -> Text? {
+  if @planting is some(planting) and planting.season == season { planting.crop } else { none }
+}
+
+// A field with no crop this season needs nothing.
+pub spec fn Field.grams_needed(self, needs: Needs) -> Int {
+  planting = @planting else return 0
+  rate = needs.by_crop.get(planting.crop) else return 0
+  if planting.season == needs.season { @area * rate.units / 10_000 } else { 0 }
+}
+
+// What the crop can still use. It's negative if the field has had too much.
+pub spec fn Field.grams_usable(self, needs: Needs) -> Int {
+  @grams_needed(needs)
+    - @nitrogen.grams_due(:manure, needs.season)
+    - @nitrogen.grams_due(:beans, needs.season)
+    - @nitrogen.grams_due(:fertilizer, needs.season)
+}
+
+pub fn Field.need(self, needs: Needs) -> Grams {
+  claim result == @grams_needed(needs)
+
+  crop = @crop_in(needs.season) else return 0
+  catalog.grams_on(@area, needs.by_crop.get(crop) else panic("crops are never removed"))
+}
+
+pub fn Field.room(self, needs: Needs) -> Int {
+  claim result == @grams_usable(needs)
+
+  @shortfall(needs) - @nitrogen.due(:fertilizer, needs.season)
+}
+
+// Returns the part of the crop's need that manure and beans don't meet, or minus their surplus.
+fn Field.shortfall(self, needs: Needs) -> Int {
+  @need(needs) - @nitrogen.due(:manure, needs.season) - @nitrogen.due(:beans, needs.season)
+}

@@ -1,4 +1,5 @@
 // The one way to change a farm, and the route that lists its changes.
+import error
 import json { Json }
 import server/http { Request, Response, SignedIn }
 import server/members { Members }
@@ -23,12 +24,30 @@ pub type Change {
   viewer: Viewer,
 }
 
-// Fails unless the caller may do `action` on the farm of the member who is named `farmer`.
-pub fn begin(state: State, edit tx: Tx, farmer: Str, action: Action) -> Change {
+// Fails unless the caller may do `action` on the farm of the member who is named `farmer`. The
+// change counts in the current season, unless an agronomist names an earlier one.
+pub fn begin(
+  state: State,
+  edit tx: Tx,
+  farmer: Str,
+  action: Action,
+  named: Season? = none,
+) -> Change {
   viewer = access.writer_for(state, tx, tx.members.by_name(farmer))
   viewer.permit(action)
-  Change { id: tx.new_id(), season: state.current_season(), farm: viewer.farm(state), viewer }
+
+  current = state.current_season()
+  season = named else current
+  if season > current {
+    fail error.conflict("the current season is {current}", code: "future_season")
+  }
+
+  if season < current { viewer.permit(:correct) }
+
+  Change { id: tx.new_id(), season, farm: viewer.farm(state), viewer }
 }
+
+pub fn Change.permit(self, action: Action) { @viewer.permit(action) }
 
 // Saves the farm along with its new entry, and replies with that entry.
 pub fn Change.save(take self, edit state: State, tx: Tx, take event: Event) -> Response {

@@ -54,6 +54,18 @@ pub fn Ledger.due(self, source: Source, season: Season) -> Grams {
   total
 }
 
+// Returns what's released in each season after this one, up to the last that has any.
+pub fn Ledger.due_after(self, season: Season) -> List<Grams> {
+  var later = List<Grams>()
+  for release, grams in @grams {
+    if release.due <= season or grams == 0 { continue }
+    later.grow_to(release.due - season, 0)
+    later[release.due - season - 1] += grams
+  }
+
+  later
+}
+
 pub fn Ledger.add(edit self, batch: Batch) {
   claim @all_grams() == (old self).all_grams() + batch.releases.sum()
   claim every source: Source, season: Int {
@@ -74,6 +86,13 @@ pub fn Ledger.add(edit self, batch: Batch) {
 
 fn Batch.release(self, age: Size) -> Release {
   Release { source: @source, applied: @season, due: @season + age }
+}
+
+// Removes what the crop of one season would have left behind, and returns how much that was.
+pub fn Ledger.remove_residue(edit self, season: Season) -> Grams {
+  before = @total()
+  @grams.retain((release, _) => release.source is not :beans or release.applied != season)
+  before - @total()
 }
 
 // Takes out the share that goes with `part` of an area of `whole`. What rounding leaves stays here.

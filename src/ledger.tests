@@ -14,6 +14,7 @@ test "each season gets what every earlier batch releases in it" {
   ledger = two_years_of_manure()
   expect manure_by_season(ledger) == [0, 40, 24, 12, 1, 0]
   expect ledger.due(:fertilizer, 2) == 100 and ledger.due(:fertilizer, 3) == 0
+  expect ledger.due_after(2) == [12, 1] and ledger.due_after(4).is_empty()
   expect ledger.total() == 177
 }
 

@@ -18,8 +18,10 @@ import server/saved_state
 import ./access
 import ./accounts
 import ./agronomy
+import ./fieldwork
 import ./history
 import ./land
+import ./reports
 import ./state { admin_rank, database }
 
 // A farm or its history can only be read by the rules, or for someone whom access.stet lets in.
@@ -33,6 +35,8 @@ fn add_routes(edit router: http.Router<Text>) {
   accounts.add_routes(edit router)
   agronomy.add_routes(edit router)
   land.add_routes(edit router)
+  fieldwork.add_routes(edit router)
+  reports.add_routes(edit router)
   history.add_routes(edit router)
   router.health("/healthz", () => true)
 }

@@ -6,6 +6,7 @@ import server/store
 import ./catalog { Crop, Fertilizer, Manure }
 import ./events { Entry }
 import ./farm { Farm }
+import ./field { Needs }
 import ./units { Season }
 
 // Everyone who joins is a farmer until the admin gives them another role.
@@ -40,6 +41,11 @@ pub fn State.role_on(self, farmer_id: Str, member_id: Str) -> Role? {
 
 pub fn State.current_season(self) -> Season {
   @season else fail error.conflict("an agronomist has to open a season first", code: "no_season")
+}
+
+pub fn State.needs(self) -> Needs {
+  by_crop = Map.of(@crops.all().to_list(), ((name, crop)) => (name, crop.need_kg_per_ha))
+  Needs { season: @current_season(), by_crop }
 }
 
 pub State is saved_state.Stored {
