@@ -77,3 +77,8 @@ pub fn People.next_season(self) {
 
 // The path of something that's done to one of Ann's fields.
 pub fn path(id: Str, action: Str) -> Text { "/farmers/ann/fields/{id}/{action}" }
+
+// The body of a request to spread something.
+pub fn load(product: Str, kg: Int, over_allowance: Bool = false) -> Text {
+  json.object().put("product", product).put("kg", kg).put("over_allowance", over_allowance).finish()
+}

@@ -1,7 +1,7 @@
 // One farmer's fields. Every change to them is a method here, and none uses the store or a request.
 import error
 import server/store
-import ./field { Field, Planting }
+import ./field { Field, Needs, Planting }
 import ./ledger { Batch }
 import ./units { Grams, Season }
 
@@ -50,4 +50,15 @@ pub fn Farm.plant(edit self, id: Str, season: Season, crop: Str, releases: [Gram
   if not has_later_crop { planted.planting = Planting { season, crop } }
   @fields[id] = planted
   replaced
+}
+
+// Records manure, or fertilizer that didn't come from the depot.
+pub fn Farm.spread(edit self, id: Str, batch: Batch, needs: Needs, may_exceed: Bool) {
+  claim if succeeds {
+    @all_grams() == (old self).all_grams() + batch.releases.sum()
+  }
+
+  var target = copy @field(id)
+  target.spread(batch, needs, may_exceed)
+  @fields[id] = target
 }

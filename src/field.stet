@@ -1,6 +1,7 @@
 // One field, and how its nitrogen compares with what its crop needs.
+import error
 import ./catalog
-import ./ledger { Ledger }
+import ./ledger { Batch, Ledger }
 import ./units { Grams, KgPerHectare, Name, Season, SquareMeters }
 
 pub data Planting { season: Season, crop: Text }
@@ -50,4 +51,30 @@ pub fn Field.room(self, needs: Needs) -> Int {
 // Returns the part of the crop's need that manure and beans don't meet, or minus their surplus.
 fn Field.shortfall(self, needs: Needs) -> Int {
   @need(needs) - @nitrogen.due(:manure, needs.season) - @nitrogen.due(:beans, needs.season)
+}
+
+// Fails if the batch is more than this season's crop can use, unless `may_exceed` is set. One from
+// an earlier season is never refused, since it's too late to spread less.
+pub fn Field.spread(edit self, batch: Batch, needs: Needs, may_exceed: Bool) {
+  spec dose = batch.grams_due(batch.source, needs.season)
+  claim fails
+    == (not may_exceed
+      and batch.season == needs.season
+      and dose > max((old self).grams_usable(needs), 0))
+  claim if succeeds {
+    @grams_usable(needs) == (old self).grams_usable(needs) - dose
+  }
+
+  claim if succeeds {
+    @nitrogen.all_grams() == (old self).nitrogen.all_grams() + batch.releases.sum()
+  }
+
+  allowance = max(@room(needs), 0)
+  is_too_much =
+    batch.season == needs.season and batch.releases.first() is some(grams) and grams > allowance
+  if is_too_much and not may_exceed {
+    fail error.conflict("the crop can use only {allowance} g more nitrogen", code: "over_allowance")
+  }
+
+  @nitrogen.add(batch)
 }

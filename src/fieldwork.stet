@@ -3,13 +3,16 @@ import error
 import json { Json }
 import server/http { Request, Response, SignedIn }
 import server/verbs { Verbs }
-import ./events { Planted }
+import ./events { Planted, Spread }
 import ./history
+import ./ledger { Batch }
 import ./state { database }
-import ./units { Name, Season }
+import ./units { Name, Season, Weight }
 
 pub fn add_routes(edit router: http.Router<Text>) {
   router.write("POST /farmers/:farmer/fields/:id/plantings", plant)
+  router.write("POST /farmers/:farmer/fields/:id/manure", spread_manure)
+  router.write("POST /farmers/:farmer/fields/:id/other-fertilizer", spread_other_fertilizer)
 }
 
 data NewPlanting is Json { crop: Name, season: Season? }
@@ -37,4 +40,50 @@ fn plant(
       replaced_g,
     }))
   })
+}
+
+// `over_allowance` says to record it even if it's more than the crop can use.
+data Spreading is Json { product: Name, kg: Weight, season: Season?, over_allowance: Bool = false }
+
+fn spread_manure(
+  caller: SignedIn<Text>,
+  request: Request,
+  farmer: Str,
+  id: Str,
+  new: Spreading,
+) -> Response {
+  database.write(request, caller, (state, tx) => {
+    var change = history.begin(state, edit tx, farmer, :record_work, new.season)
+    manure = error.check_field("product", state.manures.get(new.product), "isn't in the catalog")
+    batch = Batch { source: :manure, season: change.season, releases: manure.releases(new.kg) }
+    change.farm.spread(id, batch, state.needs(), new.over_allowance)
+    change.save(edit state, tx, :spread(new.record(id, batch)))
+  })
+}
+
+// This is for fertilizer that the farmer got somewhere other than the depot.
+fn spread_other_fertilizer(
+  caller: SignedIn<Text>,
+  request: Request,
+  farmer: Str,
+  id: Str,
+  new: Spreading,
+) -> Response {
+  database.write(request, caller, (state, tx) => {
+    var change = history.begin(state, edit tx, farmer, :record_work, new.season)
+    fertilizer =
+      error.check_field("product", state.fertilizers.get(new.product), "isn't in the catalog")
+    batch = Batch {
+      source: :fertilizer,
+      season: change.season,
+      releases: [fertilizer.nitrogen_in(new.kg)],
+    }
+
+    change.farm.spread(id, batch, state.needs(), new.over_allowance)
+    change.save(edit state, tx, :spread(new.record(id, batch)))
+  })
+}
+
+fn Spreading.record(self, id: Str, batch: Batch) -> Spread {
+  Spread { field: id, kind: batch.source, product: @product, kg: @kg, releases_g: batch.releases }
 }

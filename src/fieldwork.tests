@@ -1,5 +1,5 @@
 import server/scenarios
-import ./coop { path, refusal, with_people }
+import ./coop { load, path, refusal, with_people }
 
 with scenarios
 
@@ -63,5 +63,57 @@ test "a planting needs a farmer, a field and a known crop" {
     expect people.clem.post(path(id, "plantings"), `{"crop":"maize"}`).status() == 403
     expect people.ann.post(path("nowhere", "plantings"), `{"crop":"maize"}`).status() == 404
     expect people.ann.post(path(id, "plantings"), `{"crop":"rice"}`).text_at("field") == "crop"
+  })
+}
+
+test "manure is released by the table that it was spread under" {
+  with_people(people => {
+    id = people.plant(10_000, "maize")
+    spread = people.ann.post(path(id, "manure"), load("cattle", 10_000))
+    expect spread.json_at("event.releases_g") == "[20000,10000,5000]"
+    expect people.field(id).int_at("allowance_g") == 100_000
+
+    // If the new table applied too, 140% of this load would be released.
+    slower = `{"nitrogen_percent":0.5,"release_percent":[0,50,50]}`
+    expect people.agnes.put("/manures/cattle", slower).status() == 200
+    for released in [10_000, 5_000, 0] {
+      people.next_season()
+      expect people.field(id).int_at("manure_g") == released
+    }
+  })
+}
+
+test "last season's manure counts when it's recorded late" {
+  with_people(people => {
+    id = people.register(10_000)
+    late = `{"product":"cattle","kg":10000,"season":2026}`
+    expect people.ann.post(path(id, "manure"), late).status() == 403
+    expect people.agnes.post(path(id, "manure"), late).status() == 201
+    expect people.field(id).int_at("manure_g") == 10_000
+  })
+}
+
+test "fertilizer counts in full, and only in its own season" {
+  with_people(people => {
+    id = people.plant(10_000, "maize")
+    expect people.ann.post(path(id, "other-fertilizer"), load("urea", 100)).status() == 201
+    expect people.field(id).int_at("allowance_g") == 74_000
+    people.next_season()
+    expect people.field(id).int_at("fertilizer_g") == 0
+  })
+}
+
+test "more than a crop can use is recorded only if the request says so" {
+  (action, product, most_kg, grams_per_kg) =
+    each(("manure", "cattle", 60_000, 2), ("other-fertilizer", "npk", 1_200, 100))
+  with_people(people => {
+    id = people.plant(10_000, "maize")
+    expect refusal(people.ann.post(path(id, action), load(product, most_kg + 1)))
+      == "409 over_allowance"
+    expect people.ann.post(path(id, action), load(product, most_kg)).status() == 201
+    expect people.field(id).int_at("allowance_g") == 0 and people.field(id).int_at("excess_g") == 0
+
+    expect people.ann.post(path(id, action), load(product, 1, over_allowance: true)).status() == 201
+    expect people.field(id).int_at("excess_g") == grams_per_kg
   })
 }
