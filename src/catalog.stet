@@ -44,6 +44,14 @@ pub fn Fertilizer.nitrogen_in(self, weight: Weight) -> Grams {
   (weight.units * @nitrogen_percent.units).ceil_div(whole)
 }
 
+// Returns how many whole bags fit in an allowance, which may be overdrawn.
+pub fn Fertilizer.bags_within(self, grams: Int) -> Int {
+  claim result >= 0 and (result + 1) * @nitrogen_in(@bag_kg) > grams
+  claim result == 0 or result * @nitrogen_in(@bag_kg) <= grams
+
+  max(grams, 0) / @nitrogen_in(@bag_kg)
+}
+
 pub type ReleaseTable = List<Percent>
   where 1 <= it.size <= longest_table and it.sum(share => share.units) <= whole,
     "must list 1 to 20 seasons, which add up to at most 100"

@@ -32,3 +32,9 @@ test "a table that adds up to more than 100% can't be read" {
     `{"nitrogen_percent":1,"release_percent":[110,-10]}`
   ) fails json.Error { .. }
 }
+
+test "only whole bags are counted" {
+  urea = Fertilizer { nitrogen_percent: 46, bag_kg: 50 }
+  expect [-23_000, 0, 22_999, 23_000, 45_999].map(grams => urea.bags_within(grams))
+    == [0, 0, 0, 1, 1]
+}

@@ -82,3 +82,13 @@ pub fn path(id: Str, action: Str) -> Text { "/farmers/ann/fields/{id}/{action}" 
 pub fn load(product: Str, kg: Int, over_allowance: Bool = false) -> Text {
   json.object().put("product", product).put("kg", kg).put("over_allowance", over_allowance).finish()
 }
+
+pub fn People.allowance(self) -> Reply { @clem.get("/farmers/ann/allowance") }
+
+pub fn People.collect(self, product: Str, bags: Int) -> Reply {
+  @clem.post("/farmers/ann/collections", order(product, bags))
+}
+
+pub fn order(product: Str, bags: Int) -> Text {
+  json.object().put("product", product).put("bags", bags).finish()
+}

@@ -1,12 +1,12 @@
 // The entries in a farm's history. Each change to a farm adds one, which is also the reply.
 import json { Json }
 import ./ledger { Source }
-import ./units { Grams, Name, Season, SquareMeters, Weight }
+import ./units { Bags, Grams, Name, Season, SquareMeters, Weight }
 
 // `season` is the one that it counts in, which may be earlier than the one that it was made in.
 pub data Entry { at: Moment, by: Text, season: Season, event: Event }
 
-pub type Event = registered(Plot) | planted(Planted) | spread(Spread)
+pub type Event = registered(Plot) | planted(Planted) | spread(Spread) | collected(Collected)
 pub Event is Json { tag = :member("type") }
 
 pub data Plot { field: Text, name: Name, area_m2: SquareMeters }
@@ -16,6 +16,8 @@ pub data Planted { field: Text, crop: Name, releases_g: List<Grams>, replaced_g:
 
 pub data Spread { field: Text, kind: Source, product: Name, kg: Weight, releases_g: List<Grams> }
 
+pub data Collected { product: Name, bags: Bags, weight_g: Grams, nitrogen_g: Grams }
+
 // Returns how many grams the event adds to the farm's nitrogen. `State.rules` holds each change to
 // this.
 pub fn Event.nitrogen_change(self) -> Int {
@@ -23,6 +25,7 @@ pub fn Event.nitrogen_change(self) -> Int {
     :registered(_) => 0
     :planted(it) => it.releases_g.sum() - it.replaced_g
     :spread(it) => it.releases_g.sum()
+    :collected(it) => it.nitrogen_g
   }
 }
 
@@ -30,6 +33,6 @@ pub fn Event.nitrogen_change(self) -> Int {
 pub fn Event.area_change(self) -> Int {
   match self {
     :registered(plot) => plot.area_m2
-    :planted(_) | :spread(_) => 0
+    :planted(_) | :spread(_) | :collected(_) => 0
   }
 }

@@ -1,16 +1,30 @@
-// One farmer's fields. Every change to them is a method here, and none uses the store or a request.
+// One farmer's fields and shed. Every change to them is a method here, and none uses the store or a
+// request.
 import error
 import server/store
+import ./catalog { Fertilizer }
 import ./field { Field, Needs, Planting }
 import ./ledger { Batch }
-import ./units { Grams, Season }
+import ./shed { Lot, Shed }
+import ./units { Bags, Grams, Season }
 
-pub type Farm { pub readonly fields: Map<Text, Field> = Map() }  // by id
+pub type Farm {
+  pub readonly fields: Map<Text, Field> = Map(),  // by id
+  pub readonly shed: Shed = Shed.new(),
+}
+
 pub Farm is store.Row, Equal
 
-pub spec fn Farm.all_grams(self) -> Int { @fields.values().sum(it => it.nitrogen.all_grams()) }
+pub spec fn Farm.all_grams(self) -> Int {
+  @fields.values().sum(it => it.nitrogen.all_grams()) + @shed.all_grams()
+}
 
 pub spec fn Farm.all_land(self) -> Int { @fields.values().sum(it => it.area) }
+
+// **Bags in the shed count against the allowance.**
+pub spec fn Farm.grams_left(self, needs: Needs) -> Int {
+  @fields.values().sum(it => it.grams_to_supply(needs)) - @shed.all_grams()
+}
 
 pub fn Farm.new() -> Farm { Farm {} }
 
@@ -19,7 +33,7 @@ pub fn Farm.total_nitrogen(self) -> Grams {
 
   var total = 0
   for _, it in @fields { total += it.nitrogen.total() }
-  total
+  total + @shed.nitrogen()
 }
 
 pub fn Farm.total_area(self) -> Int {
@@ -28,6 +42,15 @@ pub fn Farm.total_area(self) -> Int {
   var total = 0
   for _, it in @fields { total += it.area }
   total
+}
+
+// Returns the nitrogen that the farmer may still collect. It's negative if they've had too much.
+pub fn Farm.remaining(self, needs: Needs) -> Int {
+  claim result == @grams_left(needs)
+
+  var total = 0
+  for _, it in @fields { total += it.left_to_supply(needs) }
+  total - @shed.nitrogen()
 }
 
 pub fn Farm.field(self, id: Str) -> read Field {
@@ -61,4 +84,39 @@ pub fn Farm.spread(edit self, id: Str, batch: Batch, needs: Needs, may_exceed: B
   var target = copy @field(id)
   target.spread(batch, needs, may_exceed)
   @fields[id] = target
+}
+
+pub data Order { id: Text, product: Text, fertilizer: Fertilizer, bags: Bags }
+
+// Hands over an order, and returns it as it's stored in the shed.
+pub fn Farm.collect(edit self, order: Order, needs: Needs) -> Lot {
+  spec grams = order.bags * order.fertilizer.nitrogen_in(order.fertilizer.bag_kg)
+
+  // **Bags are handed over exactly when they fit in the allowance,** and then they use it up.
+  claim fails == (grams > (old self).grams_left(needs))
+  claim if succeeds { @grams_left(needs) == (old self).grams_left(needs) - grams }
+
+  // The shed is never filled with more than the crops can still use.
+  claim if succeeds {
+    @shed.all_grams() <= @fields.values().sum(it => max(it.grams_usable(needs), 0))
+  }
+
+  allowed = order.fertilizer.bags_within(@remaining(needs))
+  if order.bags > allowed {
+    fail error.conflict(
+      "the most bags that the farmer may collect is {allowed}",
+      code: "over_allowance",
+    )
+  }
+
+  lot = Lot {
+    collection: order.id,
+    season: needs.season,
+    product: order.product,
+    weight_g: order.bags * order.fertilizer.bag_kg.units,
+    nitrogen_g: order.bags * order.fertilizer.nitrogen_in(order.fertilizer.bag_kg),
+  }
+
+  @shed.add(lot)
+  lot
 }

@@ -35,6 +35,14 @@ pub spec fn Field.grams_usable(self, needs: Needs) -> Int {
     - @nitrogen.grams_due(:fertilizer, needs.season)
 }
 
+// What the field adds to its farmer's allowance at the depot. Too much manure only brings that to
+// 0, since it doesn't feed the other fields. Too much fertilizer takes it below 0, or a farmer
+// could empty the shed on one field and collect again for the others.
+pub spec fn Field.grams_to_supply(self, needs: Needs) -> Int {
+  fertilizer = @nitrogen.grams_due(:fertilizer, needs.season)
+  max(@grams_usable(needs), -fertilizer)
+}
+
 pub fn Field.need(self, needs: Needs) -> Grams {
   claim result == @grams_needed(needs)
 
@@ -46,6 +54,12 @@ pub fn Field.room(self, needs: Needs) -> Int {
   claim result == @grams_usable(needs)
 
   @shortfall(needs) - @nitrogen.due(:fertilizer, needs.season)
+}
+
+pub fn Field.left_to_supply(self, needs: Needs) -> Int {
+  claim result == @grams_to_supply(needs)
+
+  max(@shortfall(needs), 0) - @nitrogen.due(:fertilizer, needs.season)
 }
 
 // Returns the part of the crop's need that manure and beans don't meet, or minus their surplus.

@@ -3,6 +3,7 @@
 // What must never happen, and what stops it:
 // - Someone makes themselves a clerk or an agronomist. `State.rules` refuses that.
 // - Manure releases more than it contained. `Manure.releases` has a claim against that.
+// - A farmer gets a bag beyond their allowance. `Farm.collect` has claims against that.
 // - Nitrogen or land appears or vanishes with no entry in the history. `State.rules` refuses that.
 // - A farmer sees another's farm, or is staff on their own. access.stet has claims against that.
 
@@ -18,6 +19,7 @@ import server/saved_state
 import ./access
 import ./accounts
 import ./agronomy
+import ./depot
 import ./fieldwork
 import ./history
 import ./land
@@ -36,6 +38,7 @@ fn add_routes(edit router: http.Router<Text>) {
   agronomy.add_routes(edit router)
   land.add_routes(edit router)
   fieldwork.add_routes(edit router)
+  depot.add_routes(edit router)
   reports.add_routes(edit router)
   history.add_routes(edit router)
   router.health("/healthz", () => true)

@@ -7,6 +7,8 @@ pub type Grams = Int where it >= 0
 
 pub type SquareMeters = Int where 1 <= it <= 1_000_000_000
 
+pub type Bags = Int where 1 <= it <= 1_000_000
+
 // Seasons are numbered in a row. A cooperative with one season a year can use the years.
 pub type Season = Int where 0 <= it <= 9_999
 
