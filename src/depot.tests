@@ -74,3 +74,48 @@ test "clerks who serve one farmer at the same time can't both give out the last 
     expect people.allowance().int_at("unspread_g") == 92_000
   })
 }
+
+test "bags aren't counted again when they're spread" {
+  with_people(people => {
+    id = people.plant(10_000, "maize")
+    expect people.collect("urea", 2).status() == 201
+    for (kg, unspread) in [(30, 32_200), (70, 0)] {
+      expect people.ann.post(path(id, "depot-fertilizer"), load("urea", kg)).status() == 201
+      expect people.allowance().int_at("remaining_g") == 74_000
+      expect people.allowance().int_at("unspread_g") == unspread
+    }
+
+    expect people.field(id).int_at("fertilizer_g") == 46_000
+    expect refusal(people.ann.post(path(id, "depot-fertilizer"), load("urea", 1)))
+      == "409 not_collected"
+  })
+}
+
+test "emptying the shed on one field earns no more bags" {
+  with_people(people => {
+    (small, _) = (people.plant(100, "maize"), people.plant(10_000, "maize"))
+    expect people.collect("urea", 5).status() == 201
+    expect refusal(people.ann.post(path(small, "depot-fertilizer"), load("urea", 250)))
+      == "409 over_allowance"
+    expect people.allowance().int_at("unspread_g") == 115_000
+
+    everything = load("urea", 250, over_allowance: true)
+    expect people.ann.post(path(small, "depot-fertilizer"), everything).status() == 201
+    expect people.allowance().int_at("bags.urea") == 0
+  })
+}
+
+test "only last season's bags can be recorded as spread last season" {
+  with_people(people => {
+    id = people.plant(10_000, "maize")
+    expect people.collect("urea", 1).status() == 201
+    people.next_season()
+    expect people.ann.post(path(id, "plantings"), `{"crop":"maize"}`).status() == 201
+    expect people.collect("urea", 1).status() == 201
+
+    late = `{"product":"urea","kg":50,"season":2027}`
+    expect people.agnes.post(path(id, "depot-fertilizer"), late).status() == 201
+    expect refusal(people.agnes.post(path(id, "depot-fertilizer"), late)) == "409 not_collected"
+    expect people.allowance().int_at("remaining_g") == 97_000
+  })
+}

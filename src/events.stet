@@ -1,12 +1,19 @@
 // The entries in a farm's history. Each change to a farm adds one, which is also the reply.
 import json { Json }
 import ./ledger { Source }
+import ./shed { Lot }
 import ./units { Bags, Grams, Name, Season, SquareMeters, Weight }
 
 // `season` is the one that it counts in, which may be earlier than the one that it was made in.
 pub data Entry { at: Moment, by: Text, season: Season, event: Event }
 
-pub type Event = registered(Plot) | planted(Planted) | spread(Spread) | collected(Collected)
+pub type Event =
+  | registered(Plot)
+  | planted(Planted)
+  | spread(Spread)
+  | collected(Collected)
+  | spread_from_shed(SpreadFromShed)
+
 pub Event is Json { tag = :member("type") }
 
 pub data Plot { field: Text, name: Name, area_m2: SquareMeters }
@@ -18,11 +25,13 @@ pub data Spread { field: Text, kind: Source, product: Name, kg: Weight, releases
 
 pub data Collected { product: Name, bags: Bags, weight_g: Grams, nitrogen_g: Grams }
 
+pub data SpreadFromShed { field: Text, product: Name, kg: Weight, lots: List<Lot> }
+
 // Returns how many grams the event adds to the farm's nitrogen. `State.rules` holds each change to
 // this.
 pub fn Event.nitrogen_change(self) -> Int {
   match self {
-    :registered(_) => 0
+    :registered(_) | :spread_from_shed(_) => 0
     :planted(it) => it.releases_g.sum() - it.replaced_g
     :spread(it) => it.releases_g.sum()
     :collected(it) => it.nitrogen_g
@@ -33,6 +42,6 @@ pub fn Event.nitrogen_change(self) -> Int {
 pub fn Event.area_change(self) -> Int {
   match self {
     :registered(plot) => plot.area_m2
-    :planted(_) | :spread(_) | :collected(_) => 0
+    :planted(_) | :spread(_) | :collected(_) | :spread_from_shed(_) => 0
   }
 }

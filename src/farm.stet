@@ -5,7 +5,7 @@ import server/store
 import ./catalog { Fertilizer }
 import ./field { Field, Needs, Planting }
 import ./ledger { Batch }
-import ./shed { Lot, Shed }
+import ./shed { Draw, Lot, Shed, usable_weight }
 import ./units { Bags, Grams, Season }
 
 pub type Farm {
@@ -119,4 +119,40 @@ pub fn Farm.collect(edit self, order: Order, needs: Needs) -> Lot {
 
   @shed.add(lot)
   lot
+}
+
+// Moves fertilizer from the shed to a field, and returns the lots that it came from.
+pub fn Farm.spread_from_shed(
+  edit self,
+  id: Str,
+  wanted: Draw,
+  needs: Needs,
+  may_exceed: Bool,
+) -> List<Lot> {
+  // **Bags aren't counted again when they're spread,** and spreading them earns no more.
+  claim if succeeds and wanted.season == needs.season {
+    @grams_left(needs) == (old self).grams_left(needs)
+  }
+
+  claim if succeeds { @all_grams() == (old self).all_grams() }
+  claim if succeeds {
+    @shed.all_grams() == (old self).shed.all_grams() - result.sum(lot => lot.nitrogen_g)
+  }
+
+  claim if may_exceed {
+    fails
+      == (not (old @fields).has(id) or usable_weight((old @shed).lots, wanted) < wanted.weight_g)
+  }
+
+  var target = copy @field(id), rest = copy @shed
+  lots = rest.draw(wanted)
+  grams = lots.sum(lot => lot.nitrogen_g)
+  target.spread(
+    Batch { source: :fertilizer, season: wanted.season, releases: [grams] },
+    needs,
+    may_exceed,
+  )
+  @fields[id] = target
+  @shed = rest
+  lots
 }

@@ -3,15 +3,17 @@ import error
 import json { Json }
 import server/http { Request, Response, SignedIn }
 import server/verbs { Verbs }
-import ./events { Planted, Spread }
+import ./events { Planted, Spread, SpreadFromShed }
 import ./history
 import ./ledger { Batch }
+import ./shed { Draw }
 import ./state { database }
 import ./units { Name, Season, Weight }
 
 pub fn add_routes(edit router: http.Router<Text>) {
   router.write("POST /farmers/:farmer/fields/:id/plantings", plant)
   router.write("POST /farmers/:farmer/fields/:id/manure", spread_manure)
+  router.write("POST /farmers/:farmer/fields/:id/depot-fertilizer", spread_depot_fertilizer)
   router.write("POST /farmers/:farmer/fields/:id/other-fertilizer", spread_other_fertilizer)
 }
 
@@ -58,6 +60,22 @@ fn spread_manure(
     batch = Batch { source: :manure, season: change.season, releases: manure.releases(new.kg) }
     change.farm.spread(id, batch, state.needs(), new.over_allowance)
     change.save(edit state, tx, :spread(new.record(id, batch)))
+  })
+}
+
+fn spread_depot_fertilizer(
+  caller: SignedIn<Text>,
+  request: Request,
+  farmer: Str,
+  id: Str,
+  new: Spreading,
+) -> Response {
+  database.write(request, caller, (state, tx) => {
+    var change = history.begin(state, edit tx, farmer, :record_work, new.season)
+    wanted = Draw { product: new.product, weight_g: new.kg.units, season: change.season }
+    lots = change.farm.spread_from_shed(id, wanted, state.needs(), new.over_allowance)
+    spread = SpreadFromShed { field: id, product: new.product, kg: new.kg, lots }
+    change.save(edit state, tx, :spread_from_shed(spread))
   })
 }
 

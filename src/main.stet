@@ -4,6 +4,7 @@
 // - Someone makes themselves a clerk or an agronomist. `State.rules` refuses that.
 // - Manure releases more than it contained. `Manure.releases` has a claim against that.
 // - A farmer gets a bag beyond their allowance. `Farm.collect` has claims against that.
+// - A bag is counted twice. `Farm.spread_from_shed` has a claim against that.
 // - Nitrogen or land appears or vanishes with no entry in the history. `State.rules` refuses that.
 // - A farmer sees another's farm, or is staff on their own. access.stet has claims against that.
 

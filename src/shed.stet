@@ -1,4 +1,5 @@
 // The fertilizer that a farmer has collected and not yet spread.
+import error
 import json { Json }
 import server/store
 import ./units { Grams, Season }
@@ -29,3 +30,55 @@ pub fn Shed.nitrogen(self) -> Grams {
 }
 
 pub fn Shed.add(edit self, take lot: Lot) { @lots.push(lot) }
+
+// What to take from a shed. Bags that were collected after `season` can't have been spread in it.
+pub data Draw { product: Text, weight_g: LotWeight, season: Season }
+
+fn Draw.can_use(self, lot: Lot) -> Bool { lot.product == @product and lot.season <= @season }
+
+pub spec fn usable_weight(lots: [Lot], wanted: Draw) -> Int {
+  lots.sum(lot => if lot.product == wanted.product and lot.season <= wanted.season {
+    lot.weight_g
+  } else {
+    0
+  })
+}
+
+// Takes fertilizer from the oldest lots first, and returns the pieces that it took.
+pub fn Shed.draw(edit self, wanted: Draw) -> List<Lot> {
+  claim fails == (usable_weight(old @lots, wanted) < wanted.weight_g)
+  claim if succeeds { result.sum(lot => lot.weight_g) == wanted.weight_g }
+  claim if succeeds {
+    result.sum(lot => lot.nitrogen_g) + @all_grams() == (old self).all_grams()
+  }
+
+  var drawn = List<Lot>(), kept = List<Lot>(), missing: Grams = wanted.weight_g
+  for at, lot in @lots {
+    invariant missing == max(wanted.weight_g - usable_weight(@lots[..at], wanted), 0)
+    invariant drawn.sum(it => it.weight_g) + missing == wanted.weight_g
+    invariant drawn.sum(it => it.nitrogen_g) + kept.sum(it => it.nitrogen_g)
+      == @lots[..at].sum(it => it.nitrogen_g)
+
+    if missing == 0 or not wanted.can_use(lot) {
+      kept.push(lot)
+    } else if lot.weight_g <= missing {
+      drawn.push(lot)
+      missing -= lot.weight_g
+    } else {
+      share = lot.nitrogen_g.mul_div(missing, lot.weight_g, :floor) else never
+      drawn.push(Lot { ..lot, weight_g: missing, nitrogen_g: share })
+      kept.push(Lot { ..lot, weight_g: lot.weight_g - missing, nitrogen_g: lot.nitrogen_g - share })
+      missing = 0
+    }
+  }
+
+  if missing > 0 {
+    fail error.conflict(
+      "the farmer has only {wanted.weight_g - missing} g of that to spread",
+      code: "not_collected",
+    )
+  }
+
+  @lots = kept
+  drawn
+}
