@@ -92,3 +92,15 @@ pub fn People.collect(self, product: Str, bags: Int) -> Reply {
 pub fn order(product: Str, bags: Int) -> Text {
   json.object().put("product", product).put("bags", bags).finish()
 }
+
+pub fn People.divide(self, id: Str, areas: [Int]) -> Reply {
+  parts = areas.map(area => json.object().put("name", "Part").put("area_m2", area).finish())
+  @ann.post(path(id, "divide"), "\{\"parts\":[{parts.join(",")}]}")
+}
+
+pub fn People.combine(self, ids: List<Text>) -> Reply {
+  @ann.post(
+    "/farmers/ann/fields/combine",
+    json.object().put("fields", ids).put("name", "All").finish(),
+  )
+}

@@ -1,8 +1,9 @@
 // The entries in a farm's history. Each change to a farm adds one, which is also the reply.
 import json { Json }
+import ./field { Plot }
 import ./ledger { Source }
 import ./shed { Lot }
-import ./units { Bags, Grams, Name, Season, SquareMeters, Weight }
+import ./units { Bags, Grams, Name, Season, Weight }
 
 // `season` is the one that it counts in, which may be earlier than the one that it was made in.
 pub data Entry { at: Moment, by: Text, season: Season, event: Event }
@@ -13,10 +14,10 @@ pub type Event =
   | spread(Spread)
   | collected(Collected)
   | spread_from_shed(SpreadFromShed)
+  | divided(Divided)
+  | combined(Combined)
 
 pub Event is Json { tag = :member("type") }
-
-pub data Plot { field: Text, name: Name, area_m2: SquareMeters }
 
 // `replaced_g` is what the crop that this one replaces would have released.
 pub data Planted { field: Text, crop: Name, releases_g: List<Grams>, replaced_g: Grams }
@@ -27,11 +28,15 @@ pub data Collected { product: Name, bags: Bags, weight_g: Grams, nitrogen_g: Gra
 
 pub data SpreadFromShed { field: Text, product: Name, kg: Weight, lots: List<Lot> }
 
+pub data Divided { field: Text, parts: List<Plot> }
+
+pub data Combined { fields: List<Text>, into: Plot }
+
 // Returns how many grams the event adds to the farm's nitrogen. `State.rules` holds each change to
 // this.
 pub fn Event.nitrogen_change(self) -> Int {
   match self {
-    :registered(_) | :spread_from_shed(_) => 0
+    :registered(_) | :spread_from_shed(_) | :divided(_) | :combined(_) => 0
     :planted(it) => it.releases_g.sum() - it.replaced_g
     :spread(it) => it.releases_g.sum()
     :collected(it) => it.nitrogen_g
@@ -42,6 +47,7 @@ pub fn Event.nitrogen_change(self) -> Int {
 pub fn Event.area_change(self) -> Int {
   match self {
     :registered(plot) => plot.area_m2
-    :planted(_) | :spread(_) | :collected(_) | :spread_from_shed(_) => 0
+    :planted(_) | :spread(_) | :collected(_) | :spread_from_shed(_) | :divided(_) | :combined(_) =>
+      0
   }
 }

@@ -1,12 +1,12 @@
 // One farmer's fields and shed. Every change to them is a method here, and none uses the store or a
-// request.
+// request. A method that fails may leave the farm half changed, so its caller mustn't save it.
 import error
 import server/store
 import ./catalog { Fertilizer }
-import ./field { Field, Needs, Planting }
-import ./ledger { Batch }
+import ./field { Field, Needs, Planting, Plot }
+import ./ledger { Batch, Ledger, Release }
 import ./shed { Draw, Lot, Shed, usable_weight }
-import ./units { Bags, Grams, Season }
+import ./units { Bags, Grams, Name, Season, SquareMeters }
 
 pub type Farm {
   pub readonly fields: Map<Text, Field> = Map(),  // by id
@@ -155,4 +155,93 @@ pub fn Farm.spread_from_shed(
   @fields[id] = target
   @shed = rest
   lots
+}
+
+pub spec fn Farm.at(self, release: Release) -> Int {
+  @fields.values().sum(it => it.nitrogen.at(release))
+}
+
+// **Dividing or combining never creates or loses a gram,** in all, or of what one source releases
+// in one season. Nor does it change how much land there is.
+spec fn is_conserved(before: Farm, after: Farm) -> Bool {
+  after.all_grams() == before.all_grams()
+    and after.all_land() == before.all_land()
+    and every release: Release { after.at(release) == before.at(release) }
+}
+
+// The same partway through, while some land and its nitrogen aren't in any field.
+spec fn is_conserved_with(before: Farm, after: Farm, loose: Ledger, loose_area: Int) -> Bool {
+  after.all_grams() + loose.all_grams() == before.all_grams()
+    and after.all_land() + loose_area == before.all_land()
+    and every release: Release { after.at(release) + loose.at(release) == before.at(release) }
+}
+
+// Replaces a field with its parts. Each keeps the crop, and gets a share of the nitrogen by area.
+pub fn Farm.divide(edit self, id: Str, parts: [Plot]) {
+  claim is_conserved(old self, self)
+  claim succeeds
+    == ((old @fields).get(id) is some(it) and it.area == parts.sum(part => part.area_m2))
+
+  whole = copy @field(id)
+  if parts.sum(part => part.area_m2) != whole.area {
+    fail error.conflict(
+      "the parts have to add up to {whole.area} square meters",
+      code: "wrong_area",
+    )
+  }
+
+  @fields.swap_remove(id)
+  var rest = copy whole.nitrogen, area_left: Int = whole.area
+  for at, part in parts {
+    invariant area_left == whole.area - parts[..at].sum(it => it.area_m2)
+    invariant if area_left == 0 {
+      rest.all_grams() == 0 and every release: Release { rest.at(release) == 0 }
+    }
+
+    invariant is_conserved_with(old self, self, rest, area_left)
+
+    nitrogen = rest.split_off(part.area_m2, area_left)
+    area_left -= part.area_m2
+    @register(part.field, Field {
+      name: part.name,
+      area: part.area_m2,
+      planting: whole.planting,
+      nitrogen,
+    })
+  }
+}
+
+// Replaces several fields with one, which has all of their nitrogen.
+pub fn Farm.combine(edit self, ids: [Text], new_id: Str, name: Name, season: Season) -> Plot {
+  require not ids.is_empty()
+  claim if succeeds { is_conserved(old self, self) }
+
+  crop = @field(ids[0]).crop_in(season)
+  if ids.any(id => @field(id).crop_in(season) != crop) {
+    fail error.conflict(
+      "the fields need the same crop this season, or none",
+      code: "different_crops",
+    )
+  }
+
+  var nitrogen = Ledger.new(), total_area = 0
+  for id in ids {
+    invariant is_conserved_with(old self, self, nitrogen, total_area)
+
+    part = @fields.swap_remove(id) else panic("no field is listed twice")
+    nitrogen.absorb(part.nitrogen)
+    total_area += part.area
+  }
+
+  area = SquareMeters.of(total_area)
+    else fail error.conflict("the field would be too large", code: "too_large")
+
+  @register(new_id, Field {
+    name,
+    area,
+    planting: crop.map(it => Planting { season, crop: it }),
+    nitrogen,
+  })
+
+  Plot { field: new_id, name, area_m2: area }
 }

@@ -1,5 +1,6 @@
 // One field, and how its nitrogen compares with what its crop needs.
 import error
+import json { Json }
 import ./catalog
 import ./ledger { Batch, Ledger }
 import ./units { Grams, KgPerHectare, Name, Season, SquareMeters }
@@ -12,6 +13,9 @@ pub data Field {
   planting: Planting? = none,  // the latest
   nitrogen: Ledger = Ledger.new(),
 }
+
+// A field's id, with what people say about it.
+pub data Plot is Json { field: Text, name: Name, area_m2: SquareMeters }
 
 // The current season, and what each crop in the catalog needs.
 pub data Needs { season: Season, by_crop: Map<Text, KgPerHectare> }

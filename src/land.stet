@@ -2,14 +2,16 @@
 import json { Json }
 import server/http { Request, Response, SignedIn }
 import server/verbs { Verbs }
-import ./events { Plot }
-import ./field { Field }
+import ./events { Combined, Divided }
+import ./field { Field, Plot }
 import ./history
 import ./state { database }
 import ./units { Name, SquareMeters }
 
 pub fn add_routes(edit router: http.Router<Text>) {
   router.write("POST /farmers/:farmer/fields", register)
+  router.write("POST /farmers/:farmer/fields/:id/divide", divide)
+  router.write("POST /farmers/:farmer/fields/combine", combine)
 }
 
 data NewField is Json { name: Name, area_m2: SquareMeters }
@@ -20,5 +22,37 @@ fn register(caller: SignedIn<Text>, request: Request, farmer: Str, new: NewField
     plot = Plot { field: tx.new_id(), name: new.name, area_m2: new.area_m2 }
     change.farm.register(plot.field, Field { name: new.name, area: new.area_m2 })
     change.save(edit state, tx, :registered(plot))
+  })
+}
+
+type Parts = List<NewField> where 2 <= it.size <= 100
+data Division is Json { parts: Parts }
+
+fn divide(
+  caller: SignedIn<Text>,
+  request: Request,
+  farmer: Str,
+  id: Str,
+  new: Division,
+) -> Response {
+  database.write(request, caller, (state, tx) => {
+    var change = history.begin(state, edit tx, farmer, :record_work)
+    parts =
+      new.parts.map(part => Plot { field: tx.new_id(), name: part.name, area_m2: part.area_m2 })
+    change.farm.divide(id, parts)
+    change.save(edit state, tx, :divided(Divided { field: id, parts }))
+  })
+}
+
+type FieldIds = List<Text>
+  where 2 <= it.size <= 100 and Set.of(it).size == it.size, "must list 2 to 100 different fields"
+
+data Combination is Json { fields: FieldIds, name: Name }
+
+fn combine(caller: SignedIn<Text>, request: Request, farmer: Str, new: Combination) -> Response {
+  database.write(request, caller, (state, tx) => {
+    var change = history.begin(state, edit tx, farmer, :record_work)
+    into = change.farm.combine(new.fields, tx.new_id(), new.name, change.season)
+    change.save(edit state, tx, :combined(Combined { fields: new.fields, into }))
   })
 }

@@ -1,5 +1,6 @@
+import tasks
 import server/scenarios
-import ./coop { refusal, sign_up, with_people }
+import ./coop { load, path, refusal, sign_up, with_people }
 
 with scenarios
 
@@ -25,5 +26,79 @@ test "a history is listed in pages, newest first, and is hidden from other farme
     second = people.clem.get("/farmers/ann/history?from={first.text_at("next")}")
     expect second.int_at("entries.size") == 1 and second.int_at("entries.0.event.area_m2") == 1
     expect sign_up("bo").get("/farmers/ann/history").status() == 404
+  })
+}
+
+test "nitrogen goes with the land, to the gram, and comes back together" {
+  with_people(people => {
+    id = people.plant(3_000, "beans")
+    expect people.ann.post(path(id, "manure"), load("cattle", 1_000)).status() == 201
+    divided = people.divide(id, [1_000, 1_000, 1_000])
+    parts = List.filled_by(3, i => divided.text_at("event.parts.{i}.field"))
+    expect people.field(id).status() == 404
+    expect parts.map(part => people.field(part).int_at("manure_g")) == [666, 667, 667]
+    expect parts.map(part => people.field(part).json_at("later_seasons_g"))
+      == ["[3333,1166]", "[3333,1167]", "[3334,1167]"]
+    expect people.allowance().int_at("remaining_g") == 4_000
+
+    whole = people.field(people.combine(parts).text_at("event.into.field"))
+    expect whole.text_at("crop") == "beans" and whole.int_at("area_m2") == 3_000
+    expect whole.int_at("manure_g") == 2_000 and whole.json_at("later_seasons_g") == "[10000,3500]"
+    expect people.ann.get("/farmers/ann/fields").int_at("fields.size") == 1
+  })
+}
+
+test "the parts have to cover the field exactly" {
+  with_people(people => {
+    id = people.register(100)
+    expect refusal(people.divide(id, [50, each(49, 51)])) == "409 wrong_area"
+    expect people.divide(id, [100]).status() == 400
+    expect people.divide(id, [101, -1]).status() == 400
+  })
+}
+
+test "only a farmer's own, different fields are combined" {
+  with_people(people => {
+    _ = sign_up("bo")
+    (mine, theirs) =
+      (people.register(100), people.agnes.post("/farmers/bo/fields", hill).text_at("event.field"))
+    expect people.combine([mine, mine]).status() == 400
+    expect people.combine([mine, theirs]).status() == 404
+    expect refusal(people.combine([mine, people.register(1_000_000_000)])) == "409 too_large"
+  })
+}
+
+test "fields with different crops are combined once their season is over" {
+  with_people(people => {
+    ids: List<Text> = [people.plant(10_000, "beans"), people.plant(10_000, "maize")]
+    expect refusal(people.combine(ids)) == "409 different_crops"
+    people.next_season()
+    expect people.field(people.combine(ids).text_at("event.into.field")).int_at("beans_g") == 30_000
+  })
+}
+
+test "manure that's spread while its field is divided is either refused or kept" {
+  with_people(people => {
+    id = people.plant(10_000, "maize")
+    (spread, divided, again) = simulate(
+      only: [],
+      () => tasks.all(
+        () => people.ann.post(path(id, "manure"), load("cattle", 1_000)).status(),
+        () => people.divide(id, [5_000, 5_000]).status(),
+        () => people.divide(id, [2_500, 7_500]).status(),
+      ),
+    )
+    expect [divided, again].sorted() == [201, 404] and spread is 201 | 404
+    expect people.allowance().int_at("remaining_g") == if spread == 201 { 118_000 } else { 120_000 }
+  })
+}
+
+test "a farm has at most 500 fields" {
+  with_people(people => {
+    for _ in 0..5 {
+      expect people.divide(people.register(200), List.filled(100, 2)).status() == 201
+    }
+
+    expect people.agnes.post("/farmers/ann/fields", hill).status() == 409
   })
 }

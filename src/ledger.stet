@@ -101,6 +101,7 @@ pub fn Ledger.split_off(edit self, part: SquareMeters, whole: SquareMeters) -> L
   claim result.all_grams() + @all_grams() == (old self).all_grams()
   claim every release: Release { result.at(release) + @at(release) == (old self).at(release) }
   claim every release: Release { result.at(release) == (old self).at(release) * part / whole }
+  claim if part == whole { @all_grams() == 0 }
 
   var taken = Map<Release, Grams>()
   for release, grams in copy @grams {

@@ -2,6 +2,8 @@
 //
 // What must never happen, and what stops it:
 // - Someone makes themselves a clerk or an agronomist. `State.rules` refuses that.
+// - Dividing or combining makes or loses a gram. `Farm.divide` and `Farm.combine` have claims
+//   against that.
 // - Manure releases more than it contained. `Manure.releases` has a claim against that.
 // - A farmer gets a bag beyond their allowance. `Farm.collect` has claims against that.
 // - A bag is counted twice. `Farm.spread_from_shed` has a claim against that.

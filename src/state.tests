@@ -1,6 +1,6 @@
 // These tests break each rule in `State.rules` on purpose. The routes never do, so nothing else
 // would notice if a rule were weakened or removed.
-import ./field { Field }
+import ./field { Field, Plot }
 import ./ledger
 
 // Returns the name of the rule that refuses this edit by `user_id`, or "" if it's allowed.
@@ -60,7 +60,7 @@ fn register(edit state: State, take new: Field) {
 }
 
 fn registration() -> Private<Entry> {
-  plot = events.Plot { field: "hill", name: "Hill", area_m2: 100 }
+  plot = Plot { field: "hill", name: "Hill", area_m2: 100 }
   Private("ann", Entry { at: Moment.epoch(), by: "agnes", season: 2027, event: :registered(plot) })
 }
 
