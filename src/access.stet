@@ -9,14 +9,14 @@ import ./events { Entry }
 import ./farm { Farm }
 import ./state { Role, State }
 
-pub type Action = register_land | record_work | correct | issue_bags
+pub type Action = register_land | record_work | correct | issue_bags | cancel
 
 // Anyone who is let in to a farm may see all of it.
 table may(role: Role, action: Action) -> Bool {
-  :agronomist | :register_land or :record_work or :correct => true
-  :clerk      | :issue_bags  => true
-  :farmer     | :record_work => true
-  _           | _            => false
+  :agronomist | :register_land or :record_work or :correct or :cancel => true
+  :clerk      | :issue_bags or :cancel => true
+  :farmer     | :record_work           => true
+  _           | _                      => false
 }
 
 pub fn require_agronomist(state: State, tx: Tx) {

@@ -104,3 +104,8 @@ pub fn People.combine(self, ids: List<Text>) -> Reply {
     json.object().put("fields", ids).put("name", "All").finish(),
   )
 }
+
+// Cancels the entry that was the reply to an earlier request.
+pub fn cancel(caller: TestClient, entry: Reply) -> Reply {
+  caller.post("/farmers/ann/history/{entry.text_at("id")}/cancel", "")
+}

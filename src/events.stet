@@ -16,6 +16,7 @@ pub type Event =
   | spread_from_shed(SpreadFromShed)
   | divided(Divided)
   | combined(Combined)
+  | canceled(Canceled)
 
 pub Event is Json { tag = :member("type") }
 
@@ -32,6 +33,8 @@ pub data Divided { field: Text, parts: List<Plot> }
 
 pub data Combined { fields: List<Text>, into: Plot }
 
+pub data Canceled { entry: Text, removed_g: Grams }
+
 // Returns how many grams the event adds to the farm's nitrogen. `State.rules` holds each change to
 // this.
 pub fn Event.nitrogen_change(self) -> Int {
@@ -40,6 +43,7 @@ pub fn Event.nitrogen_change(self) -> Int {
     :planted(it) => it.releases_g.sum() - it.replaced_g
     :spread(it) => it.releases_g.sum()
     :collected(it) => it.nitrogen_g
+    :canceled(it) => -it.removed_g
   }
 }
 
@@ -47,7 +51,12 @@ pub fn Event.nitrogen_change(self) -> Int {
 pub fn Event.area_change(self) -> Int {
   match self {
     :registered(plot) => plot.area_m2
-    :planted(_) | :spread(_) | :collected(_) | :spread_from_shed(_) | :divided(_) | :combined(_) =>
-      0
+    :planted(_)
+      | :spread(_)
+      | :collected(_)
+      | :spread_from_shed(_)
+      | :divided(_)
+      | :combined(_)
+      | :canceled(_) => 0
   }
 }

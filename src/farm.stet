@@ -245,3 +245,21 @@ pub fn Farm.combine(edit self, ids: [Text], new_id: Str, name: Name, season: Sea
 
   Plot { field: new_id, name, area_m2: area }
 }
+
+// Takes a canceled spreading off the fields, given each one's share of it by id.
+pub fn Farm.remove(edit self, shares: Map<Text, Ledger>) {
+  var missing = Ledger.new()
+  for id, share in shares { missing.absorb(@fields[id].nitrogen.subtract(share)) }
+
+  // Batches that were divided together were rounded together, so a gram may be on another field.
+  for id in @fields.keys() { missing = @fields[id].nitrogen.subtract(missing) }
+  if missing.total() > 0 {
+    panic("a spreading's nitrogen stays on the farm until it's canceled")
+  }
+}
+
+pub fn Farm.restock(edit self, lots: List<Lot>) { @shed.put_back(lots) }
+
+pub fn Farm.hand_back(edit self, collection: Str, weight_g: Grams) {
+  @shed.hand_back(collection, weight_g)
+}

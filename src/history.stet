@@ -49,6 +49,22 @@ pub fn begin(
 
 pub fn Change.permit(self, action: Action) { @viewer.permit(action) }
 
+pub fn Change.entry(self, state: State, id: Str) -> Entry {
+  @viewer.entry(error.found(state.history.get((@viewer.farmer_id(), id))))
+}
+
+// Returns the divisions and combinations that came after an entry, oldest first.
+pub fn Change.moves_after(self, state: State, id: Str) -> List<Event> {
+  owner = @viewer.farmer_id()
+  var moves = List<Event>()
+  for row in state.history.all().under(owner).after((owner, id)) {
+    event = @viewer.entry(row.value()).event
+    if event is :divided(_) | :combined(_) { moves.push(event) }
+  }
+
+  moves
+}
+
 // Saves the farm along with its new entry, and replies with that entry.
 pub fn Change.save(take self, edit state: State, tx: Tx, take event: Event) -> Response {
   owner: Text = @viewer.farmer_id()

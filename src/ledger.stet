@@ -119,3 +119,15 @@ pub fn Ledger.absorb(edit self, other: Ledger) {
 
   for release, grams in other.grams { @grams.get_or_insert(release, 0) += grams }
 }
+
+// Takes out as much of `unwanted` as is here, and returns the part that wasn't.
+pub fn Ledger.subtract(edit self, unwanted: Ledger) -> Ledger {
+  var missing = Ledger {}
+  for release, grams in unwanted.grams {
+    found = min(grams, @grams.get(release) else 0)
+    if found > 0 { @grams[release] -= found }
+    if found < grams { missing.grams[release] = grams - found }
+  }
+
+  missing
+}

@@ -22,6 +22,7 @@ import server/saved_state
 import ./access
 import ./accounts
 import ./agronomy
+import ./corrections
 import ./depot
 import ./fieldwork
 import ./history
@@ -42,6 +43,7 @@ fn add_routes(edit router: http.Router<Text>) {
   land.add_routes(edit router)
   fieldwork.add_routes(edit router)
   depot.add_routes(edit router)
+  corrections.add_routes(edit router)
   reports.add_routes(edit router)
   history.add_routes(edit router)
   router.health("/healthz", () => true)

@@ -82,3 +82,18 @@ pub fn Shed.draw(edit self, wanted: Draw) -> List<Lot> {
   @lots = kept
   drawn
 }
+
+// Undoes a draw.
+pub fn Shed.put_back(edit self, drawn: List<Lot>) {
+  @lots.append(drawn)
+  @lots.sort_by(lot => lot.collection[..])  // Ids sort in the order that they were made.
+}
+
+// Undoes a collection of `weight_g`, which all has to be here still.
+pub fn Shed.hand_back(edit self, collection: Str, weight_g: Grams) {
+  if @lots.sum(lot => if lot.collection == collection { lot.weight_g } else { 0 }) != weight_g {
+    fail error.conflict("some of those bags have been spread", code: "already_spread")
+  }
+
+  @lots.retain(lot => lot.collection != collection)
+}

@@ -16,14 +16,25 @@ pub type Role = farmer | clerk | agronomist
 // that the other may.
 pub const admin_rank = 1
 
+pub data HistoryIndexes { cancels: store.Index<Text> }
+
+pub HistoryIndexes is store.Indexes<(Text, Text), Private<Entry>> {
+  fn add_keys(edit self, _key: (Text, Text), stored: Private<Entry>) {
+    // No entry can be canceled twice.
+    if stored.read_for_index(@cancels).event is :canceled(it) { @cancels.add_unique(it.entry) }
+  }
+}
+
 pub type State {
   pub roles: store.Table<Text, Role> = store.Table(),  // by member id
   pub season: Season? = none,                          // none until the first is opened
   pub crops: store.Table<Text, Crop> = store.Table(),
   pub fertilizers: store.Table<Text, Fertilizer> = store.Table(),
   pub manures: store.Table<Text, Manure> = store.Table(),
-  pub farms: store.Table<Text, Private<Farm>> = store.Table(),             // by farmer id
-  pub history: store.Table<(Text, Text), Private<Entry>> = store.Table(),  // by farmer and entry id
+  pub farms: store.Table<Text, Private<Farm>> = store.Table(),  // by farmer id
+  // By farmer id and entry id.
+  pub history: store.Table<(Text, Text), Private<Entry>, store.InMemory, HistoryIndexes> =
+    store.Table(),
 }
 
 pub State is store.Tables
