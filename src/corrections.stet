@@ -37,7 +37,7 @@ fn cancel(caller: SignedIn<Text>, request: Request, farmer: Str, id: Str) -> Res
         change.farm.remove(trace_batch(batch, it.field, change.moves_after(state, id)))
         change.farm.restock(it.lots)
       }
-      :registered(_) | :planted(_) | :divided(_) | :combined(_) | :canceled(_) => {
+      :registered(_) | :amended(_) | :planted(_) | :divided(_) | :combined(_) | :canceled(_) => {
         fail error.conflict(
           "only a spreading or a collection can be canceled",
           code: "not_cancelable",

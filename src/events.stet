@@ -3,13 +3,14 @@ import json { Json }
 import ./field { Plot }
 import ./ledger { Source }
 import ./shed { Lot }
-import ./units { Bags, Grams, Name, Season, Weight }
+import ./units { Bags, Grams, Name, Season, SquareMeters, Weight }
 
 // `season` is the one that it counts in, which may be earlier than the one that it was made in.
 pub data Entry { at: Moment, by: Text, season: Season, event: Event }
 
 pub type Event =
   | registered(Plot)
+  | amended(Amended)
   | planted(Planted)
   | spread(Spread)
   | collected(Collected)
@@ -19,6 +20,8 @@ pub type Event =
   | canceled(Canceled)
 
 pub Event is Json { tag = :member("type") }
+
+pub data Amended { field: Text, name: Name, area_m2: SquareMeters, was_area_m2: SquareMeters }
 
 // `replaced_g` is what the crop that this one replaces would have released.
 pub data Planted { field: Text, crop: Name, releases_g: List<Grams>, replaced_g: Grams }
@@ -39,7 +42,7 @@ pub data Canceled { entry: Text, removed_g: Grams }
 // this.
 pub fn Event.nitrogen_change(self) -> Int {
   match self {
-    :registered(_) | :spread_from_shed(_) | :divided(_) | :combined(_) => 0
+    :registered(_) | :amended(_) | :spread_from_shed(_) | :divided(_) | :combined(_) => 0
     :planted(it) => it.releases_g.sum() - it.replaced_g
     :spread(it) => it.releases_g.sum()
     :collected(it) => it.nitrogen_g
@@ -51,6 +54,7 @@ pub fn Event.nitrogen_change(self) -> Int {
 pub fn Event.area_change(self) -> Int {
   match self {
     :registered(plot) => plot.area_m2
+    :amended(it) => it.area_m2 - it.was_area_m2
     :planted(_)
       | :spread(_)
       | :collected(_)

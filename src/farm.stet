@@ -63,6 +63,11 @@ pub fn Farm.register(edit self, id: Str, take new: Field) {
   @fields[id] = new
 }
 
+// Corrects a field's name and area. Its nitrogen stays as it was recorded.
+pub fn Farm.amend(edit self, id: Str, name: Name, area: SquareMeters) {
+  @fields[id] = Field { ..@field(id), name, area }
+}
+
 // Records a field's crop for a season, and what that releases from then on. It replaces any other
 // crop of that season, and returns the grams that went with that one.
 pub fn Farm.plant(edit self, id: Str, season: Season, crop: Str, releases: [Grams]) -> Grams {

@@ -2,7 +2,7 @@
 import json { Json }
 import server/http { Request, Response, SignedIn }
 import server/verbs { Verbs }
-import ./events { Combined, Divided }
+import ./events { Amended, Combined, Divided }
 import ./field { Field, Plot }
 import ./history
 import ./state { database }
@@ -10,6 +10,7 @@ import ./units { Name, SquareMeters }
 
 pub fn add_routes(edit router: http.Router<Text>) {
   router.write("POST /farmers/:farmer/fields", register)
+  router.write("PUT /farmers/:farmer/fields/:id", amend)
   router.write("POST /farmers/:farmer/fields/:id/divide", divide)
   router.write("POST /farmers/:farmer/fields/combine", combine)
 }
@@ -22,6 +23,26 @@ fn register(caller: SignedIn<Text>, request: Request, farmer: Str, new: NewField
     plot = Plot { field: tx.new_id(), name: new.name, area_m2: new.area_m2 }
     change.farm.register(plot.field, Field { name: new.name, area: new.area_m2 })
     change.save(edit state, tx, :registered(plot))
+  })
+}
+
+fn amend(
+  caller: SignedIn<Text>,
+  request: Request,
+  farmer: Str,
+  id: Str,
+  new: NewField,
+) -> Response {
+  database.write(request, caller, (state, tx) => {
+    var change = history.begin(state, edit tx, farmer, :register_land)
+    was_area_m2 = change.farm.field(id).area
+    change.farm.amend(id, new.name, new.area_m2)
+    change.save(edit state, tx, :amended(Amended {
+      field: id,
+      name: new.name,
+      area_m2: new.area_m2,
+      was_area_m2,
+    }))
   })
 }
 

@@ -102,3 +102,13 @@ test "a farm has at most 500 fields" {
     expect people.agnes.post("/farmers/ann/fields", hill).status() == 409
   })
 }
+
+test "an agronomist corrects an area, which changes the need and not the nitrogen" {
+  with_people(people => {
+    id = people.plant(100_000, "maize")
+    expect people.ann.post(path(id, "manure"), load("cattle", 1_000)).status() == 201
+    expect people.ann.put("/farmers/ann/fields/{id}", hill).status() == 403
+    expect people.agnes.put("/farmers/ann/fields/{id}", hill).int_at("event.was_area_m2") == 100_000
+    expect people.field(id).int_at("allowance_g") == 118_000
+  })
+}
