@@ -1,0 +1,105 @@
+// Tests of the whole server: who may use each route, and what survives a failure.
+import tasks
+import server/access_test { Customer }
+import server/request_search
+import server/scenarios { Reply }
+import ./coop { People, appoint, load, log_in, open_cooperative, order, sign_up, with_people }
+
+with scenarios
+
+fn with_staff(scene: fn()) {
+  coop.with_server(() => {
+    open_cooperative(appoint("agnes", "agronomist"))
+    _ = appoint("clem", "clerk")
+    scene()
+  })
+}
+
+// Makes a farmer who has been through every kind of change.
+fn set_up_farmer(name: Str) -> Customer {
+  same_password = "\{\"password\":\"{name} password\",\"new_password\":\"{name} password\"}"
+  expect sign_up(name).post("/password", same_password).status() == 200
+
+  (farmer, agnes, clem) = (log_in(name), log_in("agnes"), log_in("clem"))
+  (farm, plot) = ("/farmers/{name}", "\{\"name\":\"{name} hill\",\"area_m2\":10000}")
+  ids = List.filled_by(4, _ => agnes.post("{farm}/fields", plot).text_at("event.field"))
+  first = "{farm}/fields/{ids[0]}"
+  half = "\{\"name\":\"{name} half\",\"area_m2\":5000}"
+  replies = [
+    agnes.put(first, plot),
+    farmer.post("{first}/plantings", `{"crop":"maize"}`),
+    farmer.post("{first}/manure", load("cattle", 1_000)),
+    farmer.post("{first}/other-fertilizer", load("npk", 10)),
+    clem.post("{farm}/collections", order("urea", 2)),
+    farmer.post("{first}/depot-fertilizer", load("urea", 10)),
+    farmer.post("{farm}/fields/{ids[1]}/divide", "\{\"parts\":[{half},{half}]}"),
+    farmer.post(
+      "{farm}/fields/combine",
+      "\{\"fields\":[\"{ids[2]}\",\"{ids[3]}\"],\"name\":\"{name} flat\"}",
+    ),
+  ]
+
+  expect replies.all(reply => reply.status() == 201)
+  expect agnes.post("{farm}/history/{replies[2].text_at("id")}/cancel", "").status() == 201
+
+  spare = log_in(name)
+  Customer {
+    people: [farmer],
+    leavers: [(spare, spare.new_request("POST", "/logout", ""))],
+    staff: [agnes, clem, log_in("admin")],
+    staff_only: [
+      "/members/*",
+      "/season",
+      "/crops/*",
+      "/fertilizers/*",
+      "/manures/*",
+      "POST /farmers/:farmer/fields",
+      "PUT /farmers/:farmer/fields/:id",
+      "/farmers/:farmer/collections",
+      "/farmers/:farmer/history/:id/cancel",
+    ],
+  }
+}
+
+// This finds the routes itself, and fails if one farmer can see or change another's data.
+test "each route keeps farmers apart" {
+  set_time_limit(5m)
+  access_test.run(with_staff, set_up_farmer, [:shared("GET /catalog")])
+}
+
+// This sends thousands of generated requests, and fails if one breaks a rule or causes a panic.
+test "no sequence of requests breaks a rule" (seed: request_search.Seed) {
+  set_time_limit(5m)
+  request_search.run(with_staff, seed, set_up_farmer)
+}
+
+fn collect_once(people: People, key: Int) -> Reply {
+  people.clem.with_header("idempotency-key", "key-{key}")
+    .post("/farmers/ann/collections", order("urea", 1))
+}
+
+// This runs with a crash, a power loss, a full disk or a failed sync at each write in turn.
+test "whatever fails, an acknowledged collection is kept and a retry isn't counted twice" {
+  with_people(people => {
+    _ = people.plant(10_000, "maize")
+    replies = simulate(() => tasks.map_index(2, key => collect_once(people, key)))
+    saved = people.allowance()
+    for reply in replies {
+      if reply.end is :status(201) { expect saved.contains(reply.text_at("id")) }
+    }
+
+    for key in 0..2 { expect collect_once(people, key).status() == 201 }
+    expect people.allowance().int_at("unspread_g") == 46_000
+  })
+}
+
+test "whatever fails, a division happens whole or not at all" {
+  with_people(people => {
+    id = people.plant(10_000, "beans")
+    reply = simulate(() => people.divide(id, [3_333, 6_667]))
+    listed = people.ann.get("/farmers/ann/fields")
+    count = listed.int_at("fields.size")
+    expect count == 2 or (count == 1 and reply.end is not :status(201))
+    expect List.filled_by(count, i => listed.int_at("fields.{i}.recorded_g")).sum() == 40_000
+  })
+}
