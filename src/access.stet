@@ -63,8 +63,8 @@ pub fn Viewer.permit(self, action: Action) {
 }
 
 // A member whose first field hasn't been registered has an empty farm.
-pub fn Viewer.farm(self, state: State) -> Farm {
-  stored = state.farms.get(@farmer_id()) else return Farm.new()
+pub fn Viewer.farm(self, state: State) -> Frozen<Farm> {
+  stored = state.farms.get(@farmer_id()) else return Frozen.of(Farm.new())
   stored.read(@reader) else panic("a farm is kept under its owner's id")
 }
 

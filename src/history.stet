@@ -44,7 +44,7 @@ pub fn begin(
 
   if season < current { viewer.permit(:correct) }
 
-  Change { id: tx.new_id(), season, farm: viewer.farm(state), viewer }
+  Change { id: tx.new_id(), season, farm: viewer.farm(state).into_owned(), viewer }
 }
 
 pub fn Change.permit(self, action: Action) { @viewer.permit(action) }
@@ -70,7 +70,7 @@ pub fn Change.save(take self, edit state: State, tx: Tx, take event: Event) -> R
   owner: Text = @viewer.farmer_id()
   entry = Entry { at: tx.now, by: tx.user_id, season: @season, event }
   state.history.insert((owner, @id), Private(owner, entry))
-  state.farms.put(owner, Private(owner, take @farm))
+  state.farms.put(owner, Private(owner, Frozen.of(take @farm)))
   http.json_of(201, view(@id, entry, tx.members))
 }
 

@@ -31,7 +31,8 @@ pub type State {
   pub crops: store.Table<Text, Crop> = store.Table(),
   pub fertilizers: store.Table<Text, Fertilizer> = store.Table(),
   pub manures: store.Table<Text, Manure> = store.Table(),
-  pub farms: store.Table<Text, Private<Farm>> = store.Table(),  // by farmer id
+  // By farmer id. A farm can be large, so it's frozen, and reads and rules don't copy it.
+  pub farms: store.Table<Text, Private<Frozen<Farm>>> = store.Table(),
   // By farmer id and entry id.
   pub history: store.Table<(Text, Text), Private<Entry>, store.InMemory, HistoryIndexes> =
     store.Table(),

@@ -55,7 +55,7 @@ test "the catalog has at most 1,000 of each kind" {
 fn register(edit state: State, take new: Field) {
   var land = Farm.new()
   land.register("hill", new)
-  state.farms.put("ann", Private("ann", land))
+  state.farms.put("ann", Private("ann", Frozen.of(land)))
   state.history.put(("ann", "1"), registration())
 }
 
@@ -73,7 +73,7 @@ test "only its farmer or the staff change a farm" {
 }
 
 test "each change to a farm is in its history" {
-  expect refusal("ann", state => state.farms.put("ann", Private("ann", Farm.new())))
+  expect refusal("ann", state => state.farms.put("ann", Private("ann", Frozen.of(Farm.new()))))
     == "each change to a farm is in its history"
 }
 
