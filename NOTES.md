@@ -9,12 +9,41 @@
   farmer could empty the shed on one field and collect again. Too much manure doesn't.
 - **Does unused nitrogen carry over?** Only as the tables for manure and beans say. Fertilizer counts
   in the season that it's spread in, and an unused allowance ends with its season.
+- **Can land pass to another farmer, or leave the cooperative?** Not yet. The spec doesn't say who
+  would answer for the fertilizer that's already on it.
+- **How does someone get back in after forgetting their password?** They can't, as the service sends no
+  mail. An agronomist can still record their work, and a clerk can still serve them.
 
 ## Rules that must always hold
 1. Dividing or combining fields never creates or loses a gram of nitrogen, or a square meter of land.
 2. Manure never releases more over the years than it contained.
-3. The depot never hands me a bag that my crops can't use, and never refuses one that they can.
+3. The depot never hands me a bag that my crops can't use, and never refuses one that fits in
+   my allowance.
 4. Bags in my shed count against my allowance, and aren't counted again when I spread them.
 5. Nitrogen never appears on my farm or leaves it without an entry in my history, and no entry is
    ever rewritten.
 6. No other farmer sees or changes my farm, and nobody acts as staff on their own.
+
+## Other rules
+- Anyone may join, but has no allowance until an agronomist registers a field for them. Accounts and
+  catalog entries are never removed.
+- The whole cooperative is in one season. The first may have any number, and each later one is the
+  next. Opening one can't be undone.
+- A field has one crop a season. With none it needs nothing, so record the crop before spreading.
+- Only an agronomist can replace a season's crop, which removes what the old one would have released.
+- Only an agronomist can record work for an earlier season. That's never refused as over the
+  allowance, but it can only use bags that had been collected by then.
+- A change to a crop's need applies at once. A change to a strength, a bag size, a release table or a
+  field's area never alters nitrogen that's already recorded.
+- Bags are spread oldest first, and no more can be spread than was collected. Unspread bags count in
+  every season until they're spread.
+- Fertilizer's nitrogen is rounded up to a gram. Manure's, a crop's need and its residue are rounded down.
+- A division's parts have to add up to the field's area. Each keeps the crop and gets nitrogen by area,
+  with the odd grams going to the later parts.
+- Fields can be combined only if they have the same crop this season, or all have none.
+- Dividing and combining make fields with new ids, and the old ids get 404.
+- A canceled spreading comes off whichever fields now have that land, and the depot's bags go back to
+  the shed. A collection can be canceled only while all of it is in the shed.
+- Another farmer's farm gets 404, as if it didn't exist.
+- A farm has at most 500 fields and 100,000 entries. A division or a combination takes 2 to 100 fields,
+  a table lists up to 20 seasons, and the catalog has up to 1,000 each of crops, fertilizers and manures.

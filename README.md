@@ -1,3 +1,99 @@
 # Field Nitrogen Allowance
 
-An HTTP service that meters fertilizer and manure against each field's nitrogen allowance.
+An HTTP service for a farming cooperative. It meters fertilizer and manure against each field's
+nitrogen allowance, counts what earlier seasons' manure and bean crops still release, and tells the
+depot clerk how many whole bags a farmer may still collect.
+
+- A **field's allowance** is its crop's need, less what manure, beans and fertilizer give it this season.
+- A **farmer's allowance** is what their crops need beyond manure and beans, less the fertilizer that
+  they've spread this season, less the bags that they've collected and not yet spread.
+
+NOTES.md has the rules, and the choices made where the spec is silent.
+
+## Running it
+
+    stet build
+    ADMIN_NAME=admin ADMIN_PASSWORD='a long password' tmp/main
+
+It listens on `HOST` and `PORT` (127.0.0.1:8080), and keeps its data in `DATA` (data/). Set `HOSTS`
+to its public names when you deploy it. In another shell:
+
+```sh
+call() { curl -s -X "$2" "127.0.0.1:8080$3" -H "Authorization: Bearer $1" ${4:+--json "$4"}; echo; }
+pick() { sed "s/.*\"$1\":\"\([^\"]*\)\".*/\1/"; }
+token() { curl -s "127.0.0.1:8080$1" -d "name=$2" -d 'password=a long password' | pick token; }
+
+admin=$(token /login admin) agnes=$(token /join agnes) clem=$(token /join clem) ann=$(token /join ann)
+call "$admin" PUT /members/agnes/role '{"role":"agronomist"}'
+call "$admin" PUT /members/clem/role '{"role":"clerk"}'
+
+call "$agnes" PUT /season '{"season":2027}'
+call "$agnes" PUT /crops/maize '{"need_kg_per_ha":120}'
+call "$agnes" PUT /fertilizers/urea '{"nitrogen_percent":46,"bag_kg":50}'
+call "$agnes" PUT /manures/cattle '{"nitrogen_percent":0.5,"release_percent":[40,20,10]}'
+hill=$(call "$agnes" POST /farmers/ann/fields '{"name":"Hill","area_m2":10000}' | pick field)
+
+call "$ann" POST "/farmers/ann/fields/$hill/plantings" '{"crop":"maize"}'
+call "$ann" POST "/farmers/ann/fields/$hill/manure" '{"product":"cattle","kg":10000}'
+call "$clem" GET /farmers/ann/allowance    # 100 kg of nitrogen, which is 4 bags
+call "$clem" POST /farmers/ann/collections '{"product":"urea","bags":3}'
+call "$ann" POST "/farmers/ann/fields/$hill/depot-fertilizer" '{"product":"urea","kg":150}'
+call "$clem" GET /farmers/ann/allowance    # 1 bag, as it was before she spread them
+```
+
+## Routes
+
+| Route | Who | Body |
+|-|-|-|
+| `POST /join`, `/login` | anyone | `name`, `password`. The reply has a bearer `token` |
+| `POST /logout`, `/password` | any member | for the second, `password` and `new_password` |
+| `PUT /members/:name/role` | admin | `role`: `farmer`, `clerk` or `agronomist` |
+| `GET /catalog` | any member | |
+| `PUT /season` | agronomist | `season` |
+| `PUT /crops/:name` | agronomist | `need_kg_per_ha`, and for beans `residue_kg_per_ha`, a list for the seasons after their own |
+| `PUT /fertilizers/:name` | agronomist | `nitrogen_percent`, `bag_kg` |
+| `PUT /manures/:name` | agronomist | `nitrogen_percent`, and `release_percent`, a list that starts with the season of spreading |
+
+The rest are under `/farmers/:name`. Staff are clerks and agronomists.
+
+| Route | Who | Body |
+|-|-|-|
+| `GET /allowance`, `/fields`, `/fields/:id` | the farmer, staff | |
+| `GET /history?limit=&from=` | the farmer, staff | |
+| `POST /fields`, `PUT /fields/:id` | agronomist | `name`, `area_m2` |
+| `POST /fields/:id/plantings` | the farmer, agronomist | `crop`, and optionally `season` |
+| `POST /fields/:id/manure`, `…/depot-fertilizer`, `…/other-fertilizer` | the farmer, agronomist | `product`, `kg`, and optionally `season` and `over_allowance` |
+| `POST /fields/:id/divide` | the farmer, agronomist | `parts`, each with `name` and `area_m2` |
+| `POST /fields/combine` | the farmer, agronomist | `fields` (their ids), `name` |
+| `POST /collections` | clerk | `product`, `bags` |
+| `POST /history/:id/cancel` | clerk for a collection, agronomist for a spreading | |
+
+Each change to a farm replies with its new history entry. Send an `Idempotency-Key` header to make it
+safe to retry. Kilograms and percentages take three decimal places, and a name that ends in `_g` is
+whole grams. An error is `{"error": code, "message": …}`.
+
+## What's proved
+
+These are about the functions that work out each answer. That the routes reach them with the right
+values, and send back what they return, is only tested.
+
+- Dividing or combining fields changes neither a farm's area nor its nitrogen, in all or for any one
+  source and season. That each part gets its own share, and when fields may be combined, are only tested.
+- A load of manure releases what its table says, and never more than it contained.
+- The clerk's count is the most whole bags that fit in the farmer's allowance. A collection is refused
+  exactly when it doesn't fit, and never leaves more in the shed than the crops can still use.
+- Spreading collected bags in the current season leaves the farmer's allowance exactly as it was.
+- A spreading in the current season that's more than the crop can use is refused, unless the request
+  says `over_allowance`.
+- A farm is only opened for its farmer or the staff, and nobody is staff on their own. What each role
+  may then do is only tested.
+
+**Checked on every change:** a farm's nitrogen and area move by just what its new history entry says,
+no entry is edited, removed or canceled twice, and only the right people change roles, the catalog and
+the season.
+
+**Only tested:** planting, corrections, simultaneous requests, and surviving crashes and disk faults.
+The whole server is also compared with a plain model of a farm.
+
+A farm is saved as one row, so a change takes longer as the farm grows. With 500 fields and the longest
+tables, that's about 0.2 s after 40 seasons and 0.5 s after 80. By 160 it's refused as too large.
