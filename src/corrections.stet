@@ -3,10 +3,10 @@
 import error
 import server/http { Request, Response, SignedIn }
 import server/verbs { Verbs }
-import ./events { Canceled, Event }
-import ./history
-import ./ledger { Batch, Ledger }
-import ./state { database }
+import ./events { Canceled, Entry }
+import ./history { Change }
+import ./state { database, State }
+import ./tracing
 
 pub fn add_routes(edit router: http.Router<Text>) {
   router.write("POST /farmers/:farmer/history/:id/cancel", cancel)
@@ -17,24 +17,15 @@ fn cancel(caller: SignedIn<Text>, request: Request, farmer: Str, id: Str) -> Res
     var change = history.begin(state, edit tx, farmer, :cancel)
     entry = change.entry(state, id)
     change.permit(if entry.event is :collected(_) { :issue_bags } else { :correct })
-    if state.history.count_by(it => it.cancels, id) > 0 {
+    if state.is_canceled(id) {
       fail error.conflict("that entry has already been canceled", code: "already_canceled")
     }
 
     match entry.event {
       :collected(it) => change.farm.hand_back(id, it.weight_g)
-      :spread(it) => {
-        batch = Batch { source: it.kind, season: entry.season, releases: it.releases_g }
-        change.farm.remove(trace_batch(batch, it.field, change.moves_after(state, id)))
-      }
+      :spread(_) => take_off_land(edit change, state, id, entry)
       :spread_from_shed(it) => {
-        batch = Batch {
-          source: :fertilizer,
-          season: entry.season,
-          releases: [it.lots.sum(lot => lot.nitrogen_g)],
-        }
-
-        change.farm.remove(trace_batch(batch, it.field, change.moves_after(state, id)))
+        take_off_land(edit change, state, id, entry)
         change.farm.restock(it.lots)
       }
       :registered(_) | :amended(_) | :planted(_) | :divided(_) | :combined(_) | :canceled(_) => {
@@ -52,25 +43,9 @@ fn cancel(caller: SignedIn<Text>, request: Request, farmer: Str, id: Str) -> Res
   })
 }
 
-// Follows a batch through the later divisions and combinations, and returns the share that each of
-// today's fields got.
-fn trace_batch(batch: Batch, field_id: Str, moves: [Event]) -> Map<Text, Ledger> {
-  var shares = Map<Text, Ledger>()
-  shares.get_or_insert(field_id, Ledger.new()).add(batch)
-  for move in moves {
-    if move is :divided(division) and shares.swap_remove(division.field) is some(whole) {
-      var rest = copy whole, area_left = division.parts.sum(part => part.area_m2)
-      for part in division.parts {
-        shares[part.field] = rest.split_off(part.area_m2, area_left)
-        area_left -= part.area_m2
-      }
-    } else if move is :combined(combination) {
-      for id in combination.fields {
-        share = shares.swap_remove(id) else continue
-        shares.get_or_insert(combination.into.field, Ledger.new()).absorb(share)
-      }
-    }
-  }
-
-  shares
+// Leaves each field as it would be if the spreading had never been recorded.
+fn take_off_land(edit change: Change, state: State, id: Str, entry: Entry) {
+  mistake = entry.application() else panic("the entry is a spreading")
+  (earlier, later) = change.moves_around(state, id, mistake.batch)
+  change.farm.remove(tracing.trace_batch(mistake, earlier, later))
 }

@@ -44,6 +44,36 @@ test "spreadings that were rounded together are canceled to the gram" {
   })
 }
 
+test "canceling loads that were rounded together leaves another field alone" {
+  with_people(people => {
+    (first, second) = (people.plant(10_000, "maize"), people.plant(9_000, "maize"))
+    expect people.ann.post(path(first, "manure"), load("cattle", 1_000)).status() == 201
+    mistakes =
+      List.filled_by(2, _ => people.ann.post(path(second, "manure"), load("cattle", 1_000)))
+    divided = people.divide(second, [3_000, 6_000])
+    for mistake in mistakes { expect coop.cancel(people.agnes, mistake).status() == 201 }
+
+    expect people.field(first).int_at("manure_g") == 2_000
+    expect people.field(first).int_at("recorded_g") == 3_500
+    for i in 0..2 {
+      expect people.field(divided.text_at("event.parts.{i}.field")).int_at("recorded_g") == 0
+    }
+  })
+}
+
+test "a cancel takes nothing from what was spread on a part later" {
+  with_people(people => {
+    id = people.plant(10_000, "maize")
+    one_gram = `{"product":"npk","kg":0.01}`
+    mistakes = List.filled_by(2, _ => people.ann.post(path(id, "other-fertilizer"), one_gram))
+    divided = people.divide(id, [5_000, 5_000])
+    parts = List.filled_by(2, i => divided.text_at("event.parts.{i}.field"))
+    expect people.ann.post(path(parts[1], "other-fertilizer"), one_gram).status() == 201
+    for mistake in mistakes { expect coop.cancel(people.agnes, mistake).status() == 201 }
+    expect parts.map(part => people.field(part).int_at("fertilizer_g")) == [0, 1]
+  })
+}
+
 test "a clerk cancels a collection, unless some of it has been spread" {
   with_people(people => {
     id = people.plant(10_000, "maize")

@@ -1,7 +1,7 @@
 // The entries in a farm's history. Each change to a farm adds one, which is also the reply.
 import json { Json }
 import ./field { Plot }
-import ./ledger { Source }
+import ./ledger { Batch, Source }
 import ./shed { Lot }
 import ./units { Bags, Grams, Name, Season, SquareMeters, Weight }
 
@@ -37,6 +37,33 @@ pub data Divided { field: Text, parts: List<Plot> }
 pub data Combined { fields: List<Text>, into: Plot }
 
 pub data Canceled { entry: Text, removed_g: Grams }
+
+// A batch of manure or fertilizer, and the field that it went on.
+pub data Application { field: Text, batch: Batch }
+
+// Returns none unless the entry is a spreading.
+pub fn Entry.application(self) -> Application? {
+  match @event {
+    :spread(it) => Application {
+      field: it.field,
+      batch: Batch { source: it.kind, season: @season, releases: it.releases_g },
+    }
+    :spread_from_shed(it) => {
+      grams = it.lots.sum(lot => lot.nitrogen_g)
+      Application {
+        field: it.field,
+        batch: Batch { source: :fertilizer, season: @season, releases: [grams] },
+      }
+    }
+    :registered(_)
+      | :amended(_)
+      | :planted(_)
+      | :collected(_)
+      | :divided(_)
+      | :combined(_)
+      | :canceled(_) => none
+  }
+}
 
 // Returns how many grams the event adds to the farm's nitrogen. `State.rules` holds each change to
 // this.

@@ -196,22 +196,19 @@ pub fn Farm.divide(edit self, id: Str, parts: [Plot]) {
   }
 
   @fields.swap_remove(id)
-  var rest = copy whole.nitrogen, area_left: Int = whole.area
+  shares = whole.nitrogen.split(parts.map(part => part.area_m2))
   for at, part in parts {
-    invariant area_left == whole.area - parts[..at].sum(it => it.area_m2)
-    invariant if area_left == 0 {
-      rest.all_grams() == 0 and every release: Release { rest.at(release) == 0 }
+    invariant @all_grams() + shares[at..].sum(it => it.all_grams()) == (old self).all_grams()
+    invariant @all_land() + parts[at..].sum(it => it.area_m2) == (old self).all_land()
+    invariant every release: Release {
+      @at(release) + shares[at..].sum(it => it.at(release)) == (old self).at(release)
     }
 
-    invariant is_conserved_with(old self, self, rest, area_left)
-
-    nitrogen = rest.split_off(part.area_m2, area_left)
-    area_left -= part.area_m2
     @register(part.field, Field {
       name: part.name,
       area: part.area_m2,
       planting: whole.planting,
-      nitrogen,
+      nitrogen: shares[at],
     })
   }
 }
@@ -256,8 +253,9 @@ pub fn Farm.remove(edit self, shares: Map<Text, Ledger>) {
   var missing = Ledger.new()
   for id, share in shares { missing.absorb(@fields[id].nitrogen.subtract(share)) }
 
-  // Batches that were divided together were rounded together, so a gram may be on another field.
-  for id in @fields.keys() { missing = @fields[id].nitrogen.subtract(missing) }
+  // Nothing is missing unless a cancel by an earlier version, which rounded differently, left a
+  // gram on the wrong field. That's most likely another part of the same land.
+  for id in shares.keys() + @fields.keys() { missing = @fields[id].nitrogen.subtract(missing) }
   if missing.total() > 0 {
     panic("a spreading's nitrogen stays on the farm until it's canceled")
   }

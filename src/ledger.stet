@@ -96,7 +96,7 @@ pub fn Ledger.remove_residue(edit self, season: Season) -> Grams {
 }
 
 // Takes out the share that goes with `part` of an area of `whole`. What rounding leaves stays here.
-pub fn Ledger.split_off(edit self, part: SquareMeters, whole: SquareMeters) -> Ledger {
+fn Ledger.split_off(edit self, part: SquareMeters, whole: SquareMeters) -> Ledger {
   require part <= whole
   claim result.all_grams() + @all_grams() == (old self).all_grams()
   claim every release: Release { result.at(release) + @at(release) == (old self).at(release) }
@@ -111,6 +111,42 @@ pub fn Ledger.split_off(edit self, part: SquareMeters, whole: SquareMeters) -> L
   }
 
   Ledger { grams: taken }
+}
+
+// Returns the share of each part of the land, given the parts' areas.
+pub fn Ledger.split(self, areas: [SquareMeters]) -> List<Ledger> {
+  require not areas.is_empty()
+  claim result.size == areas.size
+  claim result.sum(it => it.all_grams()) == @all_grams()
+  claim every release: Release { result.sum(it => it.at(release)) == @at(release) }
+
+  var shares = List<Ledger>(), rest = copy self, area_left: Int = areas.sum()
+  for at, area in areas {
+    invariant shares.size == at and area_left == areas[at..].sum()
+    invariant if area_left == 0 {
+      rest.all_grams() == 0 and every release: Release { rest.at(release) == 0 }
+    }
+
+    invariant shares.sum(it => it.all_grams()) + rest.all_grams() == @all_grams()
+    invariant every release: Release {
+      shares.sum(it => it.at(release)) + rest.at(release) == @at(release)
+    }
+
+    shares.push(rest.split_off(area, area_left))
+    area_left -= area
+  }
+
+  shares
+}
+
+// Returns how much more each part gets when this is split along with `others`, than when they're
+// split alone.
+pub fn Ledger.split_beside(self, others: Ledger, areas: [SquareMeters]) -> List<Ledger> {
+  var both = copy others
+  both.absorb(self)
+  var shares = both.split(areas)
+  for at, alone in others.split(areas) { _ = shares[at].subtract(alone) }
+  shares
 }
 
 pub fn Ledger.absorb(edit self, other: Ledger) {

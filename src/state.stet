@@ -16,12 +16,18 @@ pub type Role = farmer | clerk | agronomist
 // that the other may.
 pub const admin_rank = 1
 
-pub data HistoryIndexes { cancels: store.Index<Text> }
+pub data HistoryIndexes {
+  cancels: store.Index<Text>,            // by the id of the entry that's canceled
+  spreadings: store.Index<(Text, Int)>,  // by farmer id and season
+}
 
 pub HistoryIndexes is store.Indexes<(Text, Text), Private<Entry>> {
-  fn add_keys(edit self, _key: (Text, Text), stored: Private<Entry>) {
+  fn add_keys(edit self, key: (Text, Text), stored: Private<Entry>) {
+    entry = stored.read_for_index(@cancels)
+
     // No entry can be canceled twice.
-    if stored.read_for_index(@cancels).event is :canceled(it) { @cancels.add_unique(it.entry) }
+    if entry.event is :canceled(it) { @cancels.add_unique(it.entry) }
+    if entry.event is :spread(_) | :spread_from_shed(_) { @spreadings.add((key.0, entry.season)) }
   }
 }
 
@@ -49,6 +55,10 @@ pub fn State.role_on(self, farmer_id: Str, member_id: Str) -> Role? {
   if member_id == farmer_id { return :farmer }
   role = @role_of(member_id)
   if role is :farmer { none } else { role }
+}
+
+pub fn State.is_canceled(self, entry_id: Str) -> Bool {
+  @history.count_by(it => it.cancels, entry_id) > 0
 }
 
 pub fn State.current_season(self) -> Season {
