@@ -5,6 +5,7 @@ import server/store
 import ./catalog { Fertilizer }
 import ./field { Field, Needs, Planting, Plot }
 import ./ledger { Batch, Ledger, Release }
+import ./rounding { share_of }
 import ./shed { Draw, Lot, Shed, usable_weight }
 import ./units { Bags, Grams, Name, Season, SquareMeters }
 
@@ -166,10 +167,15 @@ pub spec fn Farm.at(self, release: Release) -> Int {
   @fields.values().sum(it => it.nitrogen.at(release))
 }
 
+spec fn Farm.grams_on(self, id: Str, release: Release) -> Int {
+  if @fields.get(id) is some(it) { it.nitrogen.at(release) } else { 0 }
+}
+
 // **Dividing or combining never creates or loses a gram,** in all, or of what one source releases
-// in one season. Nor does it change how much land there is.
+// in one season. Nor does it change the shed, or how much land there is.
 spec fn is_conserved(before: Farm, after: Farm) -> Bool {
   after.all_grams() == before.all_grams()
+    and after.shed == before.shed
     and after.all_land() == before.all_land()
     and every release: Release { after.at(release) == before.at(release) }
 }
@@ -181,11 +187,43 @@ spec fn is_conserved_with(before: Farm, after: Farm, loose: Ledger, loose_area: 
     and every release: Release { after.at(release) + loose.at(release) == before.at(release) }
 }
 
+// The fields in `gone` have been removed and those in `added` added, and the rest are as they were.
+spec fn is_replaced(before: Farm, after: Farm, gone: [Text], added: [Text]) -> Bool {
+  every id: Text {
+    if before.fields.has(id) and not gone.has(id) {
+      identical(after.fields.get(id), before.fields.get(id))
+    } else {
+      after.fields.has(id) == added.has(id)
+    }
+  }
+}
+
+spec fn is_part(part: Field, whole: Field, parts: [Plot], at: Int) -> Bool {
+  plot = parts.get(at) else return false
+  areas = parts.map(it => it.area_m2)
+  part.name == plot.name
+    and part.area == plot.area_m2
+    and part.planting == whole.planting
+    and every release: Release {
+      part.nitrogen.at(release) == share_of(whole.nitrogen.at(release), areas, at)
+    }
+}
+
 // Replaces a field with its parts. Each keeps the crop, and gets a share of the nitrogen by area.
 pub fn Farm.divide(edit self, id: Str, parts: [Plot]) {
   claim is_conserved(old self, self)
   claim succeeds
     == ((old @fields).get(id) is some(it) and it.area == parts.sum(part => part.area_m2))
+  claim if succeeds {
+    every i, part in parts {
+      @fields.get(part.field) is some(it) and is_part(it, (old @fields)[id], parts, i)
+    }
+  }
+
+  // The field makes way for its parts, and no other field changes.
+  claim if succeeds {
+    is_replaced(old self, self, [id], parts.map(part => part.field))
+  }
 
   whole = copy @field(id)
   if parts.sum(part => part.area_m2) != whole.area {
@@ -204,6 +242,11 @@ pub fn Farm.divide(edit self, id: Str, parts: [Plot]) {
       @at(release) + shares[at..].sum(it => it.at(release)) == (old self).at(release)
     }
 
+    invariant is_replaced(old self, self, [id], parts[..at].map(it => it.field))
+    invariant every i in 0..at {
+      @fields.get(parts[i].field) is some(it) and is_part(it, whole, parts, i)
+    }
+
     @register(part.field, Field {
       name: part.name,
       area: part.area_m2,
@@ -213,10 +256,36 @@ pub fn Farm.divide(edit self, id: Str, parts: [Plot]) {
   }
 }
 
+spec fn Farm.land_of(self, ids: [Text]) -> Int { ids.sum(id => @fields.get(id)?.area else 0) }
+
+spec fn Farm.grams_of(self, ids: [Text], release: Release) -> Int {
+  ids.sum(id => @grams_on(id, release))
+}
+
+spec fn Farm.can_combine(self, ids: [Text], season: Season) -> Bool {
+  first_id = ids.first() else return false
+  first = @fields.get(first_id) else return false
+  @land_of(ids) <= 1_000_000_000 and every id in ids {
+    @fields.get(id) is some(it) and it.crop_of(season) == first.crop_of(season)
+  }
+}
+
 // Replaces several fields with one, which has all of their nitrogen.
 pub fn Farm.combine(edit self, ids: [Text], new_id: Str, name: Name, season: Season) -> Plot {
   require not ids.is_empty()
   claim if succeeds { is_conserved(old self, self) }
+  claim succeeds == (old self).can_combine(ids, season)
+  claim if succeeds {
+    @fields.get(new_id) is some(it)
+      and it.name == name
+      and result == Plot { field: new_id, name, area_m2: it.area }
+      and it.area == (old self).land_of(ids)
+      and it.crop_of(season) == (old @fields)[ids[0]].crop_of(season)
+      and every release: Release { it.nitrogen.at(release) == (old self).grams_of(ids, release) }
+  }
+
+  // The fields make way for the new one, and no other field changes.
+  claim if succeeds { is_replaced(old self, self, ids, [new_id]) }
 
   crop = @field(ids[0]).crop_in(season)
   if ids.any(id => @field(id).crop_in(season) != crop) {
@@ -226,9 +295,16 @@ pub fn Farm.combine(edit self, ids: [Text], new_id: Str, name: Name, season: Sea
     )
   }
 
+  prove every id in ids { @fields.get(id) is some(it) and it.crop_of(season) == crop }
+
   var nitrogen = Ledger.new(), total_area = 0
-  for id in ids {
+  for at, id in ids {
     invariant is_conserved_with(old self, self, nitrogen, total_area)
+    invariant is_replaced(old self, self, ids[..at], [])
+    invariant total_area == (old self).land_of(ids[..at])
+    invariant every release: Release {
+      nitrogen.at(release) == (old self).grams_of(ids[..at], release)
+    }
 
     part = @fields.swap_remove(id) else panic("no field is listed twice")
     nitrogen.absorb(part.nitrogen)

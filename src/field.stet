@@ -20,7 +20,13 @@ pub data Plot is Json { field: Text, name: Name, area_m2: SquareMeters }
 // The current season, and what each crop in the catalog needs.
 pub data Needs { season: Season, by_crop: Map<Text, KgPerHectare> }
 
+pub spec fn Field.crop_of(self, season: Season) -> Text? {
+  if @planting?.season == season { @planting?.crop } else { none }
+}
+
 pub fn Field.crop_in(self, season: Season) -> Text? {
+  claim result == @crop_of(season)
+
   if @planting is some(planting) and planting.season == season { planting.crop } else { none }
 }
 

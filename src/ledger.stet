@@ -1,6 +1,7 @@
 // The nitrogen that's been recorded for one piece of land, by where it came from and when it
 // reaches a crop. Grams are fixed as they're recorded, and after that are only moved.
 import server/store
+import ./rounding { grams_after, share_of }
 import ./units { Grams, Season, SquareMeters }
 
 pub type Source = fertilizer | manure | beans
@@ -119,6 +120,9 @@ pub fn Ledger.split(self, areas: [SquareMeters]) -> List<Ledger> {
   claim result.size == areas.size
   claim result.sum(it => it.all_grams()) == @all_grams()
   claim every release: Release { result.sum(it => it.at(release)) == @at(release) }
+  claim every i in 0..areas.size {
+    every release: Release { result[i].at(release) == share_of(@at(release), areas, i) }
+  }
 
   var shares = List<Ledger>(), rest = copy self, area_left: Int = areas.sum()
   for at, area in areas {
@@ -130,6 +134,11 @@ pub fn Ledger.split(self, areas: [SquareMeters]) -> List<Ledger> {
     invariant shares.sum(it => it.all_grams()) + rest.all_grams() == @all_grams()
     invariant every release: Release {
       shares.sum(it => it.at(release)) + rest.at(release) == @at(release)
+    }
+
+    invariant every release: Release { rest.at(release) == grams_after(@at(release), areas, at) }
+    invariant every i in 0..at {
+      every release: Release { shares[i].at(release) == share_of(@at(release), areas, i) }
     }
 
     shares.push(rest.split_off(area, area_left))

@@ -1,0 +1,56 @@
+// How a division shares out a number of grams, and what follows from that. Only claims use this.
+import ./units { SquareMeters }
+
+// What's left once the first `count` parts have had their shares. Each takes from what's left by
+// area, rounded down.
+pub spec fn grams_after(grams: Int, areas: [SquareMeters], count: Int) -> Int {
+  if not 1 <= count <= areas.size { return grams }
+  left = grams_after(grams, areas, count - 1)
+  left - left * areas[count - 1] / areas[count - 1..].sum()
+}
+
+pub spec fn share_of(grams: Int, areas: [SquareMeters], at: Int) -> Int {
+  grams_after(grams, areas, at) - grams_after(grams, areas, at + 1)
+}
+
+// **Nitrogen goes with the land.** A part gets its share by area, rounded down, and at most one odd
+// gram from each part before it.
+pub proof fn share_is_by_area(grams: Int, areas: [SquareMeters], at: Int) {
+  require grams >= 0 and 0 <= at < areas.size
+  claim 0 <= share_of(grams, areas, at) - grams * areas[at] / areas.sum() <= at
+
+  rest_is_by_area(grams, areas, at)
+  one_part(grams, areas.sum(), grams_after(grams, areas, at), areas[at..].sum(), areas[at], at)
+}
+
+proof fn rest_is_by_area(grams: Int, areas: [SquareMeters], count: Int) {
+  require grams >= 0 and 0 <= count < areas.size
+  claim 0
+    <= grams_after(grams, areas, count) * areas.sum() - grams * areas[count..].sum()
+    <= count * areas.sum()
+
+  if count > 0 {
+    at = count - 1
+    rest_is_by_area(grams, areas, at)
+    one_part(grams, areas.sum(), grams_after(grams, areas, at), areas[at..].sum(), areas[at], at)
+  }
+}
+
+// `part` is taken from `area_left`, whose `left` grams are at most `odd` more than its exact share.
+proof fn one_part(grams: Int, area: Int, left: Int, area_left: Int, part: Int, odd: Int) {
+  require grams >= 0 and area >= 1 and 1 <= part <= area_left and odd >= 0
+  require 0 <= left * area - grams * area_left <= odd * area
+
+  spec share = left * part / area_left
+  claim 0 <= share - grams * part / area <= odd
+  claim 0 <= (left - share) * area - grams * (area_left - part) <= (odd + 1) * area
+
+  excess = left * area - grams * area_left
+  prove left >= 0
+  prove 0 <= excess * part <= odd * area * area_left
+  prove 0 <= excess * part <= excess * area_left
+  prove 0 <= (left * part - share * area_left) * area < area_left * area
+  prove (share * area - grams * part) * area_left <= excess * area_left
+  prove (share * area - grams * part + area) * area_left > 0
+  prove -area < share * area - grams * part <= excess
+}
