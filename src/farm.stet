@@ -4,7 +4,7 @@ import error
 import server/store
 import ./catalog { Fertilizer }
 import ./field { Field, Needs, Planting, Plot }
-import ./ledger { Batch, Ledger, Release }
+import ./ledger { Batch, Ledger, Release, grams_in, grams_in_all }
 import ./rounding { share_of }
 import ./shed { Draw, Lot, Shed, usable_weight }
 import ./units { Bags, Grams, Name, Season, SquareMeters }
@@ -324,17 +324,95 @@ pub fn Farm.combine(edit self, ids: [Text], new_id: Str, name: Name, season: Sea
   Plot { field: new_id, name, area_m2: area }
 }
 
+spec fn Farm.holds(self, shares: Map<Text, Ledger>) -> Bool {
+  every id: Text, release: Release { grams_in(shares, id, release) <= @grams_on(id, release) }
+}
+
+// The fields have the same ids, names, areas and crops, and the shed is the same.
+spec fn differs_only_in_ledgers(before: Farm, after: Farm) -> Bool {
+  after.shed == before.shed and every id: Text {
+    after.fields.get(id)?.name == before.fields.get(id)?.name
+      and after.fields.get(id)?.area == before.fields.get(id)?.area
+      and after.fields.get(id)?.planting == before.fields.get(id)?.planting
+  }
+}
+
 // Takes a canceled spreading off the fields, given each one's share of it by id.
 pub fn Farm.remove(edit self, shares: Map<Text, Ledger>) {
+  claim every release: Release {
+    @at(release) == (old self).at(release) - grams_in_all(shares, release)
+  }
+
+  claim differs_only_in_ledgers(old self, self)
+
+  // **Each field loses just its own share, so other land is left alone.** That the fields do hold
+  // their shares is only tested.
+  claim if (old self).holds(shares) {
+    every id: Text, release: Release {
+      @grams_on(id, release) == (old self).grams_on(id, release) - grams_in(shares, id, release)
+    }
+  }
+
   var missing = Ledger.new()
-  for id, share in shares { missing.absorb(@fields[id].nitrogen.subtract(share)) }
+  spec var done: Int = 0
+  for id, share in shares {
+    invariant done == shares.size - _rest.size()
+    invariant every release: Release {
+      @at(release) - missing.at(release)
+        == (old self).at(release) - shares.values()[..done].sum(it => it.at(release))
+    }
+
+    invariant every other: Text, release: Release {
+      had = (old self).grams_on(other, release)
+      @grams_on(other, release)
+        == if _rest.has(other) { had } else { max(had - grams_in(shares, other, release), 0) }
+    }
+
+    invariant if (old self).holds(shares) {
+      every release: Release { missing.at(release) == 0 }
+    }
+
+    missing.absorb(@take_off(id, share))
+    spec done += 1
+  }
 
   // Nothing is missing unless a cancel by an earlier version, which rounded differently, left a
   // gram on the wrong field. That's most likely another part of the same land.
-  for id in shares.keys() + @fields.keys() { missing = @fields[id].nitrogen.subtract(missing) }
+  spec traced = self
+  for id in shares.keys() + @fields.keys() {
+    invariant every release: Release {
+      @at(release) - missing.at(release) == (old self).at(release) - grams_in_all(shares, release)
+    }
+
+    invariant if (old self).holds(shares) {
+      (every release: Release { missing.at(release) == 0 })
+        and every other: Text, release: Release {
+          @grams_on(other, release) == traced.grams_on(other, release)
+        }
+    }
+
+    missing = @take_off(id, missing)
+  }
+
   if missing.total() > 0 {
     panic("a spreading's nitrogen stays on the farm until it's canceled")
   }
+}
+
+// Takes as much of `unwanted` off a field as it has, and returns the rest.
+fn Farm.take_off(edit self, id: Str, unwanted: Ledger) -> Ledger {
+  claim differs_only_in_ledgers(old self, self)
+  claim every release: Release {
+    result.at(release) == max(unwanted.at(release) - (old self).grams_on(id, release), 0)
+      and @at(release) == (old self).at(release) - unwanted.at(release) + result.at(release)
+  }
+
+  claim every other: Text, release: Release {
+    had = (old self).grams_on(other, release)
+    @grams_on(other, release) == if other == id { max(had - unwanted.at(release), 0) } else { had }
+  }
+
+  @fields[id].nitrogen.subtract(unwanted)
 }
 
 pub fn Farm.restock(edit self, lots: List<Lot>) { @shed.put_back(lots) }

@@ -34,6 +34,20 @@ pub spec fn Batch.grams_due(self, source: Source, season: Int) -> Int {
   }
 }
 
+pub spec fn Batch.at(self, release: Release) -> Int {
+  if release.applied == @season { @grams_due(release.source, release.due) } else { 0 }
+}
+
+// The grams of one release on one field, given each field's ledger by id.
+pub spec fn grams_in(held: Map<Text, Ledger>, id: Str, release: Release) -> Int {
+  if held.get(id) is some(it) { it.at(release) } else { 0 }
+}
+
+// The same on all of the fields together.
+pub spec fn grams_in_all(held: Map<Text, Ledger>, release: Release) -> Int {
+  held.values().sum(it => it.at(release))
+}
+
 // Returns all of the nitrogen, whether it's been released or is still to come.
 pub fn Ledger.total(self) -> Grams {
   claim result == @all_grams()
@@ -69,6 +83,7 @@ pub fn Ledger.due_after(self, season: Season) -> List<Grams> {
 
 pub fn Ledger.add(edit self, batch: Batch) {
   claim @all_grams() == (old self).all_grams() + batch.releases.sum()
+  claim every release: Release { @at(release) == (old self).at(release) + batch.at(release) }
   claim every source: Source, season: Int {
     @grams_due(source, season)
       == (old self).grams_due(source, season) + batch.grams_due(source, season)
@@ -79,6 +94,12 @@ pub fn Ledger.add(edit self, batch: Batch) {
       @grams_due(source, season)
         == (old self).grams_due(source, season)
           + if season < batch.season + age { batch.grams_due(source, season) } else { 0 }
+    }
+
+    invariant every release: Release {
+      @at(release)
+        == (old self).at(release)
+          + if release.due < batch.season + age { batch.at(release) } else { 0 }
     }
 
     @grams.get_or_insert(batch.release(age), 0) += grams
@@ -151,10 +172,43 @@ pub fn Ledger.split(self, areas: [SquareMeters]) -> List<Ledger> {
 // Returns how much more each part gets when this is split along with `others`, than when they're
 // split alone.
 pub fn Ledger.split_beside(self, others: Ledger, areas: [SquareMeters]) -> List<Ledger> {
+  require not areas.is_empty()
+  claim result.size == areas.size
+  claim every release: Release { result.sum(it => it.at(release)) == @at(release) }
+  claim every i in 0..areas.size {
+    every release: Release {
+      result[i].at(release)
+        == share_of(others.at(release) + @at(release), areas, i)
+          - share_of(others.at(release), areas, i)
+    }
+  }
+
   var both = copy others
   both.absorb(self)
-  var shares = both.split(areas)
-  for at, alone in others.split(areas) { _ = shares[at].subtract(alone) }
+  (together, alone) = (both.split(areas), others.split(areas))
+  var shares = List<Ledger>()
+  for at in 0..areas.size {
+    invariant shares.size == at
+    invariant every release: Release {
+      shares.sum(it => it.at(release))
+        == together[..at].sum(it => it.at(release)) - alone[..at].sum(it => it.at(release))
+    }
+
+    invariant every i in 0..at {
+      every release: Release {
+        shares[i].at(release) == together[i].at(release) - alone[i].at(release)
+      }
+    }
+
+    prove every release: Release { alone[at].at(release) <= together[at].at(release) } by {
+      rounding.more_never_gives_less(others.at(release), both.at(release), areas, at)
+    }
+
+    var share = copy together[at]
+    _ = share.subtract(alone[at])
+    shares.push(share)
+  }
+
   shares
 }
 
@@ -167,6 +221,11 @@ pub fn Ledger.absorb(edit self, other: Ledger) {
 
 // Takes out as much of `unwanted` as is here, and returns the part that wasn't.
 pub fn Ledger.subtract(edit self, unwanted: Ledger) -> Ledger {
+  claim every release: Release {
+    @at(release) == max((old self).at(release) - unwanted.at(release), 0)
+      and result.at(release) == max(unwanted.at(release) - (old self).at(release), 0)
+  }
+
   var missing = Ledger {}
   for release, grams in unwanted.grams {
     found = min(grams, @grams.get(release) else 0)

@@ -23,6 +23,27 @@ pub proof fn share_is_by_area(grams: Int, areas: [SquareMeters], at: Int) {
   one_part(grams, areas.sum(), grams_after(grams, areas, at), areas[at..].sum(), areas[at], at)
 }
 
+// More nitrogen on a field never leaves one of its parts with less. So a cancel only takes away.
+pub proof fn more_never_gives_less(less: Int, more: Int, areas: [SquareMeters], at: Int) {
+  require 0 <= less <= more and 0 <= at < areas.size
+  claim share_of(less, areas, at) <= share_of(more, areas, at)
+  claim 0 <= grams_after(less, areas, at + 1) <= grams_after(more, areas, at + 1)
+
+  if at > 0 { more_never_gives_less(less, more, areas, at - 1) }
+  one_part_of_more(
+    grams_after(less, areas, at),
+    grams_after(more, areas, at),
+    areas[at],
+    areas[at..].sum(),
+  )
+}
+
+proof fn one_part_of_more(less: Int, more: Int, part: Int, area: Int) {
+  require 0 <= less <= more and 1 <= part <= area
+  claim less * part / area <= less
+  claim 0 <= more * part / area - less * part / area <= more - less
+}
+
 proof fn rest_is_by_area(grams: Int, areas: [SquareMeters], count: Int) {
   require grams >= 0 and 0 <= count < areas.size
   claim 0
