@@ -6,7 +6,7 @@ import ./catalog { Fertilizer }
 import ./field { Field, Needs, Planting, Plot }
 import ./ledger { Batch, Ledger, Release, grams_in, grams_in_all }
 import ./rounding { share_of }
-import ./shed { Draw, Lot, Shed, usable_weight }
+import ./shed { Draw, Lot, Shed, grams_drawn, usable_weight }
 import ./units { Bags, Grams, Name, Season, SquareMeters }
 
 pub type Farm {
@@ -81,11 +81,49 @@ pub fn Farm.plant(edit self, id: Str, season: Season, crop: Str, releases: [Gram
   replaced
 }
 
+// The shed and every field but this one are as they were.
+spec fn differs_only_at(before: Farm, after: Farm, id: Str) -> Bool {
+  after.shed == before.shed and every other: Text {
+    other == id or identical(after.fields.get(other), before.fields.get(other))
+  }
+}
+
+// A spreading in `season` may give the field's crop `dose` grams more.
+spec fn Farm.accepts(
+  self,
+  id: Str,
+  season: Season,
+  dose: Int,
+  needs: Needs,
+  may_exceed: Bool,
+) -> Bool {
+  @fields.get(id) is some(it)
+    and (may_exceed or season != needs.season or dose <= max(it.grams_usable(needs), 0))
+}
+
+// No field has gone beyond its crop's need, or further beyond it than it was.
+spec fn overfeeds_no_field(before: Farm, after: Farm, needs: Needs) -> Bool {
+  every id, it in after.fields {
+    before.fields.get(id) is some(was) and it.grams_usable(needs) >= min(was.grams_usable(needs), 0)
+  }
+}
+
 // Records manure, or fertilizer that didn't come from the depot.
 pub fn Farm.spread(edit self, id: Str, batch: Batch, needs: Needs, may_exceed: Bool) {
   claim if succeeds {
     @all_grams() == (old self).all_grams() + batch.releases.sum()
   }
+
+  // **It's refused exactly when it's more than the crop can use,** or there's no such field.
+  spec dose = batch.grams_due(batch.source, needs.season)
+  claim succeeds == (old self).accepts(id, batch.season, dose, needs, may_exceed)
+  claim if not may_exceed and batch.season == needs.season {
+    overfeeds_no_field(old self, self, needs)
+  }
+
+  // It all goes on the field that was named.
+  claim if succeeds { @fields[id].has_gained((old @fields)[id], batch) }
+  claim differs_only_at(old self, self, id)
 
   var target = copy @field(id)
   target.spread(batch, needs, may_exceed)
@@ -145,10 +183,24 @@ pub fn Farm.spread_from_shed(
     @shed.all_grams() == (old self).shed.all_grams() - result.sum(lot => lot.nitrogen_g)
   }
 
-  claim if may_exceed {
-    fails
-      == (not (old @fields).has(id) or usable_weight((old @shed).lots, wanted) < wanted.weight_g)
+  // **It's refused exactly when it's more than the crop can use,** or than the shed has, or there's
+  // no such field.
+  spec dose = grams_drawn((old @shed).lots, wanted)
+  claim succeeds
+    == (usable_weight((old @shed).lots, wanted) >= wanted.weight_g
+      and (old self).accepts(id, wanted.season, dose, needs, may_exceed))
+  claim if not may_exceed { overfeeds_no_field(old self, self, needs) }
+
+  // It all goes on the field that was named.
+  claim if succeeds {
+    every release: Release {
+      is_dose = release
+        == Release { source: :fertilizer, applied: wanted.season, due: wanted.season }
+      @grams_on(id, release) == (old self).grams_on(id, release) + if is_dose { dose } else { 0 }
+    }
   }
+
+  claim differs_only_at(Farm { ..old self, shed: @shed }, self, id)
 
   var target = copy @field(id), rest = copy @shed
   lots = rest.draw(wanted)

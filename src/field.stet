@@ -2,7 +2,7 @@
 import error
 import json { Json }
 import ./catalog
-import ./ledger { Batch, Ledger }
+import ./ledger { Batch, Ledger, Release }
 import ./units { Grams, KgPerHectare, Name, Season, SquareMeters }
 
 pub data Planting { season: Season, crop: Text }
@@ -77,6 +77,16 @@ fn Field.shortfall(self, needs: Needs) -> Int {
   @need(needs) - @nitrogen.due(:manure, needs.season) - @nitrogen.due(:beans, needs.season)
 }
 
+// This is the field `before`, with the batch added and nothing else changed.
+pub spec fn Field.has_gained(self, before: Field, batch: Batch) -> Bool {
+  @name == before.name
+    and @area == before.area
+    and @planting == before.planting
+    and every release: Release {
+      @nitrogen.at(release) == before.nitrogen.at(release) + batch.at(release)
+    }
+}
+
 // Fails if the batch is more than this season's crop can use, unless `may_exceed` is set. One from
 // an earlier season is never refused, since it's too late to spread less.
 pub fn Field.spread(edit self, batch: Batch, needs: Needs, may_exceed: Bool) {
@@ -92,6 +102,8 @@ pub fn Field.spread(edit self, batch: Batch, needs: Needs, may_exceed: Bool) {
   claim if succeeds {
     @nitrogen.all_grams() == (old self).nitrogen.all_grams() + batch.releases.sum()
   }
+
+  claim if succeeds { @has_gained(old self, batch) }
 
   allowance = max(@room(needs), 0)
   is_too_much =

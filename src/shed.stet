@@ -44,6 +44,19 @@ pub spec fn usable_weight(lots: [Lot], wanted: Draw) -> Int {
   })
 }
 
+// Each lot gives what the older ones couldn't, at its own strength.
+pub spec fn grams_drawn(lots: [Lot], wanted: Draw) -> Int {
+  last = lots.last() else return 0
+  older = lots[..lots.size - 1]
+  weight = min(usable_weight(lots, wanted), wanted.weight_g)
+    - min(usable_weight(older, wanted), wanted.weight_g)
+  grams_drawn(older, wanted) + last.nitrogen_g * weight / last.weight_g
+}
+
+pub spec fn weight_from(lots: [Lot], collection: Str) -> Int {
+  lots.sum(lot => if lot.collection == collection { lot.weight_g } else { 0 })
+}
+
 // Takes fertilizer from the oldest lots first, and returns the pieces that it took.
 pub fn Shed.draw(edit self, wanted: Draw) -> List<Lot> {
   claim fails == (usable_weight(old @lots, wanted) < wanted.weight_g)
@@ -52,12 +65,27 @@ pub fn Shed.draw(edit self, wanted: Draw) -> List<Lot> {
     result.sum(lot => lot.nitrogen_g) + @all_grams() == (old self).all_grams()
   }
 
+  claim if succeeds {
+    result.sum(lot => lot.nitrogen_g) == grams_drawn(old @lots, wanted)
+  }
+
+  // What's drawn leaves the shed, so no bag can be spread twice.
+  claim if succeeds {
+    every id: Text {
+      weight_from(result, id) + weight_from(@lots, id) == weight_from(old @lots, id)
+    }
+  }
+
   var drawn = List<Lot>(), kept = List<Lot>(), missing: Grams = wanted.weight_g
   for at, lot in @lots {
     invariant missing == max(wanted.weight_g - usable_weight(@lots[..at], wanted), 0)
     invariant drawn.sum(it => it.weight_g) + missing == wanted.weight_g
     invariant drawn.sum(it => it.nitrogen_g) + kept.sum(it => it.nitrogen_g)
       == @lots[..at].sum(it => it.nitrogen_g)
+    invariant drawn.sum(it => it.nitrogen_g) == grams_drawn(@lots[..at], wanted)
+    invariant every id: Text {
+      weight_from(drawn, id) + weight_from(kept, id) == weight_from(@lots[..at], id)
+    }
 
     if missing == 0 or not wanted.can_use(lot) {
       kept.push(lot)
