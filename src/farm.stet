@@ -72,6 +72,35 @@ pub fn Farm.amend(edit self, id: Str, name: Name, area: SquareMeters) {
 // Records a field's crop for a season, and what that releases from then on. It replaces any other
 // crop of that season, and returns the grams that went with that one.
 pub fn Farm.plant(edit self, id: Str, season: Season, crop: Str, releases: [Grams]) -> Grams {
+  claim succeeds == (old @fields).has(id)
+  claim differs_only_at(old self, self, id)
+
+  // **What beans leave behind is counted once,** however often they're recorded, and a planting
+  // never touches manure, fertilizer or another season's beans.
+  claim if succeeds {
+    every release: Release {
+      @grams_on(id, release)
+        == if release.source is :beans and release.applied == season {
+          if 0 <= release.due - season < releases.size { releases[release.due - season] } else { 0 }
+        } else {
+          (old self).grams_on(id, release)
+        }
+    }
+  }
+
+  claim if succeeds {
+    @all_grams() == (old self).all_grams() + releases.sum() - result
+  }
+
+  claim @all_land() == (old self).all_land()
+
+  // It's the field's crop now, unless a later season has one, and that's never lost.
+  claim if succeeds {
+    had = (old @fields)[id].planting
+    @fields[id].planting
+      == if (had?.season else 0) > season { had } else { Planting { season, crop } }
+  }
+
   var planted = copy @field(id)
   replaced = planted.nitrogen.remove_residue(season)
   planted.nitrogen.add(Batch { source: :beans, season, releases })

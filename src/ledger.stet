@@ -26,6 +26,10 @@ pub spec fn Ledger.grams_due(self, source: Source, season: Int) -> Int {
     .sum(it => if it.key.source == source and it.key.due == season { it.value } else { 0 })
 }
 
+spec fn Ledger.all_due(self, season: Int) -> Int {
+  @grams.entry_list().sum(it => if it.key.due == season { it.value } else { 0 })
+}
+
 pub spec fn Batch.grams_due(self, source: Source, season: Int) -> Int {
   if source == @source and 0 <= season - @season < @releases.size {
     @releases[season - @season]
@@ -71,8 +75,18 @@ pub fn Ledger.due(self, source: Source, season: Season) -> Grams {
 
 // Returns what's released in each season after this one, up to the last that has any.
 pub fn Ledger.due_after(self, season: Season) -> List<Grams> {
+  claim every i: Size { (result.get(i) else 0) == @all_due(season + 1 + i) }
+  claim result.last() != 0
+
   var later = List<Grams>()
   for release, grams in @grams {
+    invariant later.last() != 0
+    invariant every i: Size {
+      (later.get(i) else 0)
+        == @grams.entry_list()[..@grams.size - _rest.size()]
+          .sum(it => if it.key.due == season + 1 + i { it.value } else { 0 })
+    }
+
     if release.due <= season or grams == 0 { continue }
     later.grow_to(release.due - season, 0)
     later[release.due - season - 1] += grams
@@ -112,6 +126,12 @@ fn Batch.release(self, age: Size) -> Release {
 
 // Removes what the crop of one season would have left behind, and returns how much that was.
 pub fn Ledger.remove_residue(edit self, season: Season) -> Grams {
+  claim result == (old self).all_grams() - @all_grams()
+  claim every release: Release {
+    is_residue = release.source is :beans and release.applied == season
+    @at(release) == if is_residue { 0 } else { (old self).at(release) }
+  }
+
   before = @total()
   @grams.retain((release, _) => release.source is not :beans or release.applied != season)
   before - @total()
