@@ -6,7 +6,7 @@ import ./catalog { Fertilizer }
 import ./field { Field, Needs, Planting, Plot }
 import ./ledger { Batch, Ledger, Release, grams_in, grams_in_all }
 import ./rounding { share_of }
-import ./shed { Draw, Lot, Shed, grams_drawn, usable_weight }
+import ./shed { Draw, Lot, Shed, grams_drawn, usable_weight, weight_from }
 import ./units { Bags, Grams, Name, Season, SquareMeters }
 
 pub type Farm {
@@ -66,6 +66,13 @@ pub fn Farm.register(edit self, id: Str, take new: Field) {
 
 // Corrects a field's name and area. Its nitrogen stays as it was recorded.
 pub fn Farm.amend(edit self, id: Str, name: Name, area: SquareMeters) {
+  claim succeeds == (old @fields).has(id)
+  claim if succeeds {
+    identical(@fields[id], Field { ..(old @fields)[id], name, area })
+  }
+
+  claim differs_only_at(old self, self, id)
+
   @fields[id] = Field { ..@field(id), name, area }
 }
 
@@ -173,6 +180,17 @@ pub fn Farm.collect(edit self, order: Order, needs: Needs) -> Lot {
   claim if succeeds {
     @shed.all_grams() <= @fields.values().sum(it => max(it.grams_usable(needs), 0))
   }
+
+  // The bags go in the shed, behind those that are there, and no field changes.
+  claim if succeeds {
+    @shed.lots == (old @shed).lots + [result]
+      and (result.collection, result.product, result.season)
+        == (order.id, order.product, needs.season)
+      and result.weight_g == order.bags * order.fertilizer.bag_kg.units
+      and result.nitrogen_g == grams
+  }
+
+  claim identical(@fields, old @fields)
 
   allowed = order.fertilizer.bags_within(@remaining(needs))
   if order.bags > allowed {
@@ -496,8 +514,24 @@ fn Farm.take_off(edit self, id: Str, unwanted: Ledger) -> Ledger {
   @fields[id].nitrogen.subtract(unwanted)
 }
 
-pub fn Farm.restock(edit self, lots: List<Lot>) { @shed.put_back(lots) }
+// Returns the bags of a canceled spreading to the shed, where they count again.
+pub fn Farm.restock(edit self, lots: List<Lot>) {
+  claim is_permutation(@shed.lots, (old @shed).lots + lots)
+  claim every i in 1..@shed.lots.size { @shed.lots[i - 1].collection <= @shed.lots[i].collection }
+  claim identical(@fields, old @fields)
 
+  @shed.put_back(lots)
+}
+
+// Cancels a collection of `weight_g`.
 pub fn Farm.hand_back(edit self, collection: Str, weight_g: Grams) {
+  // **Bags that have been spread can't be handed back,** and no others leave the shed.
+  claim succeeds == (weight_from((old @shed).lots, collection) == weight_g)
+  claim if succeeds {
+    @shed.lots == (old @shed).lots.filter(lot => lot.collection != collection)
+  }
+
+  claim identical(@fields, old @fields)
+
   @shed.hand_back(collection, weight_g)
 }
