@@ -29,7 +29,11 @@ pub fn require_agronomist(state: State, tx: Tx) {
 pub check Viewer { reader: Reader, role: Role }
 
 pub fn viewer_for(state: State, caller: SignedIn<Text>, farmer: Member?) -> Viewer {
-  claim if succeeds { is_rightful(state, caller.id, result) }
+  claim if succeeds {
+    is_rightful(state, caller.id, result) and farmer?.id == result.reader.owner
+  }
+
+  claim succeeds == is_welcome(state, caller.id, farmer)
 
   farmer_id = error.found(farmer).id
   role = error.found(state.role_on(farmer_id, caller.id))
@@ -38,7 +42,11 @@ pub fn viewer_for(state: State, caller: SignedIn<Text>, farmer: Member?) -> View
 
 // The same inside a change, where a handler can't choose who is asking.
 pub fn writer_for(state: State, tx: Tx, farmer: Member?) -> Viewer {
-  claim if succeeds { is_rightful(state, tx.user_id, result) }
+  claim if succeeds {
+    is_rightful(state, tx.user_id, result) and farmer?.id == result.reader.owner
+  }
+
+  claim succeeds == is_welcome(state, tx.user_id, farmer)
 
   farmer_id = error.found(farmer).id
   role = error.found(state.role_on(farmer_id, tx.user_id))
@@ -54,9 +62,34 @@ spec fn is_rightful(state: State, user_id: Str, viewer: Viewer) -> Bool {
   }
 }
 
+spec fn is_welcome(state: State, user_id: Str, farmer: Member?) -> Bool {
+  farmer is some(it)
+    and (it.id == user_id or state.roles.row(user_id) is some(:clerk | :agronomist))
+}
+
+// **Another farmer's refusal is the same as if there were no such farmer,** whatever is stored.
+pub proof fn refusal_shows_nothing(
+  state: State,
+  other: State,
+  caller: SignedIn<Text>,
+  tx: Tx,
+  farmer: Member,
+) {
+  claim if viewer_for(state, caller, farmer) fails refusal {
+    viewer_for(other, caller, none) fails refusal
+  }
+
+  claim if writer_for(state, tx, farmer) fails refusal { writer_for(other, tx, none) fails refusal }
+}
+
 pub fn Viewer.farmer_id(self) -> Str { @reader.owner }
 
 pub fn Viewer.permit(self, action: Action) {
+  // Whoever hands over bags can't also record the land or the crops that earn them.
+  claim if action is :register_land | :correct { succeeds == (@role is :agronomist) }
+  claim if action is :issue_bags { succeeds == (@role is :clerk) }
+  claim if action is :record_work { fails == (@role is :clerk) }
+
   if not may(@role, action) {
     fail error.forbidden("your role on this farm doesn't allow that", code: "not_allowed")
   }

@@ -47,13 +47,13 @@ pub fn open_cooperative(agronomist: TestClient) {
 pub data People { agnes: TestClient, clem: TestClient, ann: TestClient }
 
 // Opens the cooperative, with Agnes as its agronomist, Clem as its clerk and Ann as a farmer.
-pub fn with_people(scene: fn(People)) {
-  with_server(() => {
-    agnes = appoint("agnes", "agronomist")
-    open_cooperative(agnes)
-    scene(People { agnes, clem: appoint("clem", "clerk"), ann: sign_up("ann") })
-  })
+pub fn gather() -> People {
+  agnes = appoint("agnes", "agronomist")
+  open_cooperative(agnes)
+  People { agnes, clem: appoint("clem", "clerk"), ann: sign_up("ann") }
 }
+
+pub fn with_people(scene: fn(People)) { with_server(() => scene(gather())) }
 
 // Registers a field for Ann, and returns its id.
 pub fn People.register(self, area_m2: Int) -> Text {

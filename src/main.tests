@@ -42,6 +42,12 @@ fn set_up_farmer(name: Str) -> Customer {
   expect replies.all(reply => reply.status() == 201)
   expect agnes.post("{farm}/history/{replies[2].text_at("id")}/cancel", "").status() == 201
 
+  // The access test also tries a division with one part repeated, which can't add up to the field's
+  // area. So it needs an example of a longer list that does.
+  wide = agnes.post("{farm}/fields", plot.replace("10000", "15000")).text_at("event.field")
+  in_three = "\{\"parts\":[{half},{half},{half}]}"
+  expect farmer.post("{farm}/fields/{wide}/divide", in_three).status() == 201
+
   spare = log_in(name)
   Customer {
     people: [farmer],

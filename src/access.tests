@@ -1,0 +1,72 @@
+import json
+import server/scenarios { Reply, TestClient, anonymous }
+import server/two_worlds
+import ./coop { People, load, order, path, sign_up, with_people }
+
+with scenarios
+
+test "a request that works for the right person tells another farmer nothing" {
+  with_people(people => {
+    bo = sign_up("bo")
+    ids = List.filled_by(4, _ => people.register(10_000))
+    mistake = people.ann.post(path(ids[0], "manure"), load("cattle", 1, over_allowance: true))
+    half = `{"name":"Half","area_m2":5000}`
+    pair = json.object().put("fields", copy ids[2..]).put("name", "All").finish()
+    requests: List<(TestClient, Text, Text)> = [
+      (people.agnes, "fields", half),
+      (people.ann, "fields/{ids[0]}/plantings", `{"crop":"maize"}`),
+      (people.ann, "fields/{ids[0]}/manure", load("cattle", 1)),
+      (people.ann, "fields/{ids[0]}/other-fertilizer", load("npk", 1)),
+      (people.clem, "collections", order("urea", 1)),
+      (people.ann, "fields/{ids[0]}/depot-fertilizer", load("urea", 1)),
+      (people.ann, "fields/{ids[1]}/divide", "\{\"parts\":[{half},{half}]}"),
+      (people.ann, "fields/combine", pair),
+      (people.agnes, "history/{mistake.text_at("id")}/cancel", ""),
+    ]
+
+    for (sender, route, body) in requests {
+      refused = bo.post("/farmers/ann/{route}", body)
+      expect refused.status() == 404
+      expect refused.body == bo.post("/farmers/nobody/{route}", body).body
+      expect sender.post("/farmers/ann/{route}", body).status() == 201
+    }
+  })
+}
+
+// Registers a field, and does every kind of work on it. Returns the reply to its division.
+fn work_a_farm(people: People, name: Str, farmer: TestClient) -> Reply {
+  registered = people.agnes.post("/farmers/{name}/fields", `{"name":"Hill","area_m2":10000}`)
+  hill = "/farmers/{name}/fields/{registered.text_at("event.field")}"
+  expect farmer.post("{hill}/plantings", `{"crop":"maize"}`).status() == 201
+  expect people.clem.post("/farmers/{name}/collections", order("urea", 1)).status() == 201
+  replies = spread_and_halve(farmer, hill, 5_000)
+  expect replies.all(reply => reply.status() == 201)
+  replies[3]
+}
+
+fn spread_and_halve(sender: TestClient, field_path: Str, half_m2: Int) -> List<Reply> {
+  half = json.object().put("name", "Half").put("area_m2", half_m2).finish()
+  [
+    sender.post("{field_path}/manure", load("cattle", 1)),
+    sender.post("{field_path}/other-fertilizer", load("npk", 1)),
+    sender.post("{field_path}/depot-fertilizer", load("urea", 1)),
+    sender.post("{field_path}/divide", "\{\"parts\":[{half},{half}]}"),
+  ]
+}
+
+test "no reply to an outsider depends on Ann's farm" {
+  set_time_limit(5m)
+  two_worlds.run(coop.with_server, worlds => {
+    (people, bo) = (coop.gather(), sign_up("bo"))
+    outsiders = [bo, anonymous()]
+    divided = worlds.secretly(people.ann, outsiders, () => work_a_farm(people, "ann", people.ann))
+
+    // The test can't make these requests up by itself.
+    _ = work_a_farm(people, "bo", bo)
+    hers = "/farmers/ann/fields/{divided.text_at("event.parts.0.field")}"
+    for outsider in outsiders {
+      _ = spread_and_halve(outsider, hers, 2_500)
+      _ = outsider.post("/password", `{"password":"ann password","new_password":"a new password"}`)
+    }
+  })
+}
