@@ -80,16 +80,18 @@ pub State is saved_state.Stored {
     is_agronomist = before.role_of(tx.user_id) is :agronomist
 
     by_admin = roles.all_changes(before.roles, (_, _, _) => tx.role >= admin_rank)
-    tx.guard_rule("only the admin gives roles", by_admin)
+    kept_by_admin = tx.keeps_rule("only the admin gives roles", by_admin)
+    proved require kept_by_admin
 
     agronomy_is_unchanged = season == before.season
       and crops.all_changes(before.crops, (_, _, _) => false)
       and fertilizers.all_changes(before.fertilizers, (_, _, _) => false)
       and manures.all_changes(before.manures, (_, _, _) => false)
-    tx.guard_rule(
+    kept_by_agronomist = tx.keeps_rule(
       "only an agronomist changes the catalog or the season",
       is_agronomist or agronomy_is_unchanged,
     )
+    proved require kept_by_agronomist
 
     // Skipping a season would lose what manure releases in it.
     in_order = if before.season is some(last) {
@@ -98,7 +100,8 @@ pub State is saved_state.Stored {
       true
     }
 
-    tx.guard_rule("seasons are opened one after another", in_order)
+    kept_in_order = tx.keeps_rule("seasons are opened one after another", in_order)
+    proved require kept_in_order
 
     tx.guard_rule(
       "the catalog has at most 1,000 of each kind",
@@ -110,19 +113,22 @@ pub State is saved_state.Stored {
       old_entry is none and new_entry?.owner == farmer
     })
 
-    tx.guard_rule("a history is only added to", only_added)
+    kept_only_added = tx.keeps_rule("a history is only added to", only_added)
+    proved require kept_only_added
 
     is_recorded = farms.all_changes(before.farms, (farmer, _, new_farm) => {
       new_farm?.owner == farmer and history.count_under(farmer) > before.history.count_under(farmer)
     })
 
-    tx.guard_rule("each change to a farm is in its history", is_recorded)
+    kept_is_recorded = tx.keeps_rule("each change to a farm is in its history", is_recorded)
+    proved require kept_is_recorded
 
     by_insider = history.all_changes(before.history, ((farmer, _), _, _) => {
       before.role_on(farmer, tx.user_id) is not none
     })
 
-    tx.guard_rule("only its farmer or the staff change a farm", by_insider)
+    kept_by_insider = tx.keeps_rule("only its farmer or the staff change a farm", by_insider)
+    proved require kept_by_insider
 
     nitrogen_adds_up = history.totals_match(
       before.history,
