@@ -1,156 +1,278 @@
-// Compares the server with a plain model of one farm, which keeps every application by itself and
-// works each answer out afresh. Its quantities are large and even, so it never has to round.
+// Takes the same steps on the server and on the model in plain_farm.tests, and compares them to the
+// gram after each one. The quantities are uneven, so nearly every step has to round.
+import json
 import random
 import server/scenarios { Reply, kill, start }
-import ./coop { People, load, path, with_people }
+import ./coop { People, path, refusal, with_people }
+import ./plain_farm { Crop, Dose, Fertilizer, Manure, Model, Sack }
 
 with scenarios
 
-type Pick = Int where 0 <= it <= 3
-type Count = Int where 1 <= it <= 4
+type Pick = Int where 0 <= it <= 5
+
+// `is_late` has an agronomist record it for last season.
+data Work { field: Pick, product: Pick, amount: Pick, is_late: Bool, may_exceed: Bool }
 
 type Step =
-  | plant_maize(Pick)
-  | plant_beans(Pick)
-  | manure(Pick, Count)
-  | buy_and_spread(Pick)
-  | collect(Count)
-  | spread_bags(Pick, Count)
-  | halve(Pick)
-  | combine(Pick)
-  | cancel_manure(Pick)
+  | plant(Work)
+  | replant(Work)
+  | manure(Work)
+  | buy_and_spread(Work)
+  | spread_bags(Work)
+  | collect(product: Pick, amount: Pick)
+  | divide(field: Pick, shape: Pick)
+  | combine(field: Pick, count: Pick)
+  | amend(field: Pick, area: Pick)
+  | cancel_spreading(Pick)
+  | cancel_collection(Pick)
+  | revise_catalog(Pick)
   | next_season
   | crash
 
 type Steps = List<Step> where it.size <= 30
 
-// Areas are in hectares, loads in tonnes and orders in bags, all times this.
-const scale = 256
-const bag = 23_000 * scale
+const areas = [10_007, 9_001, 23_456, 7, 313, 5_120_000]
+const manure_weights = [777, 10_001, 333_333, 1_000_001, 12_345_678, 8_192_000_001]
+const fertilizer_weights = [3, 1_001, 7_777, 25_000, 50_003, 12_800_001]
+const crop_names: List<Text> = ["maize", "beans"]
+const fertilizer_names: List<Text> = ["urea", "npk"]
 
-data Application { entry: Text, is_fertilizer: Bool = false, season: Int, grams: List<Int> }
-data Patch { id: Text, hectares: Int, crop: Text = "", applications: List<Application> = [] }
-data Model { season: Int = 2027, patches: List<Patch> = [], bags: Int = 0, loads: List<Reply> = [] }
+data Spreading { reply: Reply, sacks: List<Sack> }
 
-fn Patch.need(self) -> Int {
-  @hectares * match @crop {
-    "maize" => 120_000
-    "beans" => 20_000
-    else => 0
+// The lists have what can still be canceled.
+data Trial {
+  people: People,
+  model: Model = Model {},
+  spreadings: List<Spreading> = [],
+  collections: List<(Reply, Sack)> = [],
+}
+
+fn decimal(thousandths: Int) -> Text { "{thousandths / 1_000}.{(thousandths % 1_000).zero_pad(3)}" }
+
+fn decimals(thousandths: [Int]) -> Text { "[{thousandths.map(n => decimal(n)).join(",")}]" }
+
+fn Trial.revise_catalog(edit self, n: Pick) {
+  @model.crops["maize"] = Crop { need: 120_001 - 9_973 * n }
+  @model.crops["beans"] = Crop {
+    need: 20_003 + n,
+    residues: List.filled_by(2 + n % 2, i => 30_011 / (i + 1) + n),
+  }
+
+  @model.fertilizers["urea"] = Fertilizer { strength: 46_001 - 1_009 * n, bag: 50_000 - 7 * n }
+  @model.fertilizers["npk"] = Fertilizer { strength: 10_333 + 501 * n, bag: 25_001 + 4_999 * n }
+  @model.manures["cattle"] = Manure {
+    strength: 503 + 97 * n,
+    shares: [40_001 - 8_000 * n, 20_003, 9_997 + 14_000 * n - n],
+  }
+
+  for name, it in @model.crops {
+    @enter(
+      "/crops/{name}",
+      ("need_kg_per_ha", decimal(it.need)),
+      ("residue_kg_per_ha", decimals(it.residues)),
+    )
+  }
+
+  for name, it in @model.fertilizers {
+    @enter(
+      "/fertilizers/{name}",
+      ("nitrogen_percent", decimal(it.strength)),
+      ("bag_kg", decimal(it.bag)),
+    )
+  }
+
+  for name, it in @model.manures {
+    @enter(
+      "/manures/{name}",
+      ("nitrogen_percent", decimal(it.strength)),
+      ("release_percent", decimals(it.shares)),
+    )
   }
 }
 
-fn Patch.released(self, season: Int, is_fertilizer: Bool) -> Int {
-  @applications
-    .filter(it => it.is_fertilizer == is_fertilizer)
-    .sum(it => it.grams.get(season - it.season) else 0)
+fn Trial.enter(self, route: Str, a: (Str, Text), b: (Str, Text)) {
+  expect @people.agnes.put(route, "\{\"{a.0}\":{a.1},\"{b.0}\":{b.1}}").status() == 200
 }
 
-fn Model.remaining(self) -> Int {
-  wanted = @patches.sum(it => max(it.need() - it.released(@season, false), 0))
-  wanted - @patches.sum(it => it.released(@season, true)) - @bags * bag
+// Counts back from the newest field.
+fn Trial.field_id(self, pick: Int) -> Text {
+  ids = @model.patches().keys().sorted().reversed()
+  ids[pick % ids.size]
 }
 
-fn Model.apply(
+fn Trial.season_of(self, work: Work) -> Int {
+  @model.season - if work.is_late { 1 } else { 0 }
+}
+
+fn Trial.plant(edit self, work: Work, by_agronomist: Bool) {
+  (id, season, crop) = (@field_id(work.field), @season_of(work), crop_names[work.product % 2])
+  patch = @model.patches()[id]
+  sender = if by_agronomist { @people.agnes } else { @people.ann }
+  reply = sender.post(
+    path(id, "plantings"),
+    json.object().put("crop", crop).put("season", season).finish(),
+  )
+  if not by_agronomist and (work.is_late or patch.crops.has(season)) {
+    expect refusal(reply) == "403 not_allowed"
+    return
+  }
+
+  expect reply.status() == 201
+  var releases: List<Int> = [0]
+  for rate in @model.crops[crop].residues { releases.push(patch.area * rate / 10_000) }
+  @model.deeds.push(:planted(crop, Dose { field: id, source: "beans", season, releases }))
+}
+
+fn Trial.send(self, work: Work, action: Str, product: Str, weight: Int) -> Reply {
+  sender = if work.is_late { @people.agnes } else { @people.ann }
+  options = "\"season\":{@season_of(work)},\"over_allowance\":{work.may_exceed}"
+  sender.post(
+    path(@field_id(work.field), action),
+    "\{\"product\":\"{product}\",\"kg\":{decimal(weight)},{options}}",
+  )
+}
+
+// Returns false if the spreading has to be refused.
+fn Trial.record(
   edit self,
-  at: Int,
-  reply: Reply,
-  take grams: List<Int>,
-  is_fertilizer: Bool = false,
-) {
-  @patches[at].applications.push(Application {
+  work: Work,
+  source: Str,
+  releases: [Int],
+  take spreading: Spreading,
+) -> Bool {
+  id = @field_id(work.field)
+  if not work.is_late
+      and not work.may_exceed
+      and releases[0] > max(@model.room(@model.patches()[id]), 0) {
+    expect refusal(spreading.reply) == "409 over_allowance"
+    return false
+  }
+
+  dose = Dose { field: id, source, season: @season_of(work), releases }
+  @model.deeds.push(:spread(spreading.reply.text_at("id"), dose))
+  @spreadings.push(spreading)
+  true
+}
+
+fn Trial.spread_bags(edit self, work: Work) {
+  (product, weight) = (fertilizer_names[work.product % 2], fertilizer_weights[work.amount])
+  reply = @send(work, "depot-fertilizer", product, weight)
+  (sacks, left) = @model.draw(product, weight, @season_of(work)) else {
+    expect refusal(reply) == "409 not_collected"
+    return
+  }
+
+  grams = sacks.sum(it => it.grams)
+  if @record(work, "fertilizer", [grams], Spreading { reply, sacks }) { @model.shed = left }
+}
+
+fn Trial.collect(edit self, product: Str, amount: Pick) {
+  fertilizer = @model.fertilizers[product]
+  per_bag = fertilizer.grams_in(fertilizer.bag)
+  most = max(@model.remaining() / per_bag, 1)
+  bags = [1, 1, 2, 3, most, most + 1][amount]
+  reply = @people.collect(product, bags)
+  if bags * per_bag > @model.remaining() {
+    expect refusal(reply) == "409 over_allowance"
+    return
+  }
+
+  sack = Sack {
     entry: reply.text_at("id"),
-    is_fertilizer,
-    season: @season,
-    grams,
-  })
+    product,
+    season: @model.season,
+    weight: bags * fertilizer.bag,
+    grams: bags * per_bag,
+  }
+
+  @model.shed.push(sack)
+  @collections.push((reply, sack))
 }
 
-fn Model.plant(edit self, people: People, at: Int, crop: Str, per_hectare: [Int]) {
-  reply = people.ann.post(path(@patches[at].id, "plantings"), "\{\"crop\":\"{crop}\"}")
-  if @patches[at].crop != "" {
-    expect reply.status() == 403
+fn Trial.divide(edit self, id: Str, shape: Pick) {
+  area = @model.patches()[id].area
+  if area < 7 { return }
+  var sizes: List<Int> = [[area / 2, area / 3, 1][shape % 3]]
+  if shape >= 3 { sizes.push(area / 7) }
+  sizes.push(area - sizes.sum())
+  reply = @people.divide(id, sizes)
+  parts = List.filled_by(sizes.size, i => (reply.text_at("event.parts.{i}.field"), sizes[i]))
+  @model.deeds.push(:divided(id, parts))
+}
+
+fn Trial.combine(edit self, first: Pick, count: Size) {
+  patches = @model.patches()
+  if count > patches.size { return }
+  ids = List.filled_by(count, i => @field_id(first + i))
+  reply = @people.combine(ids)
+  crop = patches[ids[0]].crops.get(@model.season)
+  if ids.any(id => patches[id].crops.get(@model.season) != crop) {
+    expect refusal(reply) == "409 different_crops"
     return
   }
 
-  @patches[at].crop = crop
-  @apply(at, reply, per_hectare.map(grams => grams * @patches[at].hectares))
+  @model.deeds.push(:combined(ids, reply.text_at("event.into.field")))
 }
 
-fn Model.halve(edit self, people: People, at: Int) {
-  var half = copy @patches[at]
-  if half.hectares % 2 == 1 or half.applications.any(it => it.grams.any(n => n % 2 == 1)) { return }
-  half.hectares /= 2
-  for edit it in half.applications { it.grams = it.grams.map(n => n / 2) }
-  reply = people.divide(half.id, [half.hectares * 10_000; 2])
-  @patches[at] = Patch { ..half, id: reply.text_at("event.parts.0.field") }
-  @patches.push(Patch { ..half, id: reply.text_at("event.parts.1.field") })
+fn Trial.cancel_spreading(edit self, pick: Pick) {
+  if @spreadings.is_empty() { return }
+  mistake = @spreadings.remove((@spreadings.size - 1) * pick / 5)
+  expect coop.cancel(@people.agnes, mistake.reply).status() == 201
+  @model.deeds.retain(
+    deed => not (deed is :spread(entry, _) and entry == mistake.reply.text_at("id"))
+  )
+  @model.shed = (@model.shed + mistake.sacks).sorted_by(sack => sack.entry[..])
 }
 
-fn Model.combine(edit self, people: People, at: Int) {
-  if at == 0 { return }
-  (a, b) = (@patches[0], @patches[at])
-  reply = people.combine([a.id, b.id])
-  if a.crop != b.crop {
-    expect reply.status() == 409
+fn Trial.cancel_collection(edit self, pick: Pick) {
+  if @collections.is_empty() { return }
+  at = (@collections.size - 1) * pick / 5
+  (mistake, sack) = @collections[at]
+  reply = coop.cancel(@people.clem, mistake)
+  if @spreadings.any(it => it.sacks.any(used => used.entry == sack.entry)) {
+    expect refusal(reply) == "409 already_spread"
     return
   }
 
-  @patches[0] = Patch {
-    id: reply.text_at("event.into.field"),
-    hectares: a.hectares + b.hectares,
-    crop: a.crop,
-    applications: a.applications + b.applications,
-  }
-
-  @patches.remove(at)
+  expect reply.status() == 201
+  @model.shed.retain(it => it.entry != sack.entry)
+  @collections.remove(at)
 }
 
-fn Model.take_step(edit self, people: People, step: Step) {
-  count = @patches.size
+fn Trial.take_step(edit self, step: Step) {
   match step {
-    :plant_maize(pick) => @plant(people, pick % count, "maize", [])
-    :plant_beans(pick) => @plant(people, pick % count, "beans", [0, 30_000, 10_000])
-    :manure(pick, n) => {
-      tonnes = 8 * n * scale
-      reply = @spread(people, pick % count, "manure", load("cattle", tonnes * 1_000, true))
-      @apply(pick % count, reply, [2_000 * tonnes, 1_000 * tonnes, 500 * tonnes])
-      @loads.push(reply)
+    :plant(work) => @plant(work, false)
+    :replant(work) => @plant(work, true)
+    :manure(work) => {
+      weight = manure_weights[work.amount]
+      reply = @send(work, "manure", "cattle", weight)
+      _ = @record(work, "manure", @model.manures["cattle"].releases(weight), Spreading {
+        reply,
+        sacks: [],
+      })
     }
-    :buy_and_spread(pick) => {
-      patch = @patches[pick % count]
-      fits = patch.released(@season, true) + patch.released(@season, false) + bag <= patch.need()
-      reply = @spread(people, pick % count, "other-fertilizer", load("urea", 50 * scale))
-      if fits { @apply(pick % count, reply, [bag], true) } else { expect reply.status() == 409 }
+    :buy_and_spread(work) => {
+      (product, weight) = (fertilizer_names[work.product % 2], fertilizer_weights[work.amount])
+      reply = @send(work, "other-fertilizer", product, weight)
+      grams = @model.fertilizers[product].grams_in(weight)
+      _ = @record(work, "fertilizer", [grams], Spreading { reply, sacks: [] })
     }
-    :collect(n) => {
-      fits = n * bag <= @remaining()
-      expect people.collect("urea", n * scale).status() == if fits { 201 } else { 409 }
-      if fits { @bags += n }
+    :spread_bags(work) => @spread_bags(work)
+    :collect(product, amount) => @collect(fertilizer_names[product % 2], amount)
+    :divide(field, shape) => @divide(@field_id(field), shape)
+    :combine(field, count) => @combine(field, 2 + count / 4)
+    :amend(field, area) => {
+      id = @field_id(field)
+      plot = json.object().put("name", "Hill").put("area_m2", areas[area]).finish()
+      expect @people.agnes.put("/farmers/ann/fields/{id}", plot).status() == 201
+      @model.deeds.push(:measured(id, areas[area]))
     }
-    :spread_bags(pick, n) => {
-      reply = @spread(people, pick % count, "depot-fertilizer", load("urea", 50 * n * scale, true))
-      if n > @bags {
-        expect reply.status() == 409
-        return
-      }
-
-      @bags -= n
-      @apply(pick % count, reply, [n * bag], true)
-    }
-    :halve(pick) => @halve(people, pick % count)
-    :combine(pick) => @combine(people, pick % count)
-    :cancel_manure(pick) => if not @loads.is_empty() {
-      mistake = @loads.remove(pick % @loads.size)
-      expect coop.cancel(people.agnes, mistake).status() == 201
-      for edit patch in @patches {
-        patch.applications.retain(it => it.entry != mistake.text_at("id"))
-      }
-    }
+    :cancel_spreading(pick) => @cancel_spreading(pick)
+    :cancel_collection(pick) => @cancel_collection(pick)
+    :revise_catalog(edition) => @revise_catalog(edition)
     :next_season => {
-      people.next_season()
-      @season += 1
-      for edit patch in @patches { patch.crop = "" }
+      @people.next_season()
+      @model.season += 1
     }
     :crash => {
       kill()
@@ -159,38 +281,53 @@ fn Model.take_step(edit self, people: People, step: Step) {
   }
 }
 
-fn Model.spread(self, people: People, at: Int, action: Str, body: Str) -> Reply {
-  people.ann.post(path(@patches[at].id, action), body)
-}
+fn Trial.compare(self) {
+  (allowance, remaining, season) = (@people.allowance(), @model.remaining(), @model.season)
+  expect allowance.int_at("remaining_g") == max(remaining, 0)
+  expect allowance.int_at("overdrawn_g") == max(-remaining, 0)
+  expect allowance.int_at("unspread_g") == @model.shed.sum(it => it.grams)
+  for name, it in @model.fertilizers {
+    expect allowance.int_at("bags.{name}") == max(remaining, 0) / it.grams_in(it.bag)
+  }
 
-fn Model.compare(self, people: People) {
-  allowance = people.allowance()
-  expect allowance.int_at("remaining_g") - allowance.int_at("overdrawn_g") == @remaining()
-  expect allowance.int_at("bags.urea") == max(@remaining(), 0) / 23_000
-  expect allowance.int_at("unspread_g") == @bags * bag
-  for patch in @patches {
-    shown = people.field(patch.id)
-    (organic, fertilizer) = (patch.released(@season, false), patch.released(@season, true))
-    expect shown.int_at("manure_g") + shown.int_at("beans_g") == organic
-    expect shown.int_at("allowance_g") - shown.int_at("excess_g")
-      == patch.need() - organic - fertilizer
-    expect shown.int_at("recorded_g") == patch.applications.sum(it => it.grams.sum())
+  (listed, patches) = (json.parse(@people.ann.get("/farmers/ann/fields").body), @model.patches())
+  expect listed.at("fields").items().map(it => it.at("id").text()) == patches.keys().sorted()
+  for shown in listed.at("fields").items() {
+    patch = patches[shown.at("id").text()]
+    expect shown.at("area_m2").int() == patch.area
+    expect shown.at("crop").opt_text() == patch.crops.get(season)
+    expect shown.at("need_g").int() == @model.need(patch)
+    expect shown.at("allowance_g").int() == max(@model.room(patch), 0)
+    expect shown.at("excess_g").int() == max(-@model.room(patch), 0)
+    expect shown.at("recorded_g").int() == patch.grams.values().sum()
+    for source in ["manure", "beans", "fertilizer"] {
+      expect shown.at("{source}_g").int() == patch.released(season, [source])
+    }
+
+    var later = List.filled_by(4, i => patch.released(season + 1 + i))
+    while later.last() == 0 { later.pop() }
+    expect shown.at("later_seasons_g").items().map(it => it.int()) == later
   }
 }
 
 fn run(steps: [Step]) {
   with_people(people => {
-    var model = Model {}
-    model.patches.push(Patch {
-      id: people.plant(scale * 10_000, "maize"),
-      hectares: scale,
-      crop: "maize",
-    })
+    var trial = Trial { people }
+    trial.revise_catalog(0)
+    for area in areas[..3] {
+      trial.model.deeds.push(:measured(people.register(area), area))
+    }
 
-    model.patches.push(Patch { id: people.register(scale * 20_000), hectares: 2 * scale })
+    trial.plant(Work { field: 0, product: 0, amount: 0, is_late: false, may_exceed: false }, false)
     for step in steps {
-      model.take_step(people, step)
-      model.compare(people)
+      trial.take_step(step)
+      trial.compare()
+    }
+
+    // A gram that's astray shows once the spreadings around it are gone.
+    while not trial.spreadings.is_empty() {
+      trial.cancel_spreading(Pick(trial.spreadings.size % 6))
+      trial.compare()
     }
   })
 }
@@ -204,24 +341,38 @@ test "the server agrees with a plain model of a farm" (steps: Steps) {
 test "they still agree after many seasons" {
   set_time_limit(5m)
   var rng = random.new(each(0..8)), steps = List<Step>()
-  for _ in 0..150 {
-    (pick, n) = (Pick(rng.below(4)), Count(rng.below(4) + 1))
+  for _ in 0..200 {
+    (field, product, amount) = (Pick(rng.below(6)), Pick(rng.below(6)), Pick(rng.below(6)))
+    work = Work {
+      field,
+      product,
+      amount,
+      is_late: rng.below(5) == 0,
+      may_exceed: rng.below(2) == 0,
+    }
+
     choices: List<Step> = [
-      :plant_maize(pick),
-      :plant_maize(pick),
-      :plant_beans(pick),
-      :manure(pick, n),
-      :buy_and_spread(pick),
-      :collect(n),
-      :spread_bags(pick, n),
-      :halve(pick),
-      :combine(pick),
-      :combine(pick),
-      :cancel_manure(pick),
+      :plant(work),
+      :plant(work),
+      :replant(work),
+      :manure(work),
+      :manure(work),
+      :buy_and_spread(work),
+      :spread_bags(work),
+      :spread_bags(work),
+      :collect(product, amount),
+      :collect(product, amount),
+      :divide(field, amount),
+      :combine(field, amount),
+      :amend(field, amount),
+      :cancel_spreading(amount),
+      :cancel_collection(amount),
+      :revise_catalog(amount),
       :next_season,
     ]
     steps.push(choices[rng.below(choices.size)])
   }
 
+  steps.push(:crash)
   run(steps)
 }
