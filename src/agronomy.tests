@@ -51,3 +51,11 @@ test "the first season has any number, and the rest follow it" {
     expect agnes.get("/catalog").int_at("season") == 8
   })
 }
+
+test "no field is registered until a season is open" {
+  with_server(() => {
+    (agnes, _) = (appoint("agnes", "agronomist"), sign_up("ann"))
+    expect refusal(agnes.post("/farmers/ann/fields", `{"name":"Hill","area_m2":1}`))
+      == "409 no_season"
+  })
+}

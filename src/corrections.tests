@@ -1,3 +1,4 @@
+import tasks
 import server/scenarios
 import ./coop { load, path, refusal, with_people }
 
@@ -91,5 +92,23 @@ test "a clerk cancels a collection, unless some of it has been spread" {
 
     expect coop.cancel(people.clem, collected).status() == 201
     expect people.allowance().int_at("remaining_g") == 120_000
+  })
+}
+
+test "a spreading that's canceled twice at once, as its field is divided, comes off once" {
+  with_people(people => {
+    id = people.plant(9_000, "maize")
+    loads = List.filled_by(2, _ => people.ann.post(path(id, "manure"), load("cattle", 1_000)))
+    (first, second, divided) = simulate(
+      only: [],
+      () => tasks.all(
+        () => coop.cancel(people.agnes, loads[0]).status(),
+        () => coop.cancel(people.agnes, loads[0]).status(),
+        () => people.divide(id, [3_000, 6_000]),
+      ),
+    )
+    expect [first, second].sorted() == [201, 409]
+    parts = List.filled_by(2, i => people.field(divided.text_at("event.parts.{i}.field")))
+    expect parts.map(part => part.int_at("manure_g")) == [666, 1_334]
   })
 }

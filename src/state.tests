@@ -45,10 +45,14 @@ test "seasons are opened one after another" {
 }
 
 test "the catalog has at most 1,000 of each kind" {
+  (count, expected) = each((1_000, ""), (1_001, "The catalog is full."))
   crop = Crop { need_kg_per_ha: 90 }
-  expect refusal("agnes", state => for i in 0..1_000 { state.crops.put("{i}", crop) }) == ""
-  expect refusal("agnes", state => for i in 0..1_001 { state.crops.put("{i}", crop) })
-    == "The catalog is full."
+  urea = Fertilizer { nitrogen_percent: 46, bag_kg: 50 }
+  goat = Manure { nitrogen_percent: 1, release_percent: [50] }
+  expect refusal("agnes", state => for i in 0..count { state.crops.put("{i}", crop) }) == expected
+  expect refusal("agnes", state => for i in 0..count { state.fertilizers.put("{i}", urea) })
+    == expected
+  expect refusal("agnes", state => for i in 0..count { state.manures.put("{i}", goat) }) == expected
 }
 
 // Gives Ann a new farm with this field, and an entry which says that its area is 100.
@@ -94,4 +98,21 @@ test "a farm's land and nitrogen are what its history adds up to" {
   manured.nitrogen.add(ledger.Batch { source: :manure, season: 2027, releases: [1] })
   expect refusal("agnes", state => register(edit state, manured))
     == "a farm's nitrogen is what its history adds up to"
+}
+
+fn cancellation(id: Str) -> Private<Entry> {
+  canceled = events.Canceled { entry: id, removed_g: 0 }
+  Private("ann", Entry {
+    at: Moment.epoch(),
+    by: "agnes",
+    season: 2027,
+    event: :canceled(canceled),
+  })
+}
+
+test "no entry is canceled twice" {
+  var state = State {}
+  state.history.put(("ann", "3"), cancellation("1"))
+  expect state.history.has_conflict(("ann", "4"), cancellation("1"))
+  expect not state.history.has_conflict(("ann", "4"), cancellation("2"))
 }
