@@ -86,6 +86,8 @@ fn Trail.follow(edit self, move: Move) {
 fn Trail.divide(edit self, division: Divided) {
   claim is_moved(old @shares, @shares, [division.field], division.parts.map(part => part.field))
 
+  if not @shares.has(division.field) and not @others.has(division.field) { return }
+
   areas = division.parts.map(part => part.area_m2)
   others = @others.swap_remove(division.field) else Ledger.new()
   hand_out(edit @others, division, others.split(areas))
