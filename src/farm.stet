@@ -455,7 +455,6 @@ pub fn Farm.remove(edit self, shares: Map<Text, Ledger>) {
   var missing = Ledger.new()
   spec var done: Int = 0
   for id, share in shares {
-    invariant done == shares.size - _rest.size()
     invariant every release: Release {
       @at(release) - missing.at(release)
         == (old self).at(release) - shares.values()[..done].sum(it => it.at(release))

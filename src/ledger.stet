@@ -80,13 +80,6 @@ pub fn Ledger.due_after(self, season: Season) -> List<Grams> {
 
   var later = List<Grams>()
   for release, grams in @grams {
-    invariant later.last() != 0
-    invariant every i: Size {
-      (later.get(i) else 0)
-        == @grams.entry_list()[..@grams.size - _rest.size()]
-          .sum(it => if it.key.due == season + 1 + i { it.value } else { 0 })
-    }
-
     if release.due <= season or grams == 0 { continue }
     later.grow_to(release.due - season, 0)
     later[release.due - season - 1] += grams

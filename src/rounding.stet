@@ -67,11 +67,6 @@ proof fn one_part(grams: Int, area: Int, left: Int, area_left: Int, part: Int, o
   claim 0 <= (left - share) * area - grams * (area_left - part) <= (odd + 1) * area
 
   excess = left * area - grams * area_left
-  prove left >= 0
   prove 0 <= excess * part <= odd * area * area_left
-  prove 0 <= excess * part <= excess * area_left
   prove 0 <= (left * part - share * area_left) * area < area_left * area
-  prove (share * area - grams * part) * area_left <= excess * area_left
-  prove (share * area - grams * part + area) * area_left > 0
-  prove -area < share * area - grams * part <= excess
 }

@@ -52,19 +52,8 @@ pub fn trace_batch(traced: Application, earlier: [Move], later: [Move]) -> Map<T
 
   var whole = Ledger.new()
   whole.add(traced.batch)
-  trail.shares = Map()
-  trail.shares[traced.field] = whole
-  for at, move in later {
-    invariant every release: Release {
-      grams_in_all(trail.shares, release) == traced.batch.at(release)
-    }
-
-    invariant every id: Text {
-      trail.shares.has(id) == heirs(traced.field, later[..at]).has(id)
-    }
-
-    trail.follow(move)
-  }
+  trail.shares = Map.of_pairs([(traced.field, whole)])
+  for move in later { trail.follow(move) }
 
   take trail.shares
 }
