@@ -13,6 +13,9 @@
   would answer for the fertilizer that's already on it.
 - **How does someone get back in after forgetting their password?** They can't, as the service sends no
   mail. An agronomist can still record their work, and a clerk can still serve them.
+- **Should grams that an earlier version's cancels left on the wrong field be moved back?** They aren't,
+  and the farm's total is right. If a later cancel finds one missing, it takes it from the rest of that
+  land, or else from another of the farmer's fields. That's the one exception to rule 7.
 
 ## Rules that must always hold
 1. Dividing or combining fields never creates or loses a gram of nitrogen, or a square meter of land.
@@ -23,6 +26,7 @@
 5. Nitrogen never appears on my farm or leaves it without an entry in my history, and no entry is
    ever rewritten.
 6. No other farmer sees or changes my farm, and nobody acts as staff on their own.
+7. Planting, spreading, dividing, combining and canceling never change land that had no part in them.
 
 ## Other rules
 - Anyone may join, but has no allowance until an agronomist registers a field for them. Accounts and
@@ -42,8 +46,9 @@
   with the odd grams going to the later parts.
 - Fields can be combined only if they have the same crop this season, or all have none.
 - Dividing and combining make fields with new ids, and the old ids get 404.
-- A canceled spreading comes off whichever fields now have that land, and the depot's bags go back to
-  the shed. A collection can be canceled only while all of it is in the shed.
+- A canceled spreading comes off whichever fields now have that land, which leaves each as if it had
+  never been recorded, and the depot's bags go back to the shed. A collection can be canceled only while
+  all of it is in the shed.
 - Another farmer's farm gets 404, as if it didn't exist.
 - A farm has at most 500 fields and 100,000 entries. A division or a combination takes 2 to 100 fields,
   a table lists up to 20 seasons, and the catalog has up to 1,000 each of crops, fertilizers and manures.

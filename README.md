@@ -74,26 +74,49 @@ whole grams. An error is `{"error": code, "message": …}`.
 
 ## What's proved
 
-These are about the functions that work out each answer. That the routes reach them with the right
-values, and send back what they return, is only tested.
+These are about the functions that work out each answer, on calls that don't panic. That the routes
+reach them with the right values, and send back what they return, is only tested.
 
-- Dividing or combining fields changes neither a farm's area nor its nitrogen, in all or for any one
-  source and season. That each part gets its own share, and when fields may be combined, are only tested.
-- A load of manure releases what its table says, and never more than it contained.
-- The clerk's count is the most whole bags that fit in the farmer's allowance. A collection is refused
-  exactly when it doesn't fit, and never leaves more in the shed than the crops can still use.
-- Spreading collected bags in the current season leaves the farmer's allowance exactly as it was.
-- A spreading in the current season that's more than the crop can use is refused, unless the request
-  says `over_allowance`.
-- A farm is only opened for its farmer or the staff, and nobody is staff on their own. What each role
-  may then do is only tested.
+- **Dividing and combining** change neither a farm's area nor its nitrogen, in all or for any one source
+  and season, and leave the other fields and the shed alone. Of each amount in a field's ledger, a part
+  gets its share by area, rounded down, and at most one odd gram for each part before it. A combined
+  field gets just what its fields had. A division is accepted exactly when its parts add up to the
+  field, and a combination when its fields exist, have the same crop and aren't too large together.
+- **A load of manure** releases what its table says, and never more than it contained.
+- **A planting** puts what its crop's table says on that field, in place of what any other crop of that
+  season left. It changes no other nitrogen, and never displaces a later season's crop.
+- **A field's later seasons** are shown with just what's recorded as due in each.
+- **A spreading** in the current season is refused exactly when it's more than the crop can use, unless
+  it says `over_allowance`. The only other refusals are for a missing field or too few bags. It all goes
+  on the field that's named, and no other field changes.
+- **The clerk's count** is the most whole bags that fit in the farmer's allowance. A collection is
+  refused exactly when it doesn't fit, and never leaves more in the shed than the crops can still use.
+- **Spreading collected bags** takes them out of the shed, and in the current season leaves the farmer's
+  allowance exactly as it was.
+- **Canceling a spreading** takes exactly its grams off the farm's fields, and its bags go back to the
+  shed. The grams are shared among just the fields that now have its land. If each of those holds its
+  share, it loses just that, and no other field changes. That they do hold their shares is only tested,
+  as is finding the divisions and combinations in the history. They may not on a farm where an earlier
+  version misplaced a gram (see NOTES.md).
+- **Canceling a collection** is accepted exactly when all of it is in the shed, and removes no other bags.
+- **A farm is opened** for its farmer and the staff, and nobody else, and nobody is staff on their own.
+  Others get the same refusal as for a farmer who doesn't exist. Only a clerk may issue bags, only an
+  agronomist may register land or make corrections, and a clerk may not record fieldwork. That each
+  route asks for the right permission is only tested.
 
-**Checked on every change:** a farm's nitrogen and area move by just what its new history entry says,
-no entry is edited, removed or canceled twice, and only the right people change roles, the catalog and
-the season.
+**Proved for every route,** and also checked on every change: only the admin gives roles, only an
+agronomist changes the catalog or the season, and no season is skipped or reopened. Only its farmer or
+the staff change a farm, each change adds to its history, and no entry is edited or removed.
 
-**Only tested:** planting, corrections, simultaneous requests, and surviving crashes and disk faults.
-The whole server is also compared with a plain model of a farm.
+**Checked on every change,** and not proved: a farm's nitrogen and area move by just what its new
+history entry says, no entry is canceled twice, and farms and the catalog stay within their limits.
+
+**Only tested:** that a cancel leaves each field as if the spreading had never been recorded, that no
+reply to another farmer depends on a farm, simultaneous requests, and surviving crashes and disk faults.
+The whole server is also compared, to the gram, with a plain model of a farm. That covers uneven
+divisions, work for an earlier season, changes to the catalog, corrected areas and every kind of cancel.
 
 A farm is saved as one row, so a change takes longer as the farm grows. With 500 fields and the longest
 tables, that's about 0.2 s after 40 seasons and 0.5 s after 80. By 160 it's refused as too large.
+A cancel also reads the farm's history from the first spreading of that season on, which takes about
+0.06 s for 100,000 spreadings.

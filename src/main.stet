@@ -1,12 +1,17 @@
 // A service that meters fertilizer and manure against each field's nitrogen allowance.
 //
 // What must never happen, and what stops it:
-// - Someone makes themselves a clerk or an agronomist. `State.rules` refuses that.
+// - Someone makes themselves a clerk or an agronomist. `State.rules` proves that no route does.
 // - Dividing or combining makes or loses a gram. `Farm.divide` and `Farm.combine` have claims
 //   against that.
 // - Manure releases more than it contained. `Manure.releases` has a claim against that.
 // - A farmer gets a bag beyond their allowance. `Farm.collect` has claims against that.
 // - A bag is counted twice. `Farm.spread_from_shed` has a claim against that.
+// - A field gets more than its crop can use, and nobody said so. `Farm.spread` and
+//   `Farm.spread_from_shed` have claims against that.
+// - What beans leave is lost or counted twice. `Farm.plant` has a claim against that.
+// - Work on one field changes another. Farm's methods have claims against that. For a cancel, they
+//   rest on tracing.stet's finding the right shares, which model.tests checks.
 // - Nitrogen or land appears or vanishes with no entry in the history. `State.rules` refuses that.
 // - A farmer sees another's farm, or is staff on their own. access.stet has claims against that.
 
