@@ -86,9 +86,9 @@ reach them with the right values, and send back what they return, is only tested
 - **A planting** puts what its crop's table says on that field, in place of what any other crop of that
   season left. It changes no other nitrogen, and never displaces a later season's crop.
 - **A field's later seasons** are shown with just what's recorded as due in each.
-- **A spreading** in the current season is refused exactly when it's more than the crop can use, unless
-  it says `over_allowance`. The only other refusals are for a missing field or too few bags. It all goes
-  on the field that's named, and no other field changes.
+- **A spreading** in the current season, on a field that exists and of no more bags than the shed has, is
+  refused exactly when it's more than the crop can use and doesn't say `over_allowance`. It all goes on
+  the field that's named, and no other field changes.
 - **The clerk's count** is the most whole bags that fit in the farmer's allowance. A collection is
   refused exactly when it doesn't fit, and never leaves more in the shed than the crops can still use.
 - **Spreading collected bags** takes them out of the shed, and in the current season leaves the farmer's
