@@ -8,6 +8,10 @@ fn refusal(user_id: Str, make_edit: fn(edit State)) -> Text {
   var before = State { season: 2027 }
   before.roles.put("agnes", :agronomist)
   before.roles.put("clem", :clerk)
+  refusal_in(before, user_id, make_edit)
+}
+
+fn refusal_in(before: State, user_id: Str, make_edit: fn(edit State)) -> Text {
   rank = if user_id == "admin" { admin_rank } else { 0 }
   var after = copy before, tx = saved_state.fake_tx(user_id, Moment.epoch(), rank)
   make_edit(edit after)
@@ -115,4 +119,19 @@ test "no entry is canceled twice" {
   state.history.put(("ann", "3"), cancellation("1"))
   expect state.history.has_conflict(("ann", "4"), cancellation("1"))
   expect not state.history.has_conflict(("ann", "4"), cancellation("2"))
+}
+
+test "a full history takes no more entries, even if they leave the farm as it is" {
+  set_time_limit(120s)
+  same = events.Amended { field: "hill", name: "Hill", area_m2: 100, was_area_m2: 100 }
+  entry =
+    Private("ann", Entry { at: Moment.epoch(), by: "agnes", season: 2027, event: :amended(same) })
+  var before = State {}
+  register(edit before, hill())
+  for i in 2..100_000 { before.history.put(("ann", "{i}"), entry) }
+  expect refusal_in(before, "ann", state => state.history.put(("ann", "last"), entry)) == ""
+
+  before.history.put(("ann", "last"), entry)
+  expect refusal_in(before, "ann", state => state.history.put(("ann", "extra"), entry))
+    .contains("100,000 entries")
 }
