@@ -150,18 +150,23 @@ pub State is saved_state.Stored {
     )
     tx.guard_rule("a farm's land is what its history adds up to", land_adds_up)
 
-    within_quota = farms.all_changes(before.farms, (farmer, _, new_farm) => {
-      new_farm is some(row)
-        and contents(row, private_rows.read_as(row.owner)).fields.size <= 500
-        and history.count_under(farmer) <= 100_000
-    })
-
     tx.guard_rule(
       "a farm has at most 500 fields and 100,000 entries",
-      within_quota,
+      Quota {}.allows(before, after),
       message: "A farm may have at most 500 fields, and 100,000 entries in its history.",
     )
   }
+}
+
+// The most that one farm may have.
+data Quota { fields: Int = 500, entries: Int = 100_000 }
+
+fn Quota.allows(self, before: State, after: State) -> Bool {
+  after.farms.all_changes(before.farms, (farmer, _, new_farm) => {
+    new_farm is some(row)
+      and contents(row, private_rows.read_as(row.owner)).fields.size <= @fields
+      and after.history.count_under(farmer) <= @entries
+  })
 }
 
 fn contents<T>(row: Private<T>, reader: private_rows.Reader) -> read T {

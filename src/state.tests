@@ -1,5 +1,6 @@
 // These tests break each rule in `State.rules` on purpose. The routes never do, so nothing else
 // would notice if a rule were weakened or removed.
+import ./events { Event }
 import ./field { Field, Plot }
 import ./ledger
 
@@ -121,11 +122,14 @@ test "no entry is canceled twice" {
   expect not state.history.has_conflict(("ann", "4"), cancellation("2"))
 }
 
+fn entry_of(farmer: Str, event: Event) -> Private<Entry> {
+  Private(farmer, Entry { at: Moment.epoch(), by: "agnes", season: 2027, event })
+}
+
 test "a full history takes no more entries, even if they leave the farm as it is" {
   set_time_limit(120s)
   same = events.Amended { field: "hill", name: "Hill", area_m2: 100, was_area_m2: 100 }
-  entry =
-    Private("ann", Entry { at: Moment.epoch(), by: "agnes", season: 2027, event: :amended(same) })
+  entry = entry_of("ann", :amended(same))
   var before = State {}
   register(edit before, hill())
   for i in 2..100_000 { before.history.put(("ann", "{i}"), entry) }
@@ -134,4 +138,25 @@ test "a full history takes no more entries, even if they leave the farm as it is
   before.history.put(("ann", "last"), entry)
   expect refusal_in(before, "ann", state => state.history.put(("ann", "extra"), entry))
     .contains("100,000 entries")
+}
+
+type Few = Int where 0 <= it <= 3
+
+test "an entry of any kind is allowed exactly when its own farm's history has room" (
+  event: Event,
+  hers: Few,
+  his: Few,
+  changes_farm: Bool,
+) {
+  var before = State {}
+  for i in 0..hers { before.history.put(("ann", "{i}"), entry_of("ann", event)) }
+  for i in 0..his { before.history.put(("bo", "{i}"), entry_of("bo", event)) }
+
+  var after = copy before
+  after.history.put(("ann", "new"), entry_of("ann", event))
+  if changes_farm {
+    after.farms.put("ann", Private("ann", Frozen.of(Farm.new())))
+  }
+
+  expect Quota { entries: 2 }.allows(before, after) == (hers < 2)
 }
