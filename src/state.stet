@@ -162,11 +162,16 @@ pub State is saved_state.Stored {
 data Quota { fields: Int = 500, entries: Int = 100_000 }
 
 fn Quota.allows(self, before: State, after: State) -> Bool {
-  after.farms.all_changes(before.farms, (farmer, _, new_farm) => {
-    new_farm is some(row)
-      and contents(row, private_rows.read_as(row.owner)).fields.size <= @fields
-      and after.history.count_under(farmer) <= @entries
+  fields_fit = after.farms.all_changes(before.farms, (_, _, new_farm) => {
+    new_farm is some(row) and contents(row, private_rows.read_as(row.owner)).fields.size <= @fields
   })
+
+  // An entry needn't change its farm, so this goes by the history's own rows.
+  entries_fit = after.history.all_changes(before.history, ((farmer, _), _, _) => {
+    after.history.count_under(farmer) <= @entries
+  })
+
+  fields_fit and entries_fit
 }
 
 fn contents<T>(row: Private<T>, reader: private_rows.Reader) -> read T {
