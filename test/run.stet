@@ -1,57 +1,12 @@
 // Takes the built server through the largest farm: 500 fields, each with 40 seasons of manure and
-// beans under the longest tables. It runs in an empty folder, with the program's path in PROGRAM
-// and its address in URL.
+// beans under the longest tables.
 import exec
 import json
-import settings
 import unix
 import web
+import ./service { plot, send, sign_in, start }
 
 const area = 1_000_000_000
-
-// Starts the server, and waits until it says that it's ready.
-fn start() -> exec.Child {
-  program = settings.program("PROGRAM") else panic("PROGRAM isn't set")
-  options = exec.Start {
-    output: :pipe,
-    error: :inherit,
-    overrides: exec.any_environment(),
-    settings: [
-      exec.EnvVar { name: "ADMIN_NAME", value: "admin" },
-      exec.EnvVar { name: "ADMIN_PASSWORD", value: "a long password" },
-    ],
-  }
-
-  :started(server) = exec.start(program, options) else panic("the server didn't start")
-  if Exec.stream(server, :output)?.next() is none { panic("the server didn't start") }
-  server
-}
-
-// Fails unless the reply is a success.
-fn send(caller: web.Client, method: Str, path: Url, body: Str = "") -> json.Doc {
-  began = Clock.monotonic()
-  request = web.Request {
-    method,
-    body: if body == "" { :empty } else { :bytes("application/json", body) },
-  }
-
-  reply = caller.request(path, request)
-  took = Clock.monotonic() - began
-  if took > 50ms { Console.print("{method} {Str(path)} took {took}") }
-  json.parse(reply.body)
-}
-
-fn sign_in(path: Url, name: Str) -> web.Client {
-  url = settings.url("URL") else panic("URL isn't set")
-  guest = web.Client { site: web.site(url) }
-  login = json.object().put("name", name).put("password", "a long password").finish()
-  token = send(guest, "POST", path, login).at("token").text()
-  web.Client { site: web.site(url), auth: web.bearer_from_secret(token, url) }
-}
-
-fn plot(area_m2: Int) -> Text {
-  json.object().put("name", "x".repeat(120)).put("area_m2", area_m2).finish()
-}
 
 // Divides a field evenly, and returns the parts' ids.
 fn divide(ann: web.Client, id: Str, area_m2: Int, count: Size) -> List<Text> {
