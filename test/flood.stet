@@ -1,4 +1,5 @@
-// A farmer divides a field and combines it again, over and over.
+// On a small server, farmers divide a field and combine it again until they're refused. That
+// mustn't stop a correction, their own work or anyone else's.
 import exec
 import json
 import web
@@ -26,8 +27,25 @@ fn recut(farmer: web.Client, name: Str, id: Str, count: Size) -> Text? {
     .text()
 }
 
+fn flood(agnes: web.Client, name: Str, count: Size) {
+  farmer = sign_in("/join", name)
+  var id = send(agnes, "POST", "/farmers/{name}/fields", plot(area)).at("event").at("field").text()
+
+  // A cancel does the most work when another load was divided along with its own.
+  load = `{"product":"slow","kg":1000,"over_allowance":true}`
+  _ = send(farmer, "POST", "/farmers/{name}/fields/{id}/manure", load)
+  mistake = send(farmer, "POST", "/farmers/{name}/fields/{id}/manure", load).at("id").text()
+  loop { id = recut(farmer, name, id, count) else break }
+
+  _ = send(agnes, "POST", "/farmers/{name}/history/{mistake}/cancel")
+  _ = send(farmer, "POST", "/farmers/{name}/fields/{id}/manure", load)
+  if send(farmer, "GET", "/farmers/{name}/fields/{id}").at("recorded_g").int() != 20_000 {
+    panic("the nitrogen is wrong")
+  }
+}
+
 fn main() {
-  server = start()
+  server = start(memory: "256M")
   agnes = sign_in("/join", "agnes")
   _ = send(sign_in("/login", "admin"), "PUT", "/members/agnes/role", `{"role":"agronomist"}`)
   _ = send(agnes, "PUT", "/season", `{"season":1}`)
@@ -38,12 +56,6 @@ fn main() {
     "\{\"nitrogen_percent\":1,\"release_percent\":[5{",5".repeat(19)}]}",
   )
 
-  ann = sign_in("/join", "ann")
-  var id = send(agnes, "POST", "/farmers/ann/fields", plot(area)).at("event").at("field").text()
-  load = `{"product":"slow","kg":1000,"over_allowance":true}`
-  mistake = send(ann, "POST", "/farmers/ann/fields/{id}/manure", load).at("id").text()
-  for _ in 0..4_000 { id = recut(ann, "ann", id, 100) else break }
-
-  _ = send(agnes, "POST", "/farmers/ann/history/{mistake}/cancel")
+  for count in [100, 10, 2] { flood(agnes, "farmer{count}", count) }
   _ = exec.stop(server, :kill, 0s)
 }
