@@ -50,5 +50,6 @@
   never been recorded, and the depot's bags go back to the shed. A collection can be canceled only while
   all of it is in the shed.
 - Another farmer's farm gets 404, as if it didn't exist.
-- A farm has at most 500 fields and 100,000 entries. A division or a combination takes 2 to 100 fields,
-  a table lists up to 20 seasons, and the catalog has up to 1,000 each of crops, fertilizers and manures.
+- A farm has at most 500 fields and 100,000 entries, and all of its divisions together make at most
+  10,000 parts. A division or a combination takes 2 to 100 fields, a table lists up to 20 seasons, and
+  the catalog has up to 1,000 each of crops, fertilizers and manures.

@@ -13,6 +13,8 @@
 // - Work on one field changes another. Farm's methods have claims against that. For a cancel, they
 //   rest on tracing.stet's finding the right shares, which model.tests checks.
 // - Nitrogen or land appears or vanishes with no entry in the history. `State.rules` refuses that.
+// - One farmer's history fills the server, or is too long for a cancel to follow. The `Quota` in
+//   `State.rules` refuses that.
 // - A farmer sees another's farm, or is staff on their own. access.stet has claims against that.
 
 import cores

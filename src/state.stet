@@ -19,6 +19,7 @@ pub const admin_rank = 1
 pub data HistoryIndexes {
   cancels: store.Index<Text>,            // by the id of the entry that's canceled
   spreadings: store.Index<(Text, Int)>,  // by farmer id and season
+  parts: store.Index<Text>,              // by farmer id, with the number of parts in each division
 }
 
 pub HistoryIndexes is store.Indexes<(Text, Text), Private<Entry>> {
@@ -28,6 +29,7 @@ pub HistoryIndexes is store.Indexes<(Text, Text), Private<Entry>> {
     // No entry can be canceled twice.
     if entry.event is :canceled(it) { @cancels.add_unique(it.entry) }
     if entry.event is :spread(_) | :spread_from_shed(_) { @spreadings.add((key.0, entry.season)) }
+    if entry.event is :divided(it) { @parts.add_amount(key.0, it.parts.size) }
   }
 }
 
@@ -151,15 +153,16 @@ pub State is saved_state.Stored {
     tx.guard_rule("a farm's land is what its history adds up to", land_adds_up)
 
     tx.guard_rule(
-      "a farm has at most 500 fields and 100,000 entries",
+      "a farm stays within its quota",
       Quota {}.allows(before, after),
-      message: "A farm may have at most 500 fields, and 100,000 entries in its history.",
+      message: "A farm may have 500 fields, 100,000 entries and 10,000 parts in all its divisions.",
     )
   }
 }
 
-// The most that one farm may have.
-data Quota { fields: Int = 500, entries: Int = 100_000 }
+// The most that one farm may have. `parts` counts those of every division in its history, since
+// each takes memory for good, and a cancel may have to follow them all.
+data Quota { fields: Int = 500, entries: Int = 100_000, parts: Int = 10_000 }
 
 fn Quota.allows(self, before: State, after: State) -> Bool {
   fields_fit = after.farms.all_changes(before.farms, (_, _, new_farm) => {
@@ -171,7 +174,13 @@ fn Quota.allows(self, before: State, after: State) -> Bool {
     after.history.count_under(farmer) <= @entries
   })
 
-  fields_fit and entries_fit
+  // A farm that was saved with more parts can still do everything but divide.
+  parts_fit = after.history.all_changes(before.history, ((farmer, _), _, _) => {
+    had = before.history.sum_by(it => it.parts, farmer)
+    after.history.sum_by(it => it.parts, farmer) <= max(had, @parts)
+  })
+
+  fields_fit and entries_fit and parts_fit
 }
 
 fn contents<T>(row: Private<T>, reader: private_rows.Reader) -> read T {

@@ -160,3 +160,23 @@ test "an entry of any kind is allowed exactly when its own farm's history has ro
 
   expect Quota { entries: 2 }.allows(before, after) == (hers < 2)
 }
+
+fn division(farmer: Str, count: Size) -> Private<Entry> {
+  parts = List.filled(count, Plot { field: "part", name: "Part", area_m2: 1 })
+  entry_of(farmer, :divided(events.Divided { field: "hill", parts }))
+}
+
+test "a farm's own earlier divisions limit its next one, and nothing else" (hers: Few, his: Few) {
+  var before = State {}
+  for id in ["1", "2"] {
+    before.history.put(("ann", id), division("ann", hers))
+    before.history.put(("bo", id), division("bo", his))
+  }
+
+  count = each(2, 3)
+  var divided = copy before, registered = copy before
+  divided.history.put(("ann", "3"), division("ann", count))
+  registered.history.put(("ann", "3"), registration())
+  expect Quota { parts: 4 }.allows(before, divided) == (2 * hers + count <= 4)
+  expect Quota { parts: 4 }.allows(before, registered)
+}

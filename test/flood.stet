@@ -35,7 +35,15 @@ fn flood(agnes: web.Client, name: Str, count: Size) {
   load = `{"product":"slow","kg":1000,"over_allowance":true}`
   _ = send(farmer, "POST", "/farmers/{name}/fields/{id}/manure", load)
   mistake = send(farmer, "POST", "/farmers/{name}/fields/{id}/manure", load).at("id").text()
-  loop { id = recut(farmer, name, id, count) else break }
+
+  var parts = 0
+  loop {
+    id = recut(farmer, name, id, count) else break
+    parts += count
+  }
+
+  // That's enough to lay out the largest farm afresh 20 times.
+  if parts != 10_000 { panic("the farmer was refused after {parts} parts") }
 
   _ = send(agnes, "POST", "/farmers/{name}/history/{mistake}/cancel")
   _ = send(farmer, "POST", "/farmers/{name}/fields/{id}/manure", load)
