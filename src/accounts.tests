@@ -23,3 +23,14 @@ test "a new password replaces the old one, and survives a crash" {
     expect anonymous().post("/login", "name=ann&password=another+password", :form).status() == 200
   })
 }
+
+test "nobody joins under an email address, since the staff couldn't find them" {
+  with_server(() => {
+    reply = anonymous().post("/join", `{"name":"bo@example.com","password":"a long password"}`)
+    expect reply.status() == 400 and reply.text_at("error") == "bad_name"
+    expect anonymous()
+        .post("/login", `{"name":"bo@example.com","password":"a long password"}`)
+        .status()
+      == 401
+  })
+}
