@@ -1,3 +1,4 @@
+import json
 import server/scenarios { anonymous, kill, start }
 import ./coop { sign_up, with_server }
 
@@ -32,5 +33,26 @@ test "nobody joins under an email address, since the staff couldn't find them" {
         .post("/login", `{"name":"bo@example.com","password":"a long password"}`)
         .status()
       == 401
+  })
+}
+
+test "whoever can join can be served, whatever is in their name" {
+  set_time_limit(120s)
+  marks = " !\"#$%&'()*+,-./:;<=>?@[\\]^_`\{|}~éÉßİ＠".char_list()
+  coop.with_people(people => {
+    for mark in marks {
+      for name in ["{mark}", "{mark}bo", "bo{mark}", "bo{mark}hill.org"] {
+        login = json.object().put("name", name).put("password", "a long password").finish()
+        joined = anonymous().post("/join", login)
+        if joined.status() != 200 {
+          expect coop.refusal(joined) is "400 bad_name" | "409 taken"
+          expect mark is '/' | '@' or not name.ends_with("hill.org")
+          continue
+        }
+
+        path = "/farmers/{name.percent_encode()}/allowance"
+        expect (name, people.clem.get(path).status()) == (name, 200)
+      }
+    }
   })
 }
