@@ -31,6 +31,8 @@
 ## Other rules
 - Anyone may join, but has no allowance until an agronomist registers a field for them. Accounts and
   catalog entries are never removed.
+- Nobody can join under an email address, which is any name with an @ after its first character. An
+  older account with such a name can't be given a field or a role, so its owner has to join again.
 - The whole cooperative is in one season. The first may have any number, and each later one is the
   next. Opening one can't be undone.
 - A field has one crop a season. With none it needs nothing, so record the crop before spreading.

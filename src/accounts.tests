@@ -38,14 +38,14 @@ test "nobody joins under an email address, since the staff couldn't find them" {
 
 test "whoever can join can be served, whatever is in their name" {
   set_time_limit(120s)
-  marks = " !\"#$%&'()*+,-./:;<=>?@[\\]^_`\{|}~éÉßİ＠".char_list()
+  marks = " !\"#$%&'()*+,-./:;<=>?@[\\]^_`\{|}~éÖßİ＠".char_list()
   coop.with_people(people => {
     for mark in marks {
       for name in ["{mark}", "{mark}bo", "bo{mark}", "bo{mark}hill.org"] {
         login = json.object().put("name", name).put("password", "a long password").finish()
         joined = anonymous().post("/join", login)
         if joined.status() != 200 {
-          expect coop.refusal(joined) is "400 bad_name" | "409 taken"
+          expect coop.refusal(joined) == "400 bad_name"
           expect mark is '/' | '@' or not name.ends_with("hill.org")
           continue
         }
