@@ -6,7 +6,7 @@ import ./catalog { Fertilizer }
 import ./field { Field, Needs, Planting, Plot }
 import ./ledger { Batch, Ledger, Release, grams_in, grams_in_all }
 import ./rounding { share_of }
-import ./shed { Draw, Lot, Shed, grams_drawn, usable_weight, weight_from }
+import ./shed { Draw, Lot, Shed, grams_drawn, is_drawn, usable_weight, weight_from }
 import ./units { Bags, Grams, Name, Season, SquareMeters }
 
 pub type Farm {
@@ -230,6 +230,8 @@ pub fn Farm.spread_from_shed(
     @shed.all_grams() == (old self).shed.all_grams() - result.sum(lot => lot.nitrogen_g)
   }
 
+  claim if succeeds { is_drawn((old @shed).lots, @shed.lots, wanted, result) }
+
   // **It's refused exactly when it's more than the crop can use,** or than the shed has, or there's
   // no such field.
   spec dose = grams_drawn((old @shed).lots, wanted)
@@ -248,6 +250,7 @@ pub fn Farm.spread_from_shed(
   }
 
   claim differs_only_at(Farm { ..old self, shed: @shed }, self, id)
+  claim differs_only_in_ledgers(Farm { ..old self, shed: @shed }, self)
 
   var target = copy @field(id), rest = copy @shed
   lots = rest.draw(wanted)

@@ -57,10 +57,21 @@ pub spec fn weight_from(lots: [Lot], collection: Str) -> Int {
   lots.sum(lot => if lot.collection == collection { lot.weight_g } else { 0 })
 }
 
+// `drawn` is the product and the weight that were wanted, and the shed has lost just that, whether
+// it's counted by collection or by what a later draw could use.
+pub spec fn is_drawn(before: [Lot], after: [Lot], wanted: Draw, drawn: [Lot]) -> Bool {
+  drawn.sum(lot => lot.weight_g) == usable_weight(drawn, wanted) == wanted.weight_g
+    and (every id: Text {
+      weight_from(drawn, id) + weight_from(after, id) == weight_from(before, id)
+    })
+    and every later: Draw {
+      usable_weight(drawn, later) + usable_weight(after, later) == usable_weight(before, later)
+    }
+}
+
 // Takes fertilizer from the oldest lots first, and returns the pieces that it took.
 pub fn Shed.draw(edit self, wanted: Draw) -> List<Lot> {
   claim fails == (usable_weight(old @lots, wanted) < wanted.weight_g)
-  claim if succeeds { result.sum(lot => lot.weight_g) == wanted.weight_g }
   claim if succeeds {
     result.sum(lot => lot.nitrogen_g) + @all_grams() == (old self).all_grams()
   }
@@ -70,11 +81,7 @@ pub fn Shed.draw(edit self, wanted: Draw) -> List<Lot> {
   }
 
   // What's drawn leaves the shed, so no bag can be spread twice.
-  claim if succeeds {
-    every id: Text {
-      weight_from(result, id) + weight_from(@lots, id) == weight_from(old @lots, id)
-    }
-  }
+  claim if succeeds { is_drawn(old @lots, @lots, wanted, result) }
 
   var drawn = List<Lot>(), kept = List<Lot>(), missing: Grams = wanted.weight_g
   for at, lot in @lots {
@@ -85,6 +92,11 @@ pub fn Shed.draw(edit self, wanted: Draw) -> List<Lot> {
     invariant drawn.sum(it => it.nitrogen_g) == grams_drawn(@lots[..at], wanted)
     invariant every id: Text {
       weight_from(drawn, id) + weight_from(kept, id) == weight_from(@lots[..at], id)
+    }
+
+    invariant usable_weight(drawn, wanted) + missing == wanted.weight_g
+    invariant every later: Draw {
+      usable_weight(drawn, later) + usable_weight(kept, later) == usable_weight(@lots[..at], later)
     }
 
     if missing == 0 or not wanted.can_use(lot) {
