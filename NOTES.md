@@ -1,6 +1,24 @@
 # Notes
 
 ## Open questions
+- **Should a combined field remember which land had the nitrogen?** It doesn't, so dividing it again
+  shares that evenly. A farmer who combines 1 ha of last season's beans with 9 ha of fallow, divides them
+  and plants the 1 ha, has moved nine tenths of the beans' nitrogen to the fallow, and may get more bags.
+  And a crop that's recorded late for a combined field replaces that season's beans on all of it. We
+  could keep each old field's ledger, or have an agronomist approve each combination.
+- **Should bags in the shed stop a farmer from spreading manure or bought fertilizer?** They don't, as
+  they belong to no field. A farmer can collect every bag and then meet the crop's need with manure. They
+  show as overdrawn, and get no more. Such a spreading could need `over_allowance` instead.
+- **Should manure be refused for what it will release later?** Only this season's release is compared
+  with the crop's need, since later crops aren't known. So one whose table starts with 0 is never refused.
+- **What if last season's bags were spread, and never recorded?** This season's spreading takes those
+  first, and the late record is then refused. An agronomist has to cancel this season's spreading, and
+  record the two in order. The service could swap the bags itself, but they may differ in strength.
+- **Should the staff be able to change a farm whose history is full?** They can't, so it gets no more
+  bags or corrections. A faulty client, or someone with the farmer's password, can fill one in a minute.
+  We could keep some room for the staff, or limit a farmer's entries each day.
+- **May the admin also be a clerk or an agronomist?** Yes, by giving themselves the role. They could
+  appoint a second account of their own anyway, so the admin has to be trusted.
 - **Are bags issued to a farmer or to a field?** To a farmer, for all of their fields together, so
   that several small fields can share a bag.
 - **Is a spreading refused if it's more than the crop can use?** Yes, unless the request says that
@@ -25,7 +43,7 @@
 4. Bags in my shed count against my allowance, and aren't counted again when I spread them.
 5. Nitrogen never appears on my farm or leaves it without an entry in my history, and no entry is
    ever rewritten.
-6. No other farmer sees or changes my farm, and nobody acts as staff on their own.
+6. No other farmer sees or changes my farm, and nobody acts as staff on their own farm.
 7. Planting, spreading, dividing, combining and canceling never change land that had no part in them.
 
 ## Other rules
@@ -40,17 +58,19 @@
 - Only an agronomist can record work for an earlier season. That's never refused as over the
   allowance, but it can only use bags that had been collected by then.
 - A change to a crop's need applies at once. A change to a strength, a bag size, a release table or a
-  field's area never alters nitrogen that's already recorded.
+  field's area never alters nitrogen that's already recorded. So after correcting the area of a field of
+  beans, record the crop again.
 - Bags are spread oldest first, and no more can be spread than was collected. Unspread bags count in
   every season until they're spread.
 - Fertilizer's nitrogen is rounded up to a gram. Manure's, a crop's need and its residue are rounded down.
+  When part of a collection is spread, its share is rounded down, and the odd gram stays in the shed.
 - A division's parts have to add up to the field's area. Each keeps the crop and gets nitrogen by area,
   with the odd grams going to the later parts.
 - Fields can be combined only if they have the same crop this season, or all have none.
 - Dividing and combining make fields with new ids, and the old ids get 404.
 - A canceled spreading comes off whichever fields now have that land, which leaves each as if it had
-  never been recorded, and the depot's bags go back to the shed. A collection can be canceled only while
-  all of it is in the shed.
+  never been recorded, and the depot's bags go back to the shed, where they're listed as lots of their
+  own. A collection can be canceled only while all of it is in the shed.
 - Another farmer's farm gets 404, as if it didn't exist.
 - A farm has at most 500 fields and 100,000 entries, and all of its divisions together make at most
   10,000 parts. A division or a combination takes 2 to 100 fields, a table lists up to 20 seasons, and

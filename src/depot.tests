@@ -119,3 +119,22 @@ test "only last season's bags can be recorded as spread last season" {
     expect people.allowance().int_at("remaining_g") == 97_000
   })
 }
+
+// NOTES.md asks whether this should be easier.
+test "last season's bag is freed for a late record by canceling the spreading that took it" {
+  with_people(people => {
+    id = people.plant(10_000, "maize")
+    expect people.collect("urea", 1).status() == 201
+    people.next_season()
+    expect people.ann.post(path(id, "plantings"), `{"crop":"maize"}`).status() == 201
+    expect people.collect("urea", 1).status() == 201
+    spread = people.ann.post(path(id, "depot-fertilizer"), load("urea", 50))
+
+    late = `{"product":"urea","kg":50,"season":2027}`
+    expect refusal(people.agnes.post(path(id, "depot-fertilizer"), late)) == "409 not_collected"
+    expect coop.cancel(people.agnes, spread).status() == 201
+    expect people.agnes.post(path(id, "depot-fertilizer"), late).status() == 201
+    expect people.agnes.post(path(id, "depot-fertilizer"), load("urea", 50)).status() == 201
+    expect people.allowance().int_at("remaining_g") == 97_000
+  })
+}
