@@ -45,7 +45,7 @@ call "$clem" GET /farmers/ann/allowance    # 1 bag, as it was before she spread 
 
 | Route | Who | Body |
 |-|-|-|
-| `POST /join`, `/login` | anyone | `name`, `password`. The reply has a bearer `token` |
+| `POST /join`, `/login` | anyone | `name` (not an email address), `password`. The reply has a bearer `token` |
 | `POST /logout`, `/password` | any member | for the second, `password` and `new_password` |
 | `PUT /members/:name/role` | admin | `role`: `farmer`, `clerk` or `agronomist` |
 | `GET /catalog` | any member | |
@@ -82,6 +82,7 @@ reach them with the right values, and send back what they return, is only tested
   gets its share by area, rounded down, and at most one odd gram for each part before it. A combined
   field gets just what its fields had. A division is accepted exactly when its parts add up to the
   field, and a combination when its fields exist, have the same crop and aren't too large together.
+  They can still change the farmer's allowance, by evening the nitrogen out (see NOTES.md).
 - **A load of manure** releases what its table says, and never more than it contained.
 - **A planting** puts what its crop's table says on that field, in place of what any other crop of that
   season left. It changes no other nitrogen, and never displaces a later season's crop.
@@ -91,18 +92,19 @@ reach them with the right values, and send back what they return, is only tested
   the field that's named, and no other field changes.
 - **The clerk's count** is the most whole bags that fit in the farmer's allowance. A collection is
   refused exactly when it doesn't fit, and never leaves more in the shed than the crops can still use.
-- **Spreading collected bags** takes them out of the shed, and in the current season leaves the farmer's
-  allowance exactly as it was.
+- **Spreading collected bags** takes just that weight of that product out of the shed, and in the current
+  season leaves the farmer's allowance exactly as it was.
 - **Canceling a spreading** takes exactly its grams off the farm's fields, and its bags go back to the
   shed. The grams are shared among just the fields that now have its land. If each of those holds its
   share, it loses just that, and no other field changes. That they do hold their shares is only tested,
-  as is finding the divisions and combinations in the history. They may not on a farm where an earlier
-  version misplaced a gram (see NOTES.md).
+  as are reading the spreading, the divisions and the combinations from the history, and the route's
+  taking each of these steps. A field may lack its share if an earlier version misplaced a gram (see
+  NOTES.md).
 - **Canceling a collection** is accepted exactly when all of it is in the shed, and removes no other bags.
-- **A farm is opened** for its farmer and the staff, and nobody else, and nobody is staff on their own.
-  Others get the same refusal as for a farmer who doesn't exist. Only a clerk may issue bags, only an
-  agronomist may register land or make corrections, and a clerk may not record fieldwork. That each
-  route asks for the right permission is only tested.
+- **A farm is opened** for its farmer and the staff, and nobody else, and nobody is staff on their own
+  farm. Others get the same refusal as for a farmer who doesn't exist. Only a clerk may issue bags or
+  take them back, only an agronomist may register land or correct fieldwork, and a clerk may not record
+  fieldwork. That each route asks for the right permission is only tested.
 
 **Proved for every route,** and also checked on every change: only the admin gives roles, only an
 agronomist changes the catalog or the season, and no season is skipped or reopened. Only its farmer or
@@ -112,11 +114,12 @@ the staff change a farm, each change adds to its history, and no entry is edited
 history entry says, no entry is canceled twice, and farms and the catalog stay within their limits.
 
 **Only tested:** that a cancel leaves each field as if the spreading had never been recorded, that no
-reply to another farmer depends on a farm, simultaneous requests, and surviving crashes and disk faults.
+reply to another farmer depends on a farm, that the staff can find whoever joins, that endless divisions
+neither fill the server nor stop a cancel, simultaneous requests, and surviving crashes and disk faults.
 The whole server is also compared, to the gram, with a plain model of a farm. That covers uneven
 divisions, work for an earlier season, changes to the catalog, corrected areas and every kind of cancel.
 
 A farm is saved as one row, so a change takes longer as the farm grows. With 500 fields and the longest
-tables, that's about 0.2 s after 40 seasons and 0.5 s after 80. By 160 it's refused as too large.
+tables, that's about 0.2 s after 40 seasons and 0.5 s after 80. By 100 it's refused as too large.
 A cancel also reads the farm's history from the first spreading of that season on, which takes about
-0.06 s for 100,000 spreadings.
+0.2 s for a full history with as many divisions as are allowed.

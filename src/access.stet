@@ -53,7 +53,7 @@ pub fn writer_for(state: State, tx: Tx, farmer: Member?) -> Viewer {
   Viewer { reader: private_rows.read_as(farmer_id), role }
 }
 
-// **A farm is only for its farmer and the staff, and nobody is staff on their own.**
+// **A farm is only for its farmer and the staff, and nobody is staff on their own farm.**
 spec fn is_rightful(state: State, user_id: Str, viewer: Viewer) -> Bool {
   if viewer.reader.owner == user_id {
     viewer.role is :farmer

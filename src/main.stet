@@ -1,7 +1,7 @@
 // A service that meters fertilizer and manure against each field's nitrogen allowance.
 //
 // What must never happen, and what stops it:
-// - Someone makes themselves a clerk or an agronomist. `State.rules` proves that no route does.
+// - Anyone but the admin gives out a role. `State.rules` proves that no route lets them.
 // - Dividing or combining makes or loses a gram. `Farm.divide` and `Farm.combine` have claims
 //   against that.
 // - Manure releases more than it contained. `Manure.releases` has a claim against that.
@@ -15,7 +15,8 @@
 // - Nitrogen or land appears or vanishes with no entry in the history. `State.rules` refuses that.
 // - One farmer's history fills the server, or is too long for a cancel to follow. The `Quota` in
 //   `State.rules` refuses that.
-// - A farmer sees another's farm, or is staff on their own. access.stet has claims against that.
+// - A farmer sees another's farm, or is staff on their own farm. access.stet has claims against
+//   that.
 
 import cores
 import settings
