@@ -75,7 +75,8 @@ whole grams. An error is `{"error": code, "message": …}`.
 ## What's proved
 
 These are about the functions that work out each answer, on calls that don't panic. That the routes
-reach them with the right values, and send back what they return, is only tested.
+reach them with the right values, and send back what they return, is only tested. A change that they
+accept is still refused if it would take the farm past its limits, which NOTES.md lists.
 
 - **Dividing and combining** change neither a farm's area nor its nitrogen, in all or for any one source
   and season, and leave the other fields and the shed alone. Of each amount in a field's ledger, a part
