@@ -1,36 +1,9 @@
 # Notes
 
 ## Open questions
-- **Should a combined field remember which land had the nitrogen?** It doesn't, so dividing it again
-  shares that evenly. A farmer who combines 1 ha of last season's beans with 9 ha of fallow, divides them
-  and plants the 1 ha, has moved nine tenths of the beans' nitrogen to the fallow, and may get more bags.
-  And a crop that's recorded late for a combined field replaces that season's beans on all of it. We
-  could keep each old field's ledger, or have an agronomist approve each combination.
-- **Should bags in the shed stop a farmer from spreading manure or bought fertilizer?** They don't, as
-  they belong to no field. A farmer can collect every bag and then meet the crop's need with manure. They
-  show as overdrawn, and get no more. Such a spreading could need `over_allowance` instead.
-- **Should manure be refused for what it will release later?** Only this season's release is compared
-  with the crop's need, since later crops aren't known. So one whose table starts with 0 is never refused.
-- **What if last season's bags were spread, and never recorded?** This season's spreading takes those
-  first, and the late record is then refused. An agronomist has to cancel this season's spreading, and
-  record the two in order. The service could swap the bags itself, but they may differ in strength.
 - **Should the staff be able to change a farm whose history is full?** They can't, so it gets no more
   bags or corrections. A faulty client, or someone with the farmer's password, can fill one in a minute.
   We could keep some room for the staff, or limit a farmer's entries each day.
-- **May the admin also be a clerk or an agronomist?** Yes, by giving themselves the role. They could
-  appoint a second account of their own anyway, so the admin has to be trusted.
-- **Are bags issued to a farmer or to a field?** To a farmer, for all of their fields together, so
-  that several small fields can share a bag.
-- **Is a spreading refused if it's more than the crop can use?** Yes, unless the request says that
-  it's over the allowance. It's then recorded, since nitrogen that's on the land has to be counted.
-- **Does too much on one field count against the farmer's others?** Too much fertilizer does, or a
-  farmer could empty the shed on one field and collect again. Too much manure doesn't.
-- **Does unused nitrogen carry over?** Only as the tables for manure and beans say. Fertilizer counts
-  in the season that it's spread in, and an unused allowance ends with its season.
-- **Can land pass to another farmer, or leave the cooperative?** Not yet. The spec doesn't say who
-  would answer for the fertilizer that's already on it.
-- **How does someone get back in after forgetting their password?** They can't, as the service sends no
-  mail. An agronomist can still record their work, and a clerk can still serve them.
 - **Should grams that an earlier version's cancels left on the wrong field be moved back?** They aren't,
   and the farm's total is right. If a later cancel finds one missing, it takes it from the rest of that
   land, or else from another of the farmer's fields. That's the one exception to rule 7.
@@ -45,12 +18,18 @@
    ever rewritten.
 6. No other farmer sees or changes my farm, and nobody acts as staff on their own farm.
 7. Planting, spreading, dividing, combining and canceling never change land that had no part in them.
+8. Only I and the admin can change my password.
 
 ## Other rules
 - Anyone may join, but has no allowance until an agronomist registers a field for them. Accounts and
   catalog entries are never removed.
 - Nobody can join under an email address, which is any name with an @ after its first character. An
   older account with such a name can't be given a field or a role, so its owner has to join again.
+- The admin is trusted. They may make themselves a clerk or an agronomist, and can log in as anyone
+  whose password they've reset.
+- A reset ends the member's old password and all of their tokens at once. Their role, farm and history
+  stay. The admin can't reset their own password, and changes it as any member does.
+- Land can't pass to another farmer, or leave the cooperative. That will have a ticket of its own.
 - The whole cooperative is in one season. The first may have any number, and each later one is the
   next. Opening one can't be undone.
 - A field has one crop a season. With none it needs nothing, so record the crop before spreading.
@@ -60,13 +39,26 @@
 - A change to a crop's need applies at once. A change to a strength, a bag size, a release table or a
   field's area never alters nitrogen that's already recorded. So after correcting the area of a field of
   beans, record the crop again.
+- A spreading that's more than the crop can use is refused, unless the request says that it's over the
+  allowance. It's then recorded, since nitrogen that's on the land has to be counted.
+- Manure is judged by this season's release alone, so one whose table starts with 0 is never refused.
+- Too much fertilizer on one field counts against the farmer's others. Too much manure doesn't.
+- Nitrogen carries over only as the tables for manure and beans say. Fertilizer counts in the season
+  that it's spread in, and an unused allowance ends with its season.
+- Bags are issued to a farmer, for all of their fields together.
+- Bags in the shed don't stop a farmer from spreading manure or bought fertilizer. One who collects
+  every bag and then meets the need with manure shows as overdrawn, and gets no more.
 - Bags are spread oldest first, and no more can be spread than was collected. Unspread bags count in
   every season until they're spread.
+- A late record of last season's bags is refused if this season's spreading has taken them. An
+  agronomist puts that right by canceling this season's spreading, and recording the two in order.
 - Fertilizer's nitrogen is rounded up to a gram. Manure's, a crop's need and its residue are rounded down.
   When part of a collection is spread, its share is rounded down, and the odd gram stays in the shed.
 - A division's parts have to add up to the field's area. Each keeps the crop and gets nitrogen by area,
   with the odd grams going to the later parts.
 - Fields can be combined only if they have the same crop this season, or all have none.
+- A combined field's nitrogen is even across it, so dividing it again shares that by area, whichever
+  land had it before. That can change the farmer's allowance.
 - Dividing and combining make fields with new ids, and the old ids get 404.
 - A canceled spreading comes off whichever fields now have that land, which leaves each as if it had
   never been recorded, and the depot's bags go back to the shed, where they're listed as lots of their
