@@ -1,5 +1,5 @@
 import server/scenarios
-import ./coop { load, path, refusal, with_people }
+import ./coop { People, load, path, refusal, with_people }
 
 with scenarios
 
@@ -54,6 +54,47 @@ test "only an agronomist records an earlier season, and nobody a later one" {
 
     next_year = `{"crop":"beans","season":2028}`
     expect refusal(people.agnes.post(path(id, "plantings"), next_year)) == "409 future_season"
+  })
+}
+
+// The beans here leave 30 kg a hectare, all in the next season.
+fn with_plain_beans(scene: fn(People)) {
+  with_people(people => {
+    beans = `{"need_kg_per_ha":0,"residue_kg_per_ha":[30]}`
+    expect people.agnes.put("/crops/beans", beans).status() == 200
+    scene(people)
+  })
+}
+
+test "a late crop on a combined field removes the beans' nitrogen only if it says to" {
+  with_plain_beans(people => {
+    (hill, low) = (people.plant(10_000, "beans"), people.register(90_000))
+    people.next_season()
+    id = people.combine([hill, low]).text_at("event.into.field")
+    entries = people.ann.get("/farmers/ann/history").body
+
+    refused = people.agnes.post(path(id, "plantings"), `{"crop":"maize","season":2027}`)
+    expect people.field(id).int_at("beans_g") == 30_000
+    expect refusal(refused) == "409 would_replace" and refused.text_at("message").contains("30000")
+    expect people.ann.get("/farmers/ann/history").body == entries
+
+    replacing = `{"crop":"maize","season":2027,"replace":true}`
+    expect refusal(people.ann.post(path(id, "plantings"), replacing)) == "403 not_allowed"
+    replaced = people.agnes.post(path(id, "plantings"), replacing)
+    expect replaced.status() == 201 and replaced.int_at("event.replaced_g") == 30_000
+    expect people.field(id).int_at("beans_g") == 0
+  })
+}
+
+test "a late crop needs no `replace` until there's nitrogen to remove" {
+  with_plain_beans(people => {
+    id = people.plant(10_000, "maize")
+    people.next_season()
+    late = `{"crop":"beans","season":2027}`
+    planted = people.agnes.post(path(id, "plantings"), late)
+    expect planted.status() == 201 and planted.int_at("event.replaced_g") == 0
+    expect people.field(id).int_at("beans_g") == 30_000
+    expect refusal(people.agnes.post(path(id, "plantings"), late)) == "409 would_replace"
   })
 }
 
