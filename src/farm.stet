@@ -78,9 +78,20 @@ pub fn Farm.amend(edit self, id: Str, name: Name, area: SquareMeters) {
 
 // Records a field's crop for a season, and what that releases from then on. It replaces any other
 // crop of that season, and returns the grams that went with that one.
-pub fn Farm.plant(edit self, id: Str, season: Season, crop: Str, releases: [Grams]) -> Grams {
+pub fn Farm.plant(
+  edit self,
+  id: Str,
+  season: Season,
+  crop: Str,
+  releases: [Grams],
+  current: Season,
+  may_replace: Bool,
+) -> Grams {
   claim succeeds == (old @fields).has(id)
   claim differs_only_at(old self, self, id)
+
+  // **A late record never removes nitrogen, unless it says to replace it.**
+  claim if season < current and not may_replace { loses_nothing(old self, self) }
 
   // **What beans leave behind is counted once,** however often they're recorded, and a planting
   // never touches manure, fertilizer or another season's beans.
@@ -124,6 +135,11 @@ spec fn differs_only_at(before: Farm, after: Farm, id: Str) -> Bool {
   }
 }
 
+// Every field still has each gram that it had.
+spec fn loses_nothing(before: Farm, after: Farm) -> Bool {
+  every id: Text, release: Release { after.grams_on(id, release) >= before.grams_on(id, release) }
+}
+
 // A spreading in `season` may give the field's crop `dose` grams more.
 spec fn Farm.accepts(
   self,
@@ -160,6 +176,7 @@ pub fn Farm.spread(edit self, id: Str, batch: Batch, needs: Needs, may_exceed: B
   // It all goes on the field that was named.
   claim if succeeds { @fields[id].has_gained((old @fields)[id], batch) }
   claim differs_only_at(old self, self, id)
+  claim loses_nothing(old self, self)
 
   var target = copy @field(id)
   target.spread(batch, needs, may_exceed)
@@ -251,6 +268,7 @@ pub fn Farm.spread_from_shed(
 
   claim differs_only_at(Farm { ..old self, shed: @shed }, self, id)
   claim differs_only_in_ledgers(Farm { ..old self, shed: @shed }, self)
+  claim loses_nothing(old self, self)
 
   var target = copy @field(id), rest = copy @shed
   lots = rest.draw(wanted)

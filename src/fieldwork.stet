@@ -17,7 +17,8 @@ pub fn add_routes(edit router: http.Router<Text>) {
   router.write("POST /farmers/:farmer/fields/:id/other-fertilizer", spread_other_fertilizer)
 }
 
-data NewPlanting is Json { crop: Name, season: Season? }
+// `replace` says to record an earlier season's crop even if that removes nitrogen.
+data NewPlanting is Json { crop: Name, season: Season?, replace: Bool = false }
 
 fn plant(
   caller: SignedIn<Text>,
@@ -34,7 +35,14 @@ fn plant(
 
     crop = error.check_field("crop", state.crops.get(new.crop), "isn't in the catalog")
     releases_g = crop.releases(change.farm.field(id).area)
-    replaced_g = change.farm.plant(id, change.season, new.crop, releases_g)
+    replaced_g = change.farm.plant(
+      id,
+      change.season,
+      new.crop,
+      releases_g,
+      state.current_season(),
+      new.replace,
+    )
     change.save(edit state, tx, :planted(Planted {
       field: id,
       crop: new.crop,

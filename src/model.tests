@@ -10,8 +10,9 @@ with scenarios
 
 type Pick = Int where 0 <= it <= 5
 
-// `is_late` has an agronomist record it for last season.
-data Work { field: Pick, product: Pick, amount: Pick, is_late: Bool, may_exceed: Bool }
+// `is_late` has an agronomist record it for last season. `insists` sends `over_allowance` with a
+// spreading, and `replace` with a planting.
+data Work { field: Pick, product: Pick, amount: Pick, is_late: Bool, insists: Bool }
 
 type Step =
   | plant(Work)
@@ -110,14 +111,21 @@ fn Trial.plant(edit self, work: Work, by_agronomist: Bool) {
   sender = if by_agronomist { @people.agnes } else { @people.ann }
   reply = sender.post(
     path(id, "plantings"),
-    json.object().put("crop", crop).put("season", season).finish(),
+    json.object().put("crop", crop).put("season", season).put("replace", work.insists).finish(),
   )
   if not by_agronomist and (work.is_late or patch.crops.has(season)) {
     expect refusal(reply) == "403 not_allowed"
     return
   }
 
-  expect reply.status() == 201
+  lost = patch.residue_of(season)
+  if work.is_late and lost > 0 and not work.insists {
+    expect refusal(reply) == "409 would_replace"
+    expect reply.text_at("message").words().has("{lost}")
+    return
+  }
+
+  expect reply.status() == 201 and reply.int_at("event.replaced_g") == lost
   var releases: List<Int> = [0]
   for rate in @model.crops[crop].residues { releases.push(patch.area * rate / 10_000) }
   @model.deeds.push(:planted(crop, Dose { field: id, source: "beans", season, releases }))
@@ -125,7 +133,7 @@ fn Trial.plant(edit self, work: Work, by_agronomist: Bool) {
 
 fn Trial.send(self, work: Work, action: Str, product: Str, weight: Int) -> Reply {
   sender = if work.is_late { @people.agnes } else { @people.ann }
-  options = "\"season\":{@season_of(work)},\"over_allowance\":{work.may_exceed}"
+  options = "\"season\":{@season_of(work)},\"over_allowance\":{work.insists}"
   sender.post(
     path(@field_id(work.field), action),
     "\{\"product\":\"{product}\",\"kg\":{decimal(weight)},{options}}",
@@ -142,7 +150,7 @@ fn Trial.record(
 ) -> Bool {
   id = @field_id(work.field)
   if not work.is_late
-      and not work.may_exceed
+      and not work.insists
       and releases[0] > max(@model.room(@model.patches()[id]), 0) {
     expect refusal(spreading.reply) == "409 over_allowance"
     return false
@@ -318,7 +326,7 @@ fn run(steps: [Step]) {
       trial.model.deeds.push(:measured(people.register(area), area))
     }
 
-    trial.plant(Work { field: 0, product: 0, amount: 0, is_late: false, may_exceed: false }, false)
+    trial.plant(Work { field: 0, product: 0, amount: 0, is_late: false, insists: false }, false)
     for step in steps {
       trial.take_step(step)
       trial.compare()
@@ -343,13 +351,7 @@ test "they still agree after many seasons" {
   var rng = random.new(each(0..8)), steps = List<Step>()
   for _ in 0..200 {
     (field, product, amount) = (Pick(rng.below(6)), Pick(rng.below(6)), Pick(rng.below(6)))
-    work = Work {
-      field,
-      product,
-      amount,
-      is_late: rng.below(5) == 0,
-      may_exceed: rng.below(2) == 0,
-    }
+    work = Work { field, product, amount, is_late: rng.below(5) == 0, insists: rng.below(2) == 0 }
 
     choices: List<Step> = [
       :plant(work),

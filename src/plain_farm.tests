@@ -41,6 +41,11 @@ pub fn Patch.released(
   @grams.entry_list().filter(it => sources.has(it.key.0) and it.key.2 == season).sum(it => it.value)
 }
 
+// All that one season's crop left, whether or not it's been released.
+pub fn Patch.residue_of(self, season: Int) -> Int {
+  @grams.entry_list().filter(it => it.key.0 == "beans" and it.key.1 == season).sum(it => it.value)
+}
+
 fn Patch.add(edit self, dose: Dose) {
   for age, grams in dose.releases {
     @grams.get_or_insert((dose.source, dose.season, dose.season + age), 0) += grams
