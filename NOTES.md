@@ -19,6 +19,7 @@
 6. No other farmer sees or changes my farm, and nobody acts as staff on their own farm.
 7. Planting, spreading, dividing, combining and canceling never change land that had no part in them.
 8. Only I and the admin can change my password.
+9. A late record never removes nitrogen from my land unless it says to replace it.
 
 ## Other rules
 - Anyone may join, but has no allowance until an agronomist registers a field for them. Accounts and
@@ -38,7 +39,7 @@
   allowance, but it can only use bags that had been collected by then.
 - A change to a crop's need applies at once. A change to a strength, a bag size, a release table or a
   field's area never alters nitrogen that's already recorded. So after correcting the area of a field of
-  beans, record the crop again.
+  beans, record the crop again, with `replace` if its season is over.
 - A spreading that's more than the crop can use is refused, unless the request says that it's over the
   allowance. It's then recorded, since nitrogen that's on the land has to be counted.
 - Manure is judged by this season's release alone, so one whose table starts with 0 is never refused.

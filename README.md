@@ -61,7 +61,7 @@ The rest are under `/farmers/:name`. Staff are clerks and agronomists.
 | `GET /allowance`, `/fields`, `/fields/:id` | the farmer, staff | |
 | `GET /history?limit=&from=` | the farmer, staff | |
 | `POST /fields`, `PUT /fields/:id` | agronomist | `name`, `area_m2` |
-| `POST /fields/:id/plantings` | the farmer, agronomist | `crop`, and optionally `season` |
+| `POST /fields/:id/plantings` | the farmer, agronomist | `crop`, and optionally `season` and `replace` |
 | `POST /fields/:id/manure`, `…/depot-fertilizer`, `…/other-fertilizer` | the farmer, agronomist | `product`, `kg`, and optionally `season` and `over_allowance` |
 | `POST /fields/:id/divide` | the farmer, agronomist | `parts`, each with `name` and `area_m2` |
 | `POST /fields/combine` | the farmer, agronomist | `fields` (their ids), `name` |
@@ -71,6 +71,10 @@ The rest are under `/farmers/:name`. Staff are clerks and agronomists.
 Each change to a farm replies with its new history entry. Send an `Idempotency-Key` header to make it
 safe to retry. Kilograms and percentages take three decimal places, and a name that ends in `_g` is
 whole grams. An error is `{"error": code, "message": …}`.
+
+A crop that's recorded late, for an earlier season, covers the whole field as it is now, even if that
+was several fields then. It replaces what that season's crop left on all of it. If that would remove any
+nitrogen, it gets 409 `would_replace`, with the grams in the message, unless it says `"replace": true`.
 
 ## What's proved
 
@@ -86,7 +90,9 @@ accept is still refused if it would take the farm past its limits, which NOTES.m
   They can still change the farmer's allowance, by evening the nitrogen out (see NOTES.md).
 - **A load of manure** releases what its table says, and never more than it contained.
 - **A planting** puts what its crop's table says on that field, in place of what any other crop of that
-  season left. It changes no other nitrogen, and never displaces a later season's crop.
+  season left. It changes no other nitrogen, and never displaces a later season's crop. On a field that
+  exists, it's refused exactly when it's late, would remove nitrogen and doesn't say `replace`.
+- **A late record** takes no gram off any field, unless it's a planting that says `replace`.
 - **A field's later seasons** are shown with just what's recorded as due in each.
 - **A spreading** in the current season, on a field that exists and of no more bags than the shed has, is
   refused exactly when it's more than the crop can use and doesn't say `over_allowance`. It all goes on

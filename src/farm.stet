@@ -87,11 +87,15 @@ pub fn Farm.plant(
   current: Season,
   may_replace: Bool,
 ) -> Grams {
-  claim succeeds == (old @fields).has(id)
   claim differs_only_at(old self, self, id)
 
   // **A late record never removes nitrogen, unless it says to replace it.**
   claim if season < current and not may_replace { loses_nothing(old self, self) }
+
+  // Nothing else is refused, unless there's no such field.
+  claim succeeds
+    == ((old @fields).get(id) is some(it)
+      and (season >= current or may_replace or not it.nitrogen.has_residue(season)))
 
   // **What beans leave behind is counted once,** however often they're recorded, and a planting
   // never touches manure, fertilizer or another season's beans.
@@ -121,6 +125,13 @@ pub fn Farm.plant(
 
   var planted = copy @field(id)
   replaced = planted.nitrogen.remove_residue(season)
+  if replaced > 0 and season < current and not may_replace {
+    fail error.conflict(
+      "this would remove {replaced} g of recorded nitrogen, so it has to say to replace that",
+      code: "would_replace",
+    )
+  }
+
   planted.nitrogen.add(Batch { source: :beans, season, releases })
   has_later_crop = planted.planting is some(latest) and latest.season > season
   if not has_later_crop { planted.planting = Planting { season, crop } }

@@ -33,11 +33,15 @@ test "beans feed the seasons after their own" {
 }
 
 test "only an agronomist replaces a crop, and the old crop's nitrogen goes with it" {
+  maize =
+    each(`{"crop":"maize"}`, `{"crop":"maize","season":2027}`, `{"crop":"maize","replace":true}`)
   with_people(people => {
     id = people.plant(10_000, "beans")
-    expect refusal(people.ann.post(path(id, "plantings"), `{"crop":"maize"}`)) == "403 not_allowed"
+    for caller in [people.ann, people.clem] {
+      expect refusal(caller.post(path(id, "plantings"), maize)) == "403 not_allowed"
+    }
 
-    replaced = people.agnes.post(path(id, "plantings"), `{"crop":"maize"}`)
+    replaced = people.agnes.post(path(id, "plantings"), maize)
     expect replaced.int_at("event.replaced_g") == 40_000
     expect people.field(id).int_at("recorded_g") == 0
   })

@@ -30,6 +30,12 @@ spec fn Ledger.all_due(self, season: Int) -> Int {
   @grams.entry_list().sum(it => if it.key.due == season { it.value } else { 0 })
 }
 
+pub spec fn Ledger.has_residue(self, season: Season) -> Bool {
+  any release: Release {
+    release.source is :beans and release.applied == season and @at(release) > 0
+  }
+}
+
 pub spec fn Batch.grams_due(self, source: Source, season: Int) -> Int {
   if source == @source and 0 <= season - @season < @releases.size {
     @releases[season - @season]
@@ -120,6 +126,7 @@ fn Batch.release(self, age: Size) -> Release {
 // Removes what the crop of one season would have left behind, and returns how much that was.
 pub fn Ledger.remove_residue(edit self, season: Season) -> Grams {
   claim result == (old self).all_grams() - @all_grams()
+  claim (result > 0) == (old self).has_residue(season)
   claim every release: Release {
     is_residue = release.source is :beans and release.applied == season
     @at(release) == if is_residue { 0 } else { (old self).at(release) }

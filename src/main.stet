@@ -10,6 +10,8 @@
 // - A field gets more than its crop can use, and nobody said so. `Farm.spread` and
 //   `Farm.spread_from_shed` have claims against that.
 // - What beans leave is lost or counted twice. `Farm.plant` has a claim against that.
+// - A late record removes nitrogen, and nobody said to replace it. `Farm.plant`, `Farm.spread` and
+//   `Farm.spread_from_shed` have claims against that.
 // - Work on one field changes another. Farm's methods have claims against that. For a cancel, they
 //   rest on tracing.stet's finding the right shares, which model.tests checks.
 // - Nitrogen or land appears or vanishes with no entry in the history. `State.rules` refuses that.
