@@ -103,6 +103,28 @@ test "a farm has at most 500 fields" {
   })
 }
 
+test "a farmer's divisions leave the last 1,000 parts for the staff" {
+  set_time_limit(120s)
+  with_people(people => {
+    var id = people.register(9_800)
+    for count in List.filled(89, 100) + [98] {
+      divided = people.divide(id, List.filled(count, 9_800 / count))
+      parts = List.filled_by(count, i => divided.text_at("event.parts.{i}.field"))
+      id = people.combine(parts).text_at("event.into.field")
+    }
+
+    refused = people.divide(id, [3_000, 3_000, 3_800])
+    expect refused.status() == 409 and refused.text_at("message").contains("ask the staff")
+
+    halves = people.divide(id, [4_900, 4_900])
+    (first, second) = (halves.text_at("event.parts.0.field"), halves.text_at("event.parts.1.field"))
+    in_two = `{"parts":[{"name":"Top","area_m2":900},{"name":"Foot","area_m2":4000}]}`
+    expect people.ann.post(path(first, "divide"), in_two).status() == 409
+    expect people.agnes.post(path(first, "divide"), in_two).status() == 201
+    expect people.ann.post(path(second, "plantings"), `{"crop":"maize"}`).status() == 201
+  })
+}
+
 test "an agronomist corrects an area, which changes the need and not the nitrogen" {
   with_people(people => {
     id = people.plant(100_000, "maize")

@@ -3,7 +3,7 @@
 import exec
 import json
 import web
-import ./service { plot, send, sign_in, start }
+import ./service { attempt, plot, send, sign_in, start }
 
 const area = 10_000
 
@@ -11,13 +11,9 @@ const area = 10_000
 // gets 409.
 fn recut(farmer: web.Client, name: Str, id: Str, count: Size) -> Text? {
   body = "\{\"parts\":[{List.filled(count, plot(area / count)).join(",")}]}"
-  request = web.Request { method: "POST", body: :bytes("application/json", body) }
-  :response(reply) =
-    farmer.send("/farmers/{name}/fields/{id}/divide", request) else panic("a division got no reply")
-  if reply.status == 409 { return none }
-  if reply.status != 201 { panic("a division got {reply.status}") }
+  (status, divided) = attempt(farmer, "/farmers/{name}/fields/{id}/divide", body)
+  if status == 409 { return none }
 
-  divided = json.parse(reply.body)
   ids = divided.at("event").at("parts").items().map(part => part.at("field").text())
   all = json.object().put("fields", ids).put("name", "All").finish()
   send(farmer, "POST", "/farmers/{name}/fields/combine", all)

@@ -24,6 +24,14 @@ pub fn start(memory: Setting = "4G") -> exec.Child {
   server
 }
 
+// Posts a change to a farm. Returns its status, which has to be 201 or 409, and its body.
+pub fn attempt(caller: web.Client, path: Url, body: Str) -> (Int, json.Doc) {
+  request = web.Request { method: "POST", body: :bytes("application/json", body) }
+  :response(reply) = caller.send(path, request) else panic("a change got no reply")
+  if reply.status is not 201 | 409 { panic("a change got {reply.status}") }
+  (reply.status, json.parse(reply.body))
+}
+
 // Fails unless the reply is a success.
 pub fn send(caller: web.Client, method: Str, path: Url, body: Str = "") -> json.Doc {
   began = Clock.monotonic()

@@ -1,0 +1,80 @@
+// A farmer sends tiny loads of manure until they're refused. The staff must still be able to work
+// on that farm, whether or not the server is restarted.
+import exec
+import tasks
+import web
+import ./service { attempt, plot, send, sign_in, start }
+
+const tiny_load: Str = `{"product":"cattle","kg":0.001}`
+
+// Sends loads from several tasks at once, and returns how many were accepted.
+fn flood(sender: web.Client, path: Url, count: Size) -> Int {
+  tasks
+    .map_index(16, first => {
+      var accepted = 0
+      for _ in first..count by 16 {
+        if attempt(sender, path, tiny_load).0 == 201 { accepted += 1 }
+      }
+
+      accepted
+    })
+    .sum()
+}
+
+fn expect_refusal(sender: web.Client, path: Url, words: Str) {
+  (status, reply) = attempt(sender, path, tiny_load)
+  if status != 409 { panic("a load past the limit was accepted") }
+  if not reply.at("message").text().contains(words) { panic("the refusal gives the wrong reason") }
+}
+
+data Staff { admin: web.Client, agnes: web.Client, clem: web.Client }
+
+fn fill_history<E>(staff: Staff, name: Str, between_steps: fn() fails E) {
+  farmer = sign_in("/join", name)
+  id = send(staff.agnes, "POST", "/farmers/{name}/fields", plot(10_000))
+    .at("event")
+    .at("field")
+    .text()
+  _ = send(farmer, "POST", "/farmers/{name}/fields/{id}/plantings", `{"crop":"maize"}`)
+  manure: Url = "/farmers/{name}/fields/{id}/manure"
+  if flood(farmer, manure, 89_997) != 89_997 { panic("the farmer was refused too soon") }
+
+  between_steps()
+  _ = send(farmer, "POST", manure, tiny_load)
+  between_steps()
+  expect_refusal(farmer, manure, "ask the staff")
+  between_steps()
+  _ = send(staff.clem, "POST", "/farmers/{name}/collections", `{"product":"urea","bags":5}`)
+  between_steps()
+  bags = `{"product":"urea","kg":250}`
+  _ = send(staff.agnes, "POST", "/farmers/{name}/fields/{id}/depot-fertilizer", bags)
+  between_steps()
+  _ = send(staff.admin, "PUT", "/members/{name}/role", `{"role":"agronomist"}`)
+  between_steps()
+  expect_refusal(farmer, manure, "ask the staff")
+}
+
+fn main() {
+  var server = start()
+  staff = Staff {
+    admin: sign_in("/login", "admin"),
+    agnes: sign_in("/join", "agnes"),
+    clem: sign_in("/join", "clem"),
+  }
+
+  _ = send(staff.admin, "PUT", "/members/agnes/role", `{"role":"agronomist"}`)
+  _ = send(staff.admin, "PUT", "/members/clem/role", `{"role":"clerk"}`)
+  _ = send(staff.agnes, "PUT", "/season", `{"season":2027}`)
+  _ = send(staff.agnes, "PUT", "/crops/maize", `{"need_kg_per_ha":120}`)
+  _ = send(staff.agnes, "PUT", "/fertilizers/urea", `{"nitrogen_percent":46,"bag_kg":50}`)
+  cattle = `{"nitrogen_percent":0.5,"release_percent":[40,20,10]}`
+  _ = send(staff.agnes, "PUT", "/manures/cattle", cattle)
+
+  fill_history(staff, "ann", () => {
+    _ = exec.stop(server, :kill, 0s)
+    server = start()
+  })
+
+  fill_history(staff, "bo", () => {})
+  _ = exec.stop(server, :kill, 0s)
+}
