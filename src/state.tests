@@ -180,3 +180,47 @@ test "a farm's own earlier divisions limit its next one, and nothing else" (hers
   expect Quota { parts: 4 }.allows(before, divided) == (2 * hers + count <= 4)
   expect Quota { parts: 4 }.allows(before, registered)
 }
+
+// Returns what the real rules say to `author`'s adding an entry to Ann's history.
+fn answer_to(before: State, author: Str, entry: Private<Entry>) -> Text {
+  refused = refusal_in(before, author, state => state.history.put(("ann", "new"), entry))
+  if refused.contains("ask the staff") { return "kept" }
+  if refused.contains("100,000 entries and 10,000 parts") { "full" } else { refused }
+}
+
+test "the last 10,000 entries are for the staff, whatever the farmer's role" {
+  set_time_limit(120s)
+  var before = State {}
+  before.roles.put("clem", :clerk)
+  for count in [89_999, 90_000, 100_000] {
+    for i in before.history.count_under("ann")..count {
+      before.history.put(("ann", "{i}"), registration())
+    }
+
+    entry = cancellation("1")
+    expect answer_to(before, "clem", entry) == if count < 100_000 { "" } else { "full" }
+    for role in Role.all {
+      before.roles.put("ann", role)
+      expect answer_to(before, "ann", entry) == if count < 90_000 { "" } else { "kept" }
+    }
+  }
+}
+
+type PartCount = Int where 2 <= it <= 100
+
+test "the last 1,000 parts are for the staff, and only a division is refused for them" (
+  count: PartCount,
+  role: Role,
+) {
+  total = each(9_000, 9_001, 9_500, 10_000, 10_001)
+  var before = State {}
+  before.roles.put("agnes", :agronomist)
+  before.roles.put("ann", role)
+  before.history.put(("ann", "1"), division("ann", total - count))
+  before.history.put(("bo", "1"), division("bo", count))
+
+  divided = division("ann", count)
+  expect answer_to(before, "ann", divided) == if total <= 9_000 { "" } else { "kept" }
+  expect answer_to(before, "agnes", divided) == if total <= 10_000 { "" } else { "full" }
+  expect answer_to(before, "ann", cancellation("1")) == ""
+}

@@ -37,10 +37,12 @@ fn fill_history<E>(staff: Staff, name: Str, between_steps: fn() fails E) {
     .text()
   _ = send(farmer, "POST", "/farmers/{name}/fields/{id}/plantings", `{"crop":"maize"}`)
   manure: Url = "/farmers/{name}/fields/{id}/manure"
-  if flood(farmer, manure, 89_997) != 89_997 { panic("the farmer was refused too soon") }
+  mistake = send(farmer, "POST", manure, tiny_load).at("id").text()
+  if flood(farmer, manure, 89_996) != 89_996 { panic("the farmer was refused too soon") }
 
+  // The history now has 89,999 entries.
   between_steps()
-  _ = send(farmer, "POST", manure, tiny_load)
+  if flood(farmer, manure, 16) != 1 { panic("the farmer didn't get just one more entry") }
   between_steps()
   expect_refusal(farmer, manure, "ask the staff")
   between_steps()
@@ -52,6 +54,12 @@ fn fill_history<E>(staff: Staff, name: Str, between_steps: fn() fails E) {
   _ = send(staff.admin, "PUT", "/members/{name}/role", `{"role":"agronomist"}`)
   between_steps()
   expect_refusal(farmer, manure, "ask the staff")
+
+  // The staff get all of the rest, even while the farmer keeps trying.
+  accepted = tasks.all(() => flood(farmer, manure, 1_000), () => flood(staff.agnes, manure, 9_997))
+  if accepted != (0, 9_997) { panic("the staff didn't get all of their room") }
+  _ = send(staff.agnes, "POST", "/farmers/{name}/history/{mistake}/cancel")
+  expect_refusal(staff.agnes, manure, "100,000 entries")
 }
 
 fn main() {
