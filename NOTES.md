@@ -1,9 +1,6 @@
 # Notes
 
 ## Open questions
-- **Should the staff be able to change a farm whose history is full?** They can't, so it gets no more
-  bags or corrections. A faulty client, or someone with the farmer's password, can fill one in a minute.
-  We could keep some room for the staff, or limit a farmer's entries each day.
 - **Should grams that an earlier version's cancels left on the wrong field be moved back?** They aren't,
   and the farm's total is right. If a later cancel finds one missing, it takes it from the rest of that
   land, or else from another of the farmer's fields. That's the one exception to rule 7.
@@ -20,6 +17,7 @@
 7. Planting, spreading, dividing, combining and canceling never change land that had no part in them.
 8. Only I and the admin can change my password.
 9. A late record never removes nitrogen from my land unless it says to replace it.
+10. Nothing that a farmer does uses up the room that's kept for the staff.
 
 ## Other rules
 - Anyone may join, but has no allowance until an agronomist registers a field for them. Accounts and
@@ -68,3 +66,6 @@
 - A farm has at most 500 fields and 100,000 entries, and all of its divisions together make at most
   10,000 parts. A division or a combination takes 2 to 100 fields, a table lists up to 20 seasons, and
   the catalog has up to 1,000 each of crops, fertilizers and manures.
+- A change by the farm's own farmer, whatever their role, gets 409 if it would leave more than 90,000
+  entries, and so does their division if it would leave more than 9,000 parts. Both counts take in
+  everybody's entries, and the message says to ask the staff.

@@ -118,7 +118,8 @@ agronomist changes the catalog or the season, and no season is skipped or reopen
 the staff change a farm, each change adds to its history, and no entry is edited or removed.
 
 **Checked on every change,** and not proved: a farm's nitrogen and area move by just what its new
-history entry says, no entry is canceled twice, and farms and the catalog stay within their limits.
+history entry says, no entry is canceled twice, farms and the catalog stay within their limits, and a
+farmer never takes the last 10,000 entries or 1,000 parts of their farm, which are kept for the staff.
 
 **Only tested:** that a cancel leaves each field as if the spreading had never been recorded, that no
 reply to another farmer depends on a farm, that the staff can find whoever joins, that endless divisions

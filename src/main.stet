@@ -17,6 +17,7 @@
 // - Nitrogen or land appears or vanishes with no entry in the history. `State.rules` refuses that.
 // - One farmer's history fills the server, or is too long for a cancel to follow. The `Quota` in
 //   `State.rules` refuses that.
+// - A farmer uses up the part of that quota that's kept for the staff. `State.rules` refuses that.
 // - A farmer sees another's farm, or is staff on their own farm. access.stet has claims against
 //   that.
 

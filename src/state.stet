@@ -152,6 +152,13 @@ pub State is saved_state.Stored {
     )
     tx.guard_rule("a farm's land is what its history adds up to", land_adds_up)
 
+    // This comes first, so that it's still the farmer's answer when the whole quota is used.
+    tx.guard_rule(
+      "a farmer leaves room for the staff",
+      Quota {}.leaves_room_for_staff(before, after, tx.user_id),
+      message: "A farmer may take their farm to 90,000 entries and 9,000 parts, so ask the staff.",
+    )
+
     tx.guard_rule(
       "a farm stays within its quota",
       Quota {}.allows(before, after),
@@ -162,7 +169,14 @@ pub State is saved_state.Stored {
 
 // The most that one farm may have. `parts` counts those of every division in its history, since
 // each takes memory for good, and a cancel may have to follow them all.
-data Quota { fields: Int = 500, entries: Int = 100_000, parts: Int = 10_000 }
+data Quota {
+  fields: Int = 500,
+  entries: Int = 100_000,
+  parts: Int = 10_000,
+  // How far its own farmer may take those counts. The rest is kept for the staff.
+  farmers_entries: Int = 90_000,
+  farmers_parts: Int = 9_000,
+}
 
 fn Quota.allows(self, before: State, after: State) -> Bool {
   fields_fit = after.farms.all_changes(before.farms, (_, _, new_farm) => {
@@ -181,6 +195,14 @@ fn Quota.allows(self, before: State, after: State) -> Bool {
   })
 
   fields_fit and entries_fit and parts_fit
+}
+
+// This looks only at the author's own farm, so their role makes no difference.
+fn Quota.leaves_room_for_staff(self, before: State, after: State, author: Text) -> Bool {
+  had_entries = before.history.count_under(author)
+  had_parts = before.history.sum_by(it => it.parts, author)
+  after.history.count_under(author) <= max(had_entries, @farmers_entries)
+    and after.history.sum_by(it => it.parts, author) <= max(had_parts, @farmers_parts)
 }
 
 fn contents<T>(row: Private<T>, reader: private_rows.Reader) -> read T {

@@ -131,12 +131,13 @@ test "a full history takes no more entries, even if they leave the farm as it is
   same = events.Amended { field: "hill", name: "Hill", area_m2: 100, was_area_m2: 100 }
   entry = entry_of("ann", :amended(same))
   var before = State {}
+  before.roles.put("agnes", :agronomist)
   register(edit before, hill())
   for i in 2..100_000 { before.history.put(("ann", "{i}"), entry) }
-  expect refusal_in(before, "ann", state => state.history.put(("ann", "last"), entry)) == ""
+  expect refusal_in(before, "agnes", state => state.history.put(("ann", "last"), entry)) == ""
 
   before.history.put(("ann", "last"), entry)
-  expect refusal_in(before, "ann", state => state.history.put(("ann", "extra"), entry))
+  expect refusal_in(before, "agnes", state => state.history.put(("ann", "extra"), entry))
     .contains("100,000 entries")
 }
 
@@ -159,6 +160,11 @@ test "an entry of any kind is allowed exactly when its own farm's history has ro
   }
 
   expect Quota { entries: 2 }.allows(before, after) == (hers < 2)
+
+  // Bo, as staff on her farm, is held back neither by her limit nor by his own.
+  quota = Quota { farmers_entries: 2 }
+  expect quota.leaves_room_for_staff(before, after, "ann") == (hers < 2)
+  expect quota.leaves_room_for_staff(before, after, "bo")
 }
 
 fn division(farmer: Str, count: Size) -> Private<Entry> {

@@ -1,5 +1,5 @@
-// On a small server, farmers divide a field and combine it again until they're refused. That
-// mustn't stop a correction, their own work or anyone else's.
+// On a small server, farmers and then the staff divide a field and combine it again until they're
+// refused. That mustn't stop a correction, the farmer's own work or anyone else's.
 import exec
 import json
 import web
@@ -9,14 +9,14 @@ const area = 10_000
 
 // Divides a field evenly and combines the parts. Returns its new id, or none if the division
 // gets 409.
-fn recut(farmer: web.Client, name: Str, id: Str, count: Size) -> Text? {
+fn recut(sender: web.Client, name: Str, id: Str, count: Size) -> Text? {
   body = "\{\"parts\":[{List.filled(count, plot(area / count)).join(",")}]}"
-  (status, divided) = attempt(farmer, "/farmers/{name}/fields/{id}/divide", body)
+  (status, divided) = attempt(sender, "/farmers/{name}/fields/{id}/divide", body)
   if status == 409 { return none }
 
   ids = divided.at("event").at("parts").items().map(part => part.at("field").text())
   all = json.object().put("fields", ids).put("name", "All").finish()
-  send(farmer, "POST", "/farmers/{name}/fields/combine", all)
+  send(sender, "POST", "/farmers/{name}/fields/combine", all)
     .at("event")
     .at("into")
     .at("field")
@@ -32,14 +32,20 @@ fn flood(agnes: web.Client, name: Str, count: Size) {
   _ = send(farmer, "POST", "/farmers/{name}/fields/{id}/manure", load)
   mistake = send(farmer, "POST", "/farmers/{name}/fields/{id}/manure", load).at("id").text()
 
+  // 10,000 parts are enough to lay out the largest farm afresh 20 times.
   var parts = 0
-  loop {
-    id = recut(farmer, name, id, count) else break
-    parts += count
-  }
+  for is_staff in [false, true] {
+    sender = if is_staff { agnes } else { farmer }
+    loop {
+      id = recut(sender, name, id, count) else break
+      parts += count
+    }
 
-  // That's enough to lay out the largest farm afresh 20 times.
-  if parts != 10_000 { panic("the farmer was refused after {parts} parts") }
+    limit = if is_staff { 10_000 } else { 9_000 }
+    if parts != limit {
+      panic("a division was refused after {parts} parts, and not {limit}")
+    }
+  }
 
   _ = send(agnes, "POST", "/farmers/{name}/history/{mistake}/cancel")
   _ = send(farmer, "POST", "/farmers/{name}/fields/{id}/manure", load)
