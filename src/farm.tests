@@ -17,3 +17,13 @@ test "a gram that an earlier version misplaced is looked for on the same land fi
   farm.remove(Map.of_pairs([("right", manure(1))]))
   expect farm.total_nitrogen() == 0
 }
+
+test "a share that's more than its field holds is refused, and comes off no other field" {
+  var farm = Farm.new()
+  for id in ["first", "second"] {
+    farm.register(id, Field { name: "Hill", area: 1, nitrogen: manure(10) })
+  }
+
+  farm.remove(Map.of_pairs([("first", manure(11))]))
+  expect farm.fields.values().map(it => it.nitrogen.total()) == [10, 10]
+}
