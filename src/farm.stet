@@ -476,13 +476,12 @@ pub fn Farm.remove(edit self, shares: Map<Text, Ledger>) {
 
   claim differs_only_in_ledgers(old self, self)
 
-  // **Each field loses just its own share, so other land is left alone.** That the fields do hold
-  // their shares is only tested.
-  claim if (old self).holds(shares) {
-    every id: Text, release: Release {
-      @grams_on(id, release) == (old self).grams_on(id, release) - grams_in(shares, id, release)
-    }
+  // **Each field loses just its own share, so other land is left alone,** whatever the shares are.
+  claim every id: Text, release: Release {
+    @grams_on(id, release) == (old self).grams_on(id, release) - grams_in(shares, id, release)
   }
+
+  claim every id: Text { shares.has(id) or identical(@fields.get(id), (old @fields).get(id)) }
 
   var missing = Ledger.new()
   spec var done: Int = 0
