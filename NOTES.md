@@ -1,9 +1,7 @@
 # Notes
 
 ## Open questions
-- **Should grams that an earlier version's cancels left on the wrong field be moved back?** They aren't,
-  and the farm's total is right. If a later cancel finds one missing, it takes it from the rest of that
-  land, or else from another of the farmer's fields. That's the one exception to rule 7.
+None.
 
 ## Rules that must always hold
 1. Dividing or combining fields never creates or loses a gram of nitrogen, or a square meter of land.
@@ -62,6 +60,7 @@
 - A canceled spreading comes off whichever fields now have that land, which leaves each as if it had
   never been recorded, and the depot's bags go back to the shed, where they're listed as lots of their
   own. A collection can be canceled only while all of it is in the shed.
+- If a field ever lacks its share of a spreading, the cancel gets 500 and changes nothing.
 - Another farmer's farm gets 404, as if it didn't exist.
 - A farm has at most 500 fields and 100,000 entries, and all of its divisions together make at most
   10,000 parts. A division or a combination takes 2 to 100 fields, a table lists up to 20 seasons, and

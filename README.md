@@ -102,11 +102,10 @@ accept is still refused if it would take the farm past its limits, which NOTES.m
 - **Spreading collected bags** takes just that weight of that product out of the shed, and in the current
   season leaves the farmer's allowance exactly as it was.
 - **Canceling a spreading** takes exactly its grams off the farm's fields, and its bags go back to the
-  shed. The grams are shared among just the fields that now have its land. If each of those holds its
-  share, it loses just that, and no other field changes. That they do hold their shares is only tested,
-  as are reading the spreading, the divisions and the combinations from the history, and the route's
-  taking each of these steps. A field may lack its share if an earlier version misplaced a gram (see
-  NOTES.md).
+  shed. The grams are shared among just the fields that now have its land. Each of those loses just its
+  share, and no other field changes. If one doesn't hold its share, the cancel fails and changes nothing.
+  That they always do hold their shares is only tested, as are reading the spreading, the divisions and
+  the combinations from the history, and the route's taking each of these steps.
 - **Canceling a collection** is accepted exactly when all of it is in the shed, and removes no other bags.
 - **A farm is opened** for its farmer and the staff, and nobody else, and nobody is staff on their own
   farm. Others get the same refusal as for a farmer who doesn't exist. Only a clerk may issue bags or

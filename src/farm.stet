@@ -455,8 +455,9 @@ pub fn Farm.combine(edit self, ids: [Text], new_id: Str, name: Name, season: Sea
   Plot { field: new_id, name, area_m2: area }
 }
 
+// Each share's field exists, and has all of that share.
 spec fn Farm.holds(self, shares: Map<Text, Ledger>) -> Bool {
-  every id: Text, release: Release { grams_in(shares, id, release) <= @grams_on(id, release) }
+  every id, share in shares { @fields.get(id) is some(it) and it.nitrogen.holds(share) }
 }
 
 // The fields have the same ids, names, areas and crops, and the shed is the same.
@@ -470,78 +471,56 @@ spec fn differs_only_in_ledgers(before: Farm, after: Farm) -> Bool {
 
 // Takes a canceled spreading off the fields, given each one's share of it by id.
 pub fn Farm.remove(edit self, shares: Map<Text, Ledger>) {
-  claim every release: Release {
-    @at(release) == (old self).at(release) - grams_in_all(shares, release)
+  // **A share that its field doesn't hold is refused,** and then nothing changes.
+  claim succeeds == (old self).holds(shares)
+  claim if fails { identical(self, old self) }
+  claim if succeeds {
+    every release: Release {
+      @at(release) == (old self).at(release) - grams_in_all(shares, release)
+    }
   }
 
   claim differs_only_in_ledgers(old self, self)
 
   // **Each field loses just its own share, so other land is left alone,** whatever the shares are.
-  claim every id: Text, release: Release {
-    @grams_on(id, release) == (old self).grams_on(id, release) - grams_in(shares, id, release)
+  claim if succeeds {
+    every id: Text, release: Release {
+      @grams_on(id, release) == (old self).grams_on(id, release) - grams_in(shares, id, release)
+    }
   }
 
-  claim every id: Text { shares.has(id) or identical(@fields.get(id), (old @fields).get(id)) }
+  claim every id: Text {
+    shares.has(id) or identical(@fields.get(id), (old @fields).get(id))
+  }
 
-  var missing = Ledger.new()
+  for id, share in shares {
+    is_held = @fields.get(id) is some(it) and it.nitrogen.has_all(share)
+    if not is_held {
+      fail error.other("a field doesn't hold the share that was traced to it")
+    }
+  }
+
+  prove @holds(shares)
   spec var done: Int = 0
   for id, share in shares {
     invariant every release: Release {
-      @at(release) - missing.at(release)
-        == (old self).at(release) - shares.values()[..done].sum(it => it.at(release))
+      @at(release) == (old self).at(release) - shares.values()[..done].sum(it => it.at(release))
     }
 
     invariant every other: Text, release: Release {
-      had = (old self).grams_on(other, release)
-      @grams_on(other, release)
-        == if _rest.has(other) { had } else { max(had - grams_in(shares, other, release), 0) }
+      taken = if _rest.has(other) { 0 } else { grams_in(shares, other, release) }
+      @grams_on(other, release) == (old self).grams_on(other, release) - taken
     }
 
-    invariant if (old self).holds(shares) {
-      every release: Release { missing.at(release) == 0 }
+    invariant every other: Text {
+      (shares.has(other) and not _rest.has(other))
+        or identical(@fields.get(other), (old @fields).get(other))
     }
 
-    missing.absorb(@take_off(id, share))
+    prove (old @fields).get(id) is some(it) and it.nitrogen.holds(share)
+    @fields[id].nitrogen.subtract(share)
     spec done += 1
   }
-
-  // Nothing is missing unless a cancel by an earlier version, which rounded differently, left a
-  // gram on the wrong field. That's most likely another part of the same land.
-  spec traced = self
-  for id in shares.keys() + @fields.keys() {
-    invariant every release: Release {
-      @at(release) - missing.at(release) == (old self).at(release) - grams_in_all(shares, release)
-    }
-
-    invariant if (old self).holds(shares) {
-      (every release: Release { missing.at(release) == 0 })
-        and every other: Text, release: Release {
-          @grams_on(other, release) == traced.grams_on(other, release)
-        }
-    }
-
-    missing = @take_off(id, missing)
-  }
-
-  if missing.total() > 0 {
-    panic("a spreading's nitrogen stays on the farm until it's canceled")
-  }
-}
-
-// Takes as much of `unwanted` off a field as it has, and returns the rest.
-fn Farm.take_off(edit self, id: Str, unwanted: Ledger) -> Ledger {
-  claim differs_only_in_ledgers(old self, self)
-  claim every release: Release {
-    result.at(release) == max(unwanted.at(release) - (old self).grams_on(id, release), 0)
-      and @at(release) == (old self).at(release) - unwanted.at(release) + result.at(release)
-  }
-
-  claim every other: Text, release: Release {
-    had = (old self).grams_on(other, release)
-    @grams_on(other, release) == if other == id { max(had - unwanted.at(release), 0) } else { had }
-  }
-
-  @fields[id].nitrogen.subtract(unwanted)
 }
 
 // Returns the bags of a canceled spreading to the shed, where they count again.

@@ -30,6 +30,10 @@ spec fn Ledger.all_due(self, season: Int) -> Int {
   @grams.entry_list().sum(it => if it.key.due == season { it.value } else { 0 })
 }
 
+pub spec fn Ledger.holds(self, part: Ledger) -> Bool {
+  every release: Release { part.at(release) <= @at(release) }
+}
+
 pub spec fn Ledger.has_residue(self, season: Season) -> Bool {
   any release: Release {
     release.source is :beans and release.applied == season and @at(release) > 0
@@ -225,7 +229,7 @@ pub fn Ledger.split_beside(self, others: Ledger, areas: [SquareMeters]) -> List<
     }
 
     var share = copy together[at]
-    _ = share.subtract(alone[at])
+    share.subtract(alone[at])
     shares.push(share)
   }
 
@@ -239,19 +243,17 @@ pub fn Ledger.absorb(edit self, other: Ledger) {
   for release, grams in other.grams { @grams.get_or_insert(release, 0) += grams }
 }
 
-// Takes out as much of `unwanted` as is here, and returns the part that wasn't.
-pub fn Ledger.subtract(edit self, unwanted: Ledger) -> Ledger {
-  claim every release: Release {
-    @at(release) == max((old self).at(release) - unwanted.at(release), 0)
-      and result.at(release) == max(unwanted.at(release) - (old self).at(release), 0)
-  }
+pub fn Ledger.has_all(self, part: Ledger) -> Bool {
+  claim result == @holds(part)
 
-  var missing = Ledger {}
-  for release, grams in unwanted.grams {
-    found = min(grams, @grams.get(release) else 0)
-    if found > 0 { @grams[release] -= found }
-    if found < grams { missing.grams[release] = grams - found }
-  }
+  part.grams.all((release, grams) => grams <= (@grams.get(release) else 0))
+}
 
-  missing
+pub fn Ledger.subtract(edit self, part: Ledger) {
+  proved require @holds(part)
+  claim every release: Release { @at(release) == (old self).at(release) - part.at(release) }
+
+  for release, grams in part.grams {
+    if grams > 0 { @grams[release] -= grams }
+  }
 }

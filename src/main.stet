@@ -12,8 +12,8 @@
 // - What beans leave is lost or counted twice. `Farm.plant` has a claim against that.
 // - A late record removes nitrogen, and nobody said to replace it. `Farm.plant`, `Farm.spread` and
 //   `Farm.spread_from_shed` have claims against that.
-// - Work on one field changes another. Farm's methods have claims against that. For a cancel, they
-//   rest on tracing.stet's finding the right shares, which model.tests checks.
+// - Work on one field changes another. Farm's methods have claims against that. A cancel changes
+//   only the fields that tracing.stet gives a share, and model.tests checks the shares' sizes.
 // - Nitrogen or land appears or vanishes with no entry in the history. `State.rules` refuses that.
 // - One farmer's history fills the server, or is too long for a cancel to follow. The `Quota` in
 //   `State.rules` refuses that.
