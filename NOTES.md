@@ -25,7 +25,8 @@ None.
 - The admin is trusted. They may make themselves a clerk or an agronomist, and can log in as anyone
   whose password they've reset.
 - A reset ends the member's old password and all of their tokens at once. Their role, farm and history
-  stay. The admin can't reset their own password, and changes it as any member does.
+  stay. The admin can't reset their own password, and changes it as any member does. If the operator
+  adds a second admin, neither can reset the other's.
 - Land can't pass to another farmer, or leave the cooperative. That will have a ticket of its own.
 - The whole cooperative is in one season. The first may have any number, and each later one is the
   next. Opening one can't be undone.

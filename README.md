@@ -48,6 +48,7 @@ call "$clem" GET /farmers/ann/allowance    # 1 bag, as it was before she spread 
 | `POST /join`, `/login` | anyone | `name` (not an email address), `password`. The reply has a bearer `token` |
 | `POST /logout`, `/password` | any member | for the second, `password` and `new_password` |
 | `PUT /members/:name/role` | admin | `role`: `farmer`, `clerk` or `agronomist` |
+| `PUT /members/:name/password` | admin, for anyone else | `new_password`. The old one and all of that member's tokens stop working |
 | `GET /catalog` | any member | |
 | `PUT /season` | agronomist | `season` |
 | `PUT /crops/:name` | agronomist | `need_kg_per_ha`, and for beans `residue_kg_per_ha`, a list for the seasons after their own |
@@ -119,6 +120,9 @@ the staff change a farm, each change adds to its history, and no entry is edited
 **Checked on every change,** and not proved: a farm's nitrogen and area move by just what its new
 history entry says, no entry is canceled twice, farms and the catalog stay within their limits, and a
 farmer never takes the last 10,000 entries or 1,000 parts of their farm, which are kept for the staff.
+
+**Checked by the compiler:** only `POST /password` and the admin's reset call the library's functions for
+changing and setting a password. Who may use those routes, and that old tokens stop working, is only tested.
 
 **Only tested:** that a cancel leaves each field as if the spreading had never been recorded, that no
 reply to another farmer depends on a farm, that the staff can find whoever joins, that endless divisions

@@ -1,4 +1,4 @@
-// Signing up, logging in and appointing staff.
+// Signing up, logging in, passwords and appointing staff.
 import error
 import json { Json }
 import server/account
@@ -16,6 +16,7 @@ pub fn add_routes(edit router: http.Router<Text>) {
     group.write("POST /join", join)
     group.write("POST /login", log_in)
     group.write("POST /password", change_password)
+    group.write("PUT /members/:name/password", reset_password)
   })
 }
 
@@ -43,6 +44,20 @@ data NewPassword is Json { password: account.Password, new_password: account.Pas
 
 fn change_password(caller: SignedIn<Text>, request: Request, form: NewPassword) -> Response {
   members.new_password(request, caller, form.password, form.new_password, database, (_, member) => {
+    member.to_response()
+  })
+}
+
+// It's a Text because `members.hash_password` doesn't take an `account.Password`.
+data Reset is Json { new_password: Text }
+
+fn reset_password(admin: Staff<Text>, request: Request, name: Str, form: Reset) -> Response {
+  member = error.found(database.members().by_name(name))
+  hash = members.hash_password(form.new_password, database)
+  database.write(request, admin, (_, tx) => {
+    // This ends the member's sessions. `as_staff` doesn't cover an admin, so their own name
+    // gets 403.
+    members.set_password(edit tx, member.id, hash, members.as_staff(admin), database)
     member.to_response()
   })
 }

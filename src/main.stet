@@ -2,6 +2,8 @@
 //
 // What must never happen, and what stops it:
 // - Anyone but the admin gives out a role. `State.rules` proves that no route lets them.
+// - Anyone but a member or the admin changes that member's password. server/members refuses that,
+//   and the claims below keep every route to the calls that it checks.
 // - Dividing or combining makes or loses a gram. `Farm.divide` and `Farm.combine` have claims
 //   against that.
 // - Manure releases more than it contained. `Manure.releases` has a claim against that.
@@ -47,6 +49,12 @@ claim never uses private_rows.read_as except [
   access.writer_for,
   state.State.rules,
 ]
+
+// A password changes only for a member who knows the old one, or on the admin's own permission.
+claim never uses members.new_password except [accounts.change_password]
+claim never uses members.set_password except [accounts.reset_password]
+claim never uses members.as_self
+claim never uses members.allowed_by_app
 
 fn add_routes(edit router: http.Router<Text>) {
   accounts.add_routes(edit router)

@@ -20,6 +20,9 @@ fn set_up_farmer(name: Str) -> Customer {
   same_password = "\{\"password\":\"{name} password\",\"new_password\":\"{name} password\"}"
   expect sign_up(name).post("/password", same_password).status() == 200
 
+  reset = "\{\"new_password\":\"{name} password\"}"
+  expect log_in("admin").put("/members/{name}/password", reset).status() == 200
+
   (farmer, agnes, clem) = (log_in(name), log_in("agnes"), log_in("clem"))
   (farm, plot) = ("/farmers/{name}", "\{\"name\":\"{name} hill\",\"area_m2\":10000}")
   ids = List.filled_by(4, _ => agnes.post("{farm}/fields", plot).text_at("event.field"))
