@@ -30,9 +30,10 @@ fn set_up_farmer(name: Str) -> Customer {
   half = "\{\"name\":\"{name} half\",\"area_m2\":5000}"
   replies = [
     agnes.put(first, plot),
-    farmer.post("{first}/plantings", `{"crop":"maize"}`),
+    farmer.post("{first}/plantings", `{"crop":"maize","replace":false}`),
     farmer.post("{first}/manure", load("cattle", 1_000)),
     farmer.post("{first}/other-fertilizer", load("npk", 10)),
+    agnes.post("{first}/plantings", `{"crop":"beans","season":2026,"replace":true}`),
     clem.post("{farm}/collections", order("urea", 2)),
     farmer.post("{first}/depot-fertilizer", load("urea", 10)),
     farmer.post("{farm}/fields/{ids[1]}/divide", "\{\"parts\":[{half},{half}]}"),
