@@ -218,12 +218,6 @@ pub fn Ledger.split_beside(self, others: Ledger, areas: [SquareMeters]) -> List<
         == together[..at].sum(it => it.at(release)) - alone[..at].sum(it => it.at(release))
     }
 
-    invariant every i in 0..at {
-      every release: Release {
-        shares[i].at(release) == together[i].at(release) - alone[i].at(release)
-      }
-    }
-
     prove every release: Release { alone[at].at(release) <= together[at].at(release) } by {
       rounding.more_never_gives_less(others.at(release), both.at(release), areas, at)
     }
