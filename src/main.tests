@@ -33,7 +33,7 @@ fn set_up_farmer(name: Str) -> Customer {
     farmer.post("{first}/plantings", `{"crop":"maize","replace":false}`),
     farmer.post("{first}/manure", load("cattle", 1_000)),
     farmer.post("{first}/other-fertilizer", load("npk", 10)),
-    agnes.post("{first}/plantings", `{"crop":"beans","season":2026,"replace":true}`),
+    farmer.post("{farm}/fields/{ids[1]}/plantings", `{"crop":"maize","replace":true}`),
     clem.post("{farm}/collections", order("urea", 2)),
     farmer.post("{first}/depot-fertilizer", load("urea", 10)),
     farmer.post("{farm}/fields/{ids[1]}/divide", "\{\"parts\":[{half},{half}]}"),
