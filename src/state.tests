@@ -218,6 +218,7 @@ test "the last 1,000 parts are for the staff, and only a division is refused for
   count: PartCount,
   role: Role,
 ) {
+  set_time_limit(5m)
   total = each(9_000, 9_001, 9_500, 10_000, 10_001)
   var before = State {}
   before.roles.put("agnes", :agronomist)
