@@ -1,7 +1,10 @@
 # Notes
 
 ## Open questions
-None.
+- Should unspread bags stop land from leaving before its crop is recorded? `extra_allowance` goes by
+  `remaining_g` at that moment, as the ticket says, and a field with no crop adds nothing to that. So
+  early in a season it can pass on without last season's bags, and its new farmer gets its whole
+  allowance once they plant it. The bags go on counting against the farmer who kept them.
 
 ## Rules that must always hold
 1. Dividing or combining fields never creates or loses a gram of nitrogen, or a square meter of land.
@@ -12,10 +15,16 @@ None.
 5. Nitrogen never appears on my farm or leaves it without an entry in my history, and no entry is
    ever rewritten.
 6. No other farmer sees or changes my farm, and nobody acts as staff on their own farm.
-7. Planting, spreading, dividing, combining and canceling never change land that had no part in them.
+7. Planting, spreading, dividing, combining, transferring, withdrawing and canceling never change land
+   that had no part in them.
 8. Only I and the admin can change my password.
 9. A late record never removes nitrogen from my land unless it says to replace it.
 10. Nothing that a farmer does uses up the room that's kept for the staff.
+11. Passing land on, or withdrawing it and bringing it back, never creates or loses a gram of nitrogen
+    or a square meter.
+12. A transfer or a withdrawal never adds to the nitrogen that its farmers may collect between them,
+    which is the sum of their `remaining_g`.
+13. A canceled spreading comes off its land exactly once, whoever farms it now.
 
 ## Other rules
 - Anyone may join, but has no allowance until an agronomist registers a field for them. Accounts and
@@ -27,7 +36,10 @@ None.
 - A reset ends the member's old password and all of their tokens at once. Their role, farm and history
   stay. The admin can't reset their own password, and changes it as any member does. If the operator
   adds a second admin, neither can reset the other's.
-- Land can't pass to another farmer, or leave the cooperative. That will have a ticket of its own.
+- A transfer's `to` is matched whatever its case, and its entries show each name as that member wrote it.
+- A field that's been passed on or withdrawn gets 404 on its old farm.
+- Withdrawn land is on nobody's farm. So it doesn't count toward the 500 fields until it's brought back,
+  and an agronomist who once farmed it gets `land_withdrawn` for another farm's spreading, and not 403.
 - The whole cooperative is in one season. The first may have any number, and each later one is the
   next. Opening one can't be undone.
 - A field has one crop a season. With none it needs nothing, so record the crop before spreading.
@@ -58,14 +70,19 @@ None.
 - A combined field's nitrogen is even across it, so dividing it again shares that by area, whichever
   land had it before. That can change the farmer's allowance.
 - Dividing and combining make fields with new ids, and the old ids get 404.
-- A canceled spreading comes off whichever fields now have that land, which leaves each as if it had
-  never been recorded, and the depot's bags go back to the shed, where they're listed as lots of their
-  own. A collection can be canceled only while all of it is in the shed.
+- A canceled spreading comes off whichever fields now have that land, on any farm, which leaves each as
+  if it had never been recorded. The depot's bags go back to the shed that they were spread from, where
+  they're listed as lots of their own.
+- A part whose share of a spreading was rounded to nothing is still its land, so it can stop the cancel
+  with 403 or `land_withdrawn`. But another farm that loses no gram gets no entry.
+- A collection can be canceled only while all of it is in its collector's shed. Otherwise it gets 409
+  `already_spread`, whether the bags were spread or passed on.
 - If a field ever lacks its share of a spreading, the cancel gets 500 and changes nothing.
 - Another farmer's farm gets 404, as if it didn't exist.
 - A farm has at most 500 fields and 100,000 entries, and all of its divisions together make at most
   10,000 parts. A division or a combination takes 2 to 100 fields, a table lists up to 20 seasons, and
-  the catalog has up to 1,000 each of crops, fertilizers and manures.
+  the catalog has up to 1,000 each of crops, fertilizers and manures. A request that would take any farm
+  past a limit gets 409, and changes no farm.
 - A change by the farm's own farmer, whatever their role, gets 409 if it would leave more than 90,000
   entries, and so does their division if it would leave more than 9,000 parts. Both counts take in
   everybody's entries, and the message says to ask the staff.
