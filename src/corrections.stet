@@ -2,9 +2,11 @@
 // history.
 import error
 import server/http { Request, Response, SignedIn }
+import server/saved_state { Tx }
 import server/verbs { Verbs }
 import ./events { Canceled, Entry }
 import ./history { Change }
+import ./lineage
 import ./state { database, State }
 import ./tracing
 
@@ -23,9 +25,9 @@ fn cancel(caller: SignedIn<Text>, request: Request, farmer: Str, id: Str) -> Res
 
     match entry.event {
       :collected(it) => change.farm.hand_back(id, it.weight_g)
-      :spread(_) => take_off_land(edit change, state, id, entry)
+      :spread(_) => take_off_land(edit change, state, tx, id, entry)
       :spread_from_shed(it) => {
-        take_off_land(edit change, state, id, entry)
+        take_off_land(edit change, state, tx, id, entry)
         change.farm.restock(it.lots)
       }
       :registered(_) | :amended(_) | :planted(_) | :divided(_) | :combined(_) | :canceled(_) => {
@@ -44,8 +46,8 @@ fn cancel(caller: SignedIn<Text>, request: Request, farmer: Str, id: Str) -> Res
 }
 
 // Leaves each field as it would be if the spreading had never been recorded.
-fn take_off_land(edit change: Change, state: State, id: Str, entry: Entry) {
+fn take_off_land(edit change: Change, state: State, tx: Tx, id: Str, entry: Entry) {
   mistake = entry.application() else panic("the entry is a spreading")
-  (earlier, later) = change.moves_around(state, id, mistake.batch)
+  (earlier, later) = lineage.moves_around(state, tx, id, mistake)
   change.farm.remove(tracing.trace_batch(mistake, earlier, later))
 }

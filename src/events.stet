@@ -65,6 +65,27 @@ pub fn Entry.application(self) -> Application? {
   }
 }
 
+// Returns the ids of the fields that the event makes.
+pub fn Event.fields_added(self) -> List<Text> {
+  match self {
+    :registered(plot) => [plot.field]
+    :divided(it) => it.parts.map(part => part.field)
+    :combined(it) => [it.into.field]
+    :amended(_)
+      | :planted(_)
+      | :spread(_)
+      | :collected(_)
+      | :spread_from_shed(_)
+      | :canceled(_) => []
+  }
+}
+
+// Returns the ids of the fields whose land goes into new ones.
+pub fn Event.fields_ended(self) -> List<Text> {
+  if self is :divided(it) { return [it.field] }
+  if self is :combined(it) { it.fields } else { [] }
+}
+
 // Returns how many grams the event adds to the farm's nitrogen. `State.rules` holds each change to
 // this.
 pub fn Event.nitrogen_change(self) -> Int {

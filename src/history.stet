@@ -9,9 +9,7 @@ import server/verbs { Verbs }
 import ./access { Action, Viewer }
 import ./events { Entry, Event }
 import ./farm { Farm }
-import ./ledger { Batch }
 import ./state { database, State }
-import ./tracing { Move }
 import ./units { Season }
 
 pub fn add_routes(edit router: http.Router<Text>) {
@@ -53,24 +51,6 @@ pub fn Change.permit(self, action: Action) { @viewer.permit(action) }
 
 pub fn Change.entry(self, state: State, id: Str) -> Entry {
   @viewer.entry(error.found(state.history.get((@viewer.farmer_id(), id))))
-}
-
-// Returns the moves before and after the entry `id`, which spread `batch`, oldest first. They're
-// the divisions, the combinations, and the spreadings that a division would round along with it.
-pub fn Change.moves_around(self, state: State, id: Str, batch: Batch) -> (List<Move>, List<Move>) {
-  owner: Text = @viewer.farmer_id()
-  spreadings = state.history.all_with_key(it => it.spreadings, (owner, batch.season))
-  [first] = spreadings.limit(1).keys() else panic("every spreading is in the index")
-
-  var earlier = List<Move>(), later = List<Move>()
-  for row in state.history.all().under(owner).from(first) {
-    (_, entry_id) = row.key()
-    move = tracing.move_beside(batch, @viewer.entry(row.value())) else continue
-    if entry_id == id or state.is_canceled(entry_id) { continue }
-    if entry_id < id { earlier.push(move) } else { later.push(move) }
-  }
-
-  (earlier, later)
 }
 
 // Saves the farm along with its new entry, and replies with that entry.

@@ -18,7 +18,9 @@ pub const admin_rank = 1
 
 pub data HistoryIndexes {
   cancels: store.Index<Text>,            // by the id of the entry that's canceled
-  spreadings: store.Index<(Text, Int)>,  // by farmer id and season
+  spreadings: store.Index<(Text, Int)>,  // by field id and season
+  arrivals: store.Index<Text>,           // by the id of each field that the entry gave its farm
+  endings: store.Index<Text>,            // by the id of each field that was divided or combined
   parts: store.Index<Text>,              // by farmer id, with the number of parts in each division
 }
 
@@ -28,8 +30,11 @@ pub HistoryIndexes is store.Indexes<(Text, Text), Private<Entry>> {
 
     // No entry can be canceled twice.
     if entry.event is :canceled(it) { @cancels.add_unique(it.entry) }
-    if entry.event is :spread(_) | :spread_from_shed(_) { @spreadings.add((key.0, entry.season)) }
+    if entry.event is :spread(it) { @spreadings.add((it.field, entry.season)) }
+    if entry.event is :spread_from_shed(it) { @spreadings.add((it.field, entry.season)) }
     if entry.event is :divided(it) { @parts.add_amount(key.0, it.parts.size) }
+    for id in entry.event.fields_added() { @arrivals.add(id) }
+    for id in entry.event.fields_ended() { @endings.add(id) }
   }
 }
 
@@ -61,6 +66,18 @@ pub fn State.role_on(self, farmer_id: Str, member_id: Str) -> Role? {
 
 pub fn State.is_canceled(self, entry_id: Str) -> Bool {
   @history.count_by(it => it.cancels, entry_id) > 0
+}
+
+// Returns the key of the entry that made a field.
+pub fn State.origin_of(self, field_id: Str) -> (Text, Text) {
+  [key] = @history.all_with_key(it => it.arrivals, field_id).limit(1).keys()
+    else panic("every field is in the index")
+  key
+}
+
+// Returns the key of the entry that divided a field or combined it, if any has.
+pub fn State.ending_of(self, field_id: Str) -> (Text, Text)? {
+  @history.all_with_key(it => it.endings, field_id).keys().first()
 }
 
 pub fn State.current_season(self) -> Season {
