@@ -9,11 +9,11 @@ import ./events { Entry }
 import ./farm { Farm }
 import ./state { Role, State }
 
-pub type Action = register_land | record_work | correct | issue_bags | cancel
+pub type Action = register_land | move_land | record_work | correct | issue_bags | cancel
 
 // Anyone who is let in to a farm may see all of it.
 table may(role: Role, action: Action) -> Bool {
-  :agronomist | :register_land or :record_work or :correct or :cancel => true
+  :agronomist | :register_land or :move_land or :record_work or :correct or :cancel => true
   :clerk      | :issue_bags or :cancel => true
   :farmer     | :record_work           => true
   _           | _                      => false
@@ -86,7 +86,7 @@ pub fn Viewer.farmer_id(self) -> Str { @reader.owner }
 
 pub fn Viewer.permit(self, action: Action) {
   // Whoever hands over bags can't also record the land or the crops that earn them.
-  claim if action is :register_land | :correct { succeeds == (@role is :agronomist) }
+  claim if action is :register_land | :move_land | :correct { succeeds == (@role is :agronomist) }
   claim if action is :issue_bags { succeeds == (@role is :clerk) }
   claim if action is :record_work { fails == (@role is :clerk) }
 

@@ -22,6 +22,7 @@ test "a request that works for the right person tells another farmer nothing" {
       (people.ann, "fields/{ids[1]}/divide", "\{\"parts\":[{half},{half}]}"),
       (people.ann, "fields/combine", pair),
       (people.agnes, "history/{mistake.text_at("id")}/cancel", ""),
+      (people.agnes, "transfers", coop.deed("bo", [ids[0]], with_shed: true)),
     ]
 
     for (sender, route, body) in requests {
@@ -63,6 +64,7 @@ test "each change to a farm is open to just its roles, even if the farmer is on 
       ("ann agnes", "POST", "fields/combine", pair),
       ("agnes", "POST", "history/{spread}/cancel", ""),
       ("clem", "POST", "history/{collected}/cancel", ""),
+      ("agnes", "POST", "transfers", coop.deed("admin", [hill], with_shed: true)),
     ]
 
     callers = [("ann", people.ann), ("agnes", people.agnes), ("clem", people.clem)]

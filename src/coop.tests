@@ -109,3 +109,65 @@ pub fn People.combine(self, ids: List<Text>) -> Reply {
 pub fn cancel(caller: TestClient, entry: Reply) -> Reply {
   caller.post("/farmers/ann/history/{entry.text_at("id")}/cancel", "")
 }
+
+// Ann has Hill, a hectare of maize with 10 tonnes of cattle manure on it. Bob has no land.
+pub data Neighbors { bob: TestClient, hill: Text, manure: Reply }
+
+pub fn with_neighbors(scene: fn(People, Neighbors)) {
+  with_people(people => {
+    hill = people.plant(10_000, "maize")
+    manure = people.ann.post(path(hill, "manure"), load("cattle", 10_000))
+    scene(people, Neighbors { bob: sign_up("bob"), hill, manure })
+  })
+}
+
+// Gives a farmer a hectare of maize, and returns its id.
+pub fn People.add_maize(self, farmer: Str) -> Text {
+  id = @agnes.post("/farmers/{farmer}/fields", `{"name":"Low","area_m2":10000}`)
+    .text_at("event.field")
+  expect @agnes.post("/farmers/{farmer}/fields/{id}/plantings", `{"crop":"maize"}`).status() == 201
+  id
+}
+
+// The body of a request to transfer land.
+pub fn deed(to: Str, ids: List<Text>, with_shed: Bool = false) -> Text {
+  body = json.object().put("to", to).put("fields", ids)
+  if with_shed { body.put("with_shed", true).finish() } else { body.finish() }
+}
+
+pub fn People.transfer(
+  self,
+  from: Str,
+  to: Str,
+  ids: List<Text>,
+  with_shed: Bool = false,
+) -> Reply {
+  @agnes.post("/farmers/{from}/transfers", deed(to, ids, with_shed))
+}
+
+// Returns one of the numbers in a farmer's allowance.
+pub fn People.figure(self, farmer: Str, name: Str) -> Int {
+  @clem.get("/farmers/{farmer}/allowance").int_at(name)
+}
+
+pub fn People.history(self, farmer: Str) -> Reply { @clem.get("/farmers/{farmer}/history") }
+
+// Returns all that can be seen of Ann's farm and Bob's.
+pub fn People.both_farms(self) -> List<Text> {
+  ["ann", "bob"].flat_map(farmer => {
+    ["fields", "allowance", "history"].map(page => @clem.get("/farmers/{farmer}/{page}").body)
+  })
+}
+
+// Gives a farmer who has no land the 500 fields that a farm may have, and returns their ids.
+pub fn People.fill_farm(self, farmer: Str) -> List<Text> {
+  parts = List.filled(100, `{"name":"Strip","area_m2":100}`).join(",")
+  for _ in 0..5 {
+    divided =
+      @agnes.post("/farmers/{farmer}/fields/{@add_maize(farmer)}/divide", "\{\"parts\":[{parts}]}")
+    expect divided.status() == 201
+  }
+
+  listed = json.parse(@agnes.get("/farmers/{farmer}/fields").body)
+  listed.at("fields").items().map(it => it.at("id").text())
+}

@@ -30,7 +30,14 @@ fn cancel(caller: SignedIn<Text>, request: Request, farmer: Str, id: Str) -> Res
         take_off_land(edit change, state, tx, id, entry)
         change.farm.restock(it.lots)
       }
-      :registered(_) | :amended(_) | :planted(_) | :divided(_) | :combined(_) | :canceled(_) => {
+      :registered(_)
+          | :amended(_)
+          | :planted(_)
+          | :divided(_)
+          | :combined(_)
+          | :canceled(_)
+          | :transferred_out(_)
+          | :transferred_in(_) => {
         fail error.conflict(
           "only a spreading or a collection can be canceled",
           code: "not_cancelable",

@@ -18,6 +18,8 @@ pub type Event =
   | divided(Divided)
   | combined(Combined)
   | canceled(Canceled)
+  | transferred_out(TransferredOut)
+  | transferred_in(TransferredIn)
 
 pub Event is Json { tag = :member("type") }
 
@@ -37,6 +39,10 @@ pub data Divided { field: Text, parts: List<Plot> }
 pub data Combined { fields: List<Text>, into: Plot }
 
 pub data Canceled { entry: Text, removed_g: Grams }
+
+// `to` and `from` are members' names. `nitrogen_g` is all that moved, including any bags.
+pub data TransferredOut { to: Text, fields: List<Plot>, nitrogen_g: Grams }
+pub data TransferredIn { from: Text, fields: List<Plot>, nitrogen_g: Grams }
 
 // A batch of manure or fertilizer, and the field that it went on.
 pub data Application { field: Text, batch: Batch }
@@ -61,22 +67,26 @@ pub fn Entry.application(self) -> Application? {
       | :collected(_)
       | :divided(_)
       | :combined(_)
-      | :canceled(_) => none
+      | :canceled(_)
+      | :transferred_out(_)
+      | :transferred_in(_) => none
   }
 }
 
-// Returns the ids of the fields that the event makes.
+// Returns the ids of the fields that the event makes, or brings from another farm.
 pub fn Event.fields_added(self) -> List<Text> {
   match self {
     :registered(plot) => [plot.field]
     :divided(it) => it.parts.map(part => part.field)
     :combined(it) => [it.into.field]
+    :transferred_in(it) => it.fields.map(plot => plot.field)
     :amended(_)
       | :planted(_)
       | :spread(_)
       | :collected(_)
       | :spread_from_shed(_)
-      | :canceled(_) => []
+      | :canceled(_)
+      | :transferred_out(_) => []
   }
 }
 
@@ -95,6 +105,8 @@ pub fn Event.nitrogen_change(self) -> Int {
     :spread(it) => it.releases_g.sum()
     :collected(it) => it.nitrogen_g
     :canceled(it) => -it.removed_g
+    :transferred_out(it) => -it.nitrogen_g
+    :transferred_in(it) => it.nitrogen_g
   }
 }
 
@@ -103,6 +115,8 @@ pub fn Event.area_change(self) -> Int {
   match self {
     :registered(plot) => plot.area_m2
     :amended(it) => it.area_m2 - it.was_area_m2
+    :transferred_out(it) => -it.fields.sum(plot => plot.area_m2)
+    :transferred_in(it) => it.fields.sum(plot => plot.area_m2)
     :planted(_)
       | :spread(_)
       | :collected(_)

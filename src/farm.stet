@@ -455,6 +455,83 @@ pub fn Farm.combine(edit self, ids: [Text], new_id: Str, name: Name, season: Sea
   Plot { field: new_id, name, area_m2: area }
 }
 
+// What the depot would still hand over.
+spec fn Farm.grams_collectable(self, needs: Needs) -> Int { max(@grams_left(needs), 0) }
+
+fn Farm.collectable(self, needs: Needs) -> Grams { max(@remaining(needs), 0) }
+
+fn refuse_extra_allowance(before: Grams, after: Grams) {
+  if after > before {
+    fail error.conflict(
+      "this would raise what may be collected from {before} g to {after} g",
+      code: "extra_allowance",
+    )
+  }
+}
+
+// Passes some fields to another farm, and the whole shed too if `with_shed` is set. Returns the
+// grams that moved.
+pub fn Farm.transfer(
+  edit self,
+  edit to: Farm,
+  ids: [Text],
+  with_shed: Bool,
+  needs: Needs,
+) -> Grams {
+  // **Passing land on never creates or loses a gram or a square meter.**
+  claim if succeeds {
+    @all_grams() == (old self).all_grams() - result
+      and to.all_grams() == (old to).all_grams() + result
+      and @all_land() + to.all_land() == (old self).all_land() + (old to).all_land()
+  }
+
+  // **It never adds to what the two farmers may collect between them.**
+  claim if succeeds {
+    @grams_collectable(needs) + to.grams_collectable(needs)
+      <= (old self).grams_collectable(needs) + (old to).grams_collectable(needs)
+  }
+
+  // Nothing else is refused, unless a field is missing.
+  spec has_fields = every id in ids { (old @fields).has(id) }
+  claim succeeds
+    == (has_fields
+      and @grams_collectable(needs) + to.grams_collectable(needs)
+        <= (old self).grams_collectable(needs) + (old to).grams_collectable(needs))
+
+  // Each field arrives just as it left, no other field changes, and bags move only if asked.
+  claim if has_fields {
+    is_replaced(old self, self, ids, [])
+      and is_replaced(old to, to, [], ids)
+      and every id in ids { identical(to.fields.get(id), (old @fields).get(id)) }
+  }
+
+  claim if has_fields and with_shed {
+    @shed.lots.is_empty()
+      and is_permutation(to.shed.lots, (old to).shed.lots + (old @shed).lots)
+      and every i in 1..to.shed.lots.size {
+        to.shed.lots[i - 1].collection <= to.shed.lots[i].collection
+      }
+  }
+
+  claim if not with_shed { @shed == old @shed and to.shed == (old to).shed }
+
+  before = @collectable(needs) + to.collectable(needs)
+  var moved: Grams = 0
+  for id in ids {
+    moved += @field(id).nitrogen.total()
+    to.register(id, @fields.swap_remove(id) else never)
+  }
+
+  if with_shed {
+    moved += @shed.nitrogen()
+    to.restock(@shed.lots)
+    @shed = Shed.new()
+  }
+
+  refuse_extra_allowance(before, @collectable(needs) + to.collectable(needs))
+  moved
+}
+
 // Each share's field exists, and has all of that share.
 spec fn Farm.holds(self, shares: Map<Text, Ledger>) -> Bool {
   every id, share in shares { @fields.get(id) is some(it) and it.nitrogen.holds(share) }

@@ -17,6 +17,8 @@ pub data Field {
 // A field's id, with what people say about it.
 pub data Plot is Json { field: Text, name: Name, area_m2: SquareMeters }
 
+pub fn Field.plot(self, id: Str) -> Plot { Plot { field: id, name: @name, area_m2: @area } }
+
 // The current season, and what each crop in the catalog needs.
 pub data Needs { season: Season, by_crop: Map<Text, KgPerHectare> }
 

@@ -20,6 +20,7 @@ pub fn add_routes(edit router: http.Router<Text>) {
 pub type Change {
   pub readonly id: Text,  // the id that its entry will have
   pub readonly season: Season,
+  pub readonly farmer_name: Text,  // as they wrote it, whatever case the request used
   pub farm: Farm,
   viewer: Viewer,
 }
@@ -33,7 +34,8 @@ pub fn begin(
   action: Action,
   named: Season? = none,
 ) -> Change {
-  viewer = access.writer_for(state, tx, tx.members.by_name(farmer))
+  member = tx.members.by_name(farmer)
+  viewer = access.writer_for(state, tx, member)
   viewer.permit(action)
 
   current = state.current_season()
@@ -44,8 +46,16 @@ pub fn begin(
 
   if season < current { viewer.permit(:correct) }
 
-  Change { id: tx.new_id(), season, farm: viewer.farm(state).into_owned(), viewer }
+  Change {
+    id: tx.new_id(),
+    season,
+    farmer_name: error.found(member).name,
+    farm: viewer.farm(state).into_owned(),
+    viewer,
+  }
 }
+
+pub fn Change.farmer_id(self) -> Str { @viewer.farmer_id() }
 
 pub fn Change.permit(self, action: Action) { @viewer.permit(action) }
 

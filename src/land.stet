@@ -1,8 +1,9 @@
 // The routes that change which fields a farmer has.
+import error
 import json { Json }
 import server/http { Request, Response, SignedIn }
 import server/verbs { Verbs }
-import ./events { Amended, Combined, Divided }
+import ./events { Amended, Combined, Divided, TransferredIn, TransferredOut }
 import ./field { Field, Plot }
 import ./history
 import ./state { database }
@@ -13,6 +14,7 @@ pub fn add_routes(edit router: http.Router<Text>) {
   router.write("PUT /farmers/:farmer/fields/:id", amend)
   router.write("POST /farmers/:farmer/fields/:id/divide", divide)
   router.write("POST /farmers/:farmer/fields/combine", combine)
+  router.write("POST /farmers/:farmer/transfers", transfer)
 }
 
 data NewField is Json { name: Name, area_m2: SquareMeters }
@@ -75,5 +77,26 @@ fn combine(caller: SignedIn<Text>, request: Request, farmer: Str, new: Combinati
     var change = history.begin(state, edit tx, farmer, :record_work)
     into = change.farm.combine(new.fields, tx.new_id(), new.name, change.season)
     change.save(edit state, tx, :combined(Combined { fields: new.fields, into }))
+  })
+}
+
+type TransferredIds = List<Text>
+  where 1 <= it.size <= 500 and Set.of(it).size == it.size, "must list 1 to 500 different fields"
+
+data Transfer is Json { to: Text, fields: TransferredIds, with_shed: Bool = false }
+
+fn transfer(caller: SignedIn<Text>, request: Request, farmer: Str, new: Transfer) -> Response {
+  database.write(request, caller, (state, tx) => {
+    var giver = history.begin(state, edit tx, farmer, :move_land)
+    member = tx.members.by_name(new.to)
+    other = if member?.id == giver.farmer_id() { none } else { member }
+    to = error.check_field("to", other, "has to be another member's name").name
+    var receiver = history.begin(state, edit tx, to, :move_land)
+
+    fields = new.fields.map(id => giver.farm.field(id).plot(id))
+    nitrogen_g = giver.farm.transfer(edit receiver.farm, new.fields, new.with_shed, state.needs())
+    arrival = TransferredIn { from: giver.farmer_name, fields, nitrogen_g }
+    _ = receiver.save(edit state, tx, :transferred_in(arrival))
+    giver.save(edit state, tx, :transferred_out(TransferredOut { to, fields, nitrogen_g }))
   })
 }

@@ -6,6 +6,8 @@
 //   and the claims below keep every route to the calls that it checks.
 // - Dividing or combining makes or loses a gram. `Farm.divide` and `Farm.combine` have claims
 //   against that.
+// - Passing land on makes or loses a gram or a square meter, or adds to what its farmers may
+//   collect. `Farm.transfer` has claims against both, and `State.rules` refuses the first.
 // - Manure releases more than it contained. `Manure.releases` has a claim against that.
 // - A farmer gets a bag beyond their allowance. `Farm.collect` has claims against that.
 // - A bag is counted twice. `Farm.spread_from_shed` has a claim against that.

@@ -50,7 +50,13 @@ fn set_up_farmer(name: Str) -> Customer {
   // area. So it needs an example of a longer list that does.
   wide = agnes.post("{farm}/fields", plot.replace("10000", "15000")).text_at("event.field")
   in_three = "\{\"parts\":[{half},{half},{half}]}"
-  expect farmer.post("{farm}/fields/{wide}/divide", in_three).status() == 201
+  divided = farmer.post("{farm}/fields/{wide}/divide", in_three)
+  thirds = List.filled_by(2, i => divided.text_at("event.parts.{i}.field"))
+
+  // The land goes to the clerk and back, so that this farmer's name is on no other customer's farm.
+  expect agnes.post("{farm}/transfers", coop.deed("clem", thirds)).status() == 201
+  back = coop.deed(name, thirds, with_shed: true)
+  expect agnes.post("/farmers/clem/transfers", back).status() == 201
 
   spare = log_in(name)
   Customer {
@@ -65,6 +71,7 @@ fn set_up_farmer(name: Str) -> Customer {
       "/manures/*",
       "POST /farmers/:farmer/fields",
       "PUT /farmers/:farmer/fields/:id",
+      "/farmers/:farmer/transfers",
       "/farmers/:farmer/collections",
       "/farmers/:farmer/history/:id/cancel",
     ],
@@ -111,5 +118,22 @@ test "whatever fails, a division happens whole or not at all" {
     count = listed.int_at("fields.size")
     expect count == 2 or (count == 1 and reply.end is not :status(201))
     expect List.filled_by(count, i => listed.int_at("fields.{i}.recorded_g")).sum() == 40_000
+  })
+}
+
+test "whatever fails, a transfer changes both farms or neither" {
+  coop.with_neighbors((people, it) => {
+    expect people.collect("urea", 3).status() == 201
+    before = people.both_farms()
+    reply = simulate(() => people.transfer("ann", "bob", [it.hill], with_shed: true))
+    if people.field(it.hill).status() == 200 {
+      expect reply.end is not :status(201) and people.both_farms() == before
+    } else {
+      expect people.figure("bob", "remaining_g") == 31_000
+      expect people.figure("ann", "unspread_g") == 0
+      for farmer in ["ann", "bob"] {
+        expect people.history(farmer).int_at("entries.0.event.nitrogen_g") == 104_000
+      }
+    }
   })
 }

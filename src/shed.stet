@@ -132,7 +132,7 @@ pub fn Shed.put_back(edit self, drawn: List<Lot>) {
 // Undoes a collection of `weight_g`, which all has to be here still.
 pub fn Shed.hand_back(edit self, collection: Str, weight_g: Grams) {
   if @lots.sum(lot => if lot.collection == collection { lot.weight_g } else { 0 }) != weight_g {
-    fail error.conflict("some of those bags have been spread", code: "already_spread")
+    fail error.conflict("some of those bags have been spread or passed on", code: "already_spread")
   }
 
   @lots.retain(lot => lot.collection != collection)

@@ -4,7 +4,7 @@ import server/private_rows { Private }
 import server/saved_state { Tx }
 import server/store
 import ./catalog { Crop, Fertilizer, Manure }
-import ./events { Entry }
+import ./events { Entry, Event }
 import ./farm { Farm }
 import ./field { Needs }
 import ./units { Season }
@@ -169,6 +169,10 @@ pub State is saved_state.Stored {
     )
     tx.guard_rule("a farm's land is what its history adds up to", land_adds_up)
 
+    transfers_balance = net_transfer(before, after, event => event.nitrogen_change()) == 0
+      and net_transfer(before, after, event => event.area_change()) == 0
+    tx.guard_rule("what one farm passes on, another receives", transfers_balance)
+
     // This comes first, so that it's still the farmer's answer when the whole quota is used.
     tx.guard_rule(
       "a farmer leaves room for the staff",
@@ -182,6 +186,14 @@ pub State is saved_state.Stored {
       message: "A farm may have 500 fields, 100,000 entries and 10,000 parts in all its divisions.",
     )
   }
+}
+
+// Adds up an amount over the entries of the transfers that a change makes.
+fn net_transfer(before: State, after: State, amount: fn(Event) -> Int) -> i128 {
+  after.history.total_change(before.history, row => {
+    event = contents(row, private_rows.read_as(row.owner)).event
+    if event is :transferred_out(_) | :transferred_in(_) { amount(event) } else { 0 }
+  })
 }
 
 // The most that one farm may have. `parts` counts those of every division in its history, since

@@ -1,6 +1,5 @@
 // These tests break each rule in `State.rules` on purpose. The routes never do, so nothing else
 // would notice if a rule were weakened or removed.
-import ./events { Event }
 import ./field { Field, Plot }
 import ./ledger
 
@@ -103,6 +102,28 @@ test "a farm's land and nitrogen are what its history adds up to" {
   manured.nitrogen.add(ledger.Batch { source: :manure, season: 2027, releases: [1] })
   expect refusal("agnes", state => register(edit state, manured))
     == "a farm's nitrogen is what its history adds up to"
+}
+
+test "what one farm passes on, another receives" {
+  var before = State {}
+  before.roles.put("agnes", :agronomist)
+  register(edit before, hill())
+
+  (area, grams) = each((100, 0), (101, 0), (100, 1))
+  var arrived = Field { name: "Hill", area }, his = Farm.new()
+  arrived.nitrogen.add(ledger.Batch { source: :manure, season: 2027, releases: [grams] })
+  his.register("hill", arrived)
+  sent = events.TransferredOut { to: "bo", fields: [hill().plot("hill")], nitrogen_g: 0 }
+  received = events.TransferredIn { from: "ann", fields: [arrived.plot("hill")], nitrogen_g: grams }
+  refused = refusal_in(before, "agnes", state => {
+    state.farms.put("ann", Private("ann", Frozen.of(Farm.new())))
+    state.history.put(("ann", "2"), entry_of("ann", :transferred_out(sent)))
+    state.farms.put("bo", Private("bo", Frozen.of(his)))
+    state.history.put(("bo", "3"), entry_of("bo", :transferred_in(received)))
+  })
+
+  expect refused
+    == if (area, grams) == (100, 0) { "" } else { "what one farm passes on, another receives" }
 }
 
 fn cancellation(id: Str) -> Private<Entry> {

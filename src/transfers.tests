@@ -1,0 +1,148 @@
+// Scenes in which land passes from one farmer to another.
+import tasks
+import server/scenarios { kill, start }
+import ./coop { deed, load, path, refusal, with_neighbors }
+
+with scenarios
+
+test "a field passes on with its crop and all of its nitrogen" {
+  with_neighbors((people, it) => {
+    expect people.collect("urea", 3).status() == 201
+    expect people.ann.post(path(it.hill, "depot-fertilizer"), load("urea", 150)).status() == 201
+    seen = people.field(it.hill).body
+
+    sent = people.transfer("ANN", "Bob", [it.hill])
+    moved = `"fields":[{"field":"ID","name":"Hill","area_m2":10000}],"nitrogen_g":104000}`.replace(
+      "ID",
+      it.hill,
+    )
+    expect sent.status() == 201
+    expect sent.json_at("event") == `{"type":"transferred_out","to":"bob",` + moved
+    expect people.history("ann").json_at("entries.0") == sent.body
+    expect people.history("bob").json_at("entries.0.event")
+      == `{"type":"transferred_in","from":"ann",` + moved
+
+    his = "/farmers/bob/fields/{it.hill}"
+    expect it.bob.get(his).body == seen
+    expect people.figure("bob", "remaining_g") == 31_000 and people.figure("bob", "bags.urea") == 1
+    expect people.figure("ann", "remaining_g") == 0
+    expect people.field(it.hill).status() == 404 and people.ann.get(his).status() == 404
+    for farmer in ["ann", "bob"] {
+      id = people.history(farmer).text_at("entries.0.id")
+      expect refusal(people.agnes.post("/farmers/{farmer}/history/{id}/cancel", ""))
+        == "409 not_cancelable"
+    }
+
+    kill()
+    start([])
+    people.next_season()
+    expect it.bob.post("{his}/plantings", `{"crop":"maize"}`).status() == 201
+    expect it.bob.get(his).int_at("manure_g") == 10_000
+    expect people.figure("bob", "bags.urea") == 4
+  })
+}
+
+test "land can't leave its unspread bags behind, but can take the shed along" {
+  with_neighbors((people, it) => {
+    collected = people.collect("urea", 3)
+    expect refusal(people.transfer("ann", "bob", [it.hill])) == "409 extra_allowance"
+
+    sent = people.transfer("ann", "bob", [it.hill], with_shed: true)
+    expect sent.status() == 201 and sent.int_at("event.nitrogen_g") == 104_000
+    expect people.figure("bob", "unspread_g") == 69_000
+    expect people.figure("bob", "remaining_g") == 31_000
+    expect people.figure("ann", "unspread_g") == 0 and people.figure("ann", "remaining_g") == 0
+    expect refusal(coop.cancel(people.clem, collected)) == "409 already_spread"
+
+    spread = it.bob.post("/farmers/bob/fields/{it.hill}/depot-fertilizer", load("urea", 150))
+    expect spread.status() == 201 and people.figure("bob", "remaining_g") == 31_000
+  })
+}
+
+test "bags that are passed on keep their collection and season, and the oldest are spread first" {
+  with_neighbors((people, it) => {
+    hers = people.collect("urea", 1)
+    people.next_season()
+    low = people.add_maize("bob")
+    expect people.clem.post("/farmers/bob/collections", coop.order("urea", 1)).status() == 201
+    expect people.transfer("ann", "bob", [it.hill], with_shed: true).status() == 201
+
+    spread = it.bob.post("/farmers/bob/fields/{low}/depot-fertilizer", load("urea", 50))
+    expect spread.text_at("event.lots.0.collection") == hers.text_at("id")
+    expect spread.int_at("event.lots.0.season") == 2027
+  })
+}
+
+test "a collection can be canceled once it's back in its collector's shed" {
+  with_neighbors((people, it) => {
+    collected = people.collect("urea", 3)
+    expect people.transfer("ann", "bob", [it.hill], with_shed: true).status() == 201
+    expect people.clem.post("/farmers/bob/history/{collected.text_at("id")}/cancel", "").status()
+      == 404
+    expect people.transfer("bob", "ann", [it.hill], with_shed: true).status() == 201
+    expect coop.cancel(people.clem, collected).int_at("event.removed_g") == 69_000
+  })
+}
+
+test "a field's surplus fertilizer has to count against its new farmer" {
+  with_neighbors((people, it) => {
+    _ = people.add_maize("ann")
+    surplus = load("urea", 300, over_allowance: true)
+    expect people.ann.post(path(it.hill, "other-fertilizer"), surplus).status() == 201
+    expect people.figure("ann", "remaining_g") == 82_000
+    expect refusal(people.transfer("ann", "bob", [it.hill])) == "409 extra_allowance"
+
+    _ = people.add_maize("bob")
+    expect people.transfer("ann", "bob", [it.hill]).status() == 201
+    expect people.figure("ann", "remaining_g") == 120_000
+    expect people.figure("bob", "remaining_g") == 82_000
+  })
+}
+
+test "a transfer that's refused changes no farm and no history" {
+  with_neighbors((people, it) => {
+    his = people.fill_farm("bob")
+    before = people.both_farms()
+    for (caller, status) in [(people.ann, 403), (people.clem, 403), (it.bob, 404)] {
+      // They don't learn who is a member, either.
+      for to in ["bob", "nobody"] {
+        expect caller.post("/farmers/ann/transfers", deed(to, [it.hill])).status() == status
+      }
+    }
+
+    expect people.transfer("ann", "agnes", [it.hill]).status() == 403
+    expect people.transfer("agnes", "ann", [it.hill]).status() == 403
+    for to in ["ann", "ANN", "nobody", ""] {
+      expect people.transfer("ann", to, [it.hill]).status() == 400
+    }
+
+    expect people.transfer("ann", "bob", []).status() == 400
+    expect people.transfer("ann", "bob", [it.hill, it.hill]).status() == 400
+    expect people.transfer("bob", "clem", his + [it.hill]).status() == 400
+    expect people.transfer("ann", "bob", [it.hill, "unknown"]).status() == 404
+    expect people.transfer("ann", "bob", [his[0]]).status() == 404
+
+    full = people.transfer("ann", "bob", [it.hill])
+    expect full.status() == 409 and full.contains("500 fields")
+    expect people.both_farms() == before
+    expect people.transfer("bob", "clem", his).int_at("event.fields.size") == 500
+  })
+}
+
+test "a field that's passed to two farmers as its bags are collected is counted once" {
+  with_neighbors((people, it) => {
+    statuses = simulate(
+      only: [],
+      () => tasks.all(
+        () => people.transfer("ann", "bob", [it.hill]).status(),
+        () => people.transfer("ann", "clem", [it.hill]).status(),
+        () => people.collect("urea", 3).status(),
+      ),
+    )
+    expect statuses is (201, 404, 409) | (404, 201, 409) | (409, 409, 201)
+    offered = ["ann", "bob", "clem"].map(
+      farmer => people.figure(farmer, "remaining_g") + people.figure(farmer, "unspread_g")
+    )
+    expect offered.sum() == 100_000
+  })
+}
