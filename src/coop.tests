@@ -29,6 +29,10 @@ pub fn appoint(name: Str, role: Str) -> TestClient {
   member
 }
 
+pub fn make_agronomist(name: Str) {
+  expect log_in("admin").put("/members/{name}/role", `{"role":"agronomist"}`).status() == 200
+}
+
 // Opens season 2027 and fills the catalog. A bag of urea has 23 kg of nitrogen, and a tonne of
 // cattle manure has 5 kg.
 pub fn open_cooperative(agronomist: TestClient) {
@@ -99,10 +103,11 @@ pub fn People.divide(self, id: Str, areas: [Int]) -> Reply {
 }
 
 pub fn People.combine(self, ids: List<Text>) -> Reply {
-  @ann.post(
-    "/farmers/ann/fields/combine",
-    json.object().put("fields", ids).put("name", "All").finish(),
-  )
+  @ann.post("/farmers/ann/fields/combine", combination(ids))
+}
+
+pub fn combination(ids: List<Text>) -> Text {
+  json.object().put("fields", ids).put("name", "All").finish()
 }
 
 // Cancels the entry that was the reply to an earlier request.

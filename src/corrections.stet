@@ -6,9 +6,11 @@ import server/saved_state { Tx }
 import server/verbs { Verbs }
 import ./events { Canceled, Entry }
 import ./history { Change }
+import ./ledger { Ledger }
 import ./lineage
 import ./state { database, State }
 import ./tracing
+import ./units { Grams }
 
 pub fn add_routes(edit router: http.Router<Text>) {
   router.write("POST /farmers/:farmer/history/:id/cancel", cancel)
@@ -19,16 +21,20 @@ fn cancel(caller: SignedIn<Text>, request: Request, farmer: Str, id: Str) -> Res
     var change = history.begin(state, edit tx, farmer, :cancel)
     entry = change.entry(state, id)
     change.permit(if entry.event is :collected(_) { :issue_bags } else { :correct })
-    if state.is_canceled(id) {
+    if state.is_canceled((change.farmer_id(), id)) {
       fail error.conflict("that entry has already been canceled", code: "already_canceled")
     }
 
-    match entry.event {
-      :collected(it) => change.farm.hand_back(id, it.weight_g)
-      :spread(_) => take_off_land(edit change, state, tx, id, entry)
+    removed_g: Int = match entry.event {
+      :collected(it) => {
+        change.farm.hand_back(id, it.weight_g)
+        it.nitrogen_g
+      }
+      :spread(_) => take_off_land(edit change, edit state, edit tx, id, entry)
       :spread_from_shed(it) => {
-        take_off_land(edit change, state, tx, id, entry)
         change.farm.restock(it.lots)
+        take_off_land(edit change, edit state, edit tx, id, entry)
+          - it.lots.sum(lot => lot.nitrogen_g)
       }
       :registered(_)
           | :amended(_)
@@ -45,16 +51,48 @@ fn cancel(caller: SignedIn<Text>, request: Request, farmer: Str, id: Str) -> Res
       }
     }
 
-    change.save(edit state, tx, :canceled(Canceled {
-      entry: id,
-      removed_g: entry.event.nitrogen_change(),
-    }))
+    change.save(edit state, tx, :canceled(Canceled { entry: id, removed_g }))
   })
 }
 
-// Leaves each field as it would be if the spreading had never been recorded.
-fn take_off_land(edit change: Change, state: State, tx: Tx, id: Str, entry: Entry) {
+// Leaves each field as it would be if the spreading had never been recorded. It saves every other
+// farm that loses nitrogen, and returns what the fields of `home` lost.
+fn take_off_land(
+  edit home: Change,
+  edit state: State,
+  edit tx: Tx,
+  id: Str,
+  entry: Entry,
+) -> Grams {
   mistake = entry.application() else panic("the entry is a spreading")
   (earlier, later) = lineage.moves_around(state, tx, id, mistake)
-  change.farm.remove(tracing.trace_batch(mistake, earlier, later))
+
+  var lost_at_home: Grams = 0
+  for farmer_id, shares in by_farmer(state, tracing.trace_batch(mistake, earlier, later)) {
+    removed_g = shares.values().sum(share => share.total())
+    if farmer_id == home.farmer_id() {
+      home.farm.remove(shares)
+      lost_at_home = removed_g
+      continue
+    }
+
+    farmer = tx.members.get(farmer_id) else panic("members are never removed")
+    var other = history.begin(state, edit tx, farmer.name, :correct)
+    other.farm.remove(shares)
+    if removed_g > 0 {
+      _ = other.save(edit state, tx, :canceled(Canceled { entry: id, removed_g }))
+    }
+  }
+
+  lost_at_home
+}
+
+// Groups the fields' shares by the id of each one's farmer.
+fn by_farmer(state: State, shares: Map<Text, Ledger>) -> Map<Text, Map<Text, Ledger>> {
+  var groups = Map<Text, Map<Text, Ledger>>()
+  for field, share in shares {
+    groups.get_or_insert(state.farmer_of(field), Map()).put(field, share)
+  }
+
+  groups
 }

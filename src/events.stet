@@ -38,7 +38,9 @@ pub data Divided { field: Text, parts: List<Plot> }
 
 pub data Combined { fields: List<Text>, into: Plot }
 
-pub data Canceled { entry: Text, removed_g: Grams }
+// `entry` may be in another farm's history. `removed_g` is what this farm lost in all, which is
+// negative if it gained.
+pub data Canceled { entry: Text, removed_g: Int }
 
 // `to` and `from` are members' names. `nitrogen_g` is all that moved, including any bags.
 pub data TransferredOut { to: Text, fields: List<Plot>, nitrogen_g: Grams }

@@ -55,8 +55,8 @@ fn Search.go_forward(edit self, state: State, tx: Tx, first: Str) -> List<Text> 
 fn Search.go_back(edit self, state: State, tx: Tx, take fields: List<Text>) {
   while fields.pop() is some(field) {
     for row in state.history.all_with_key(it => it.spreadings, (field, @batch.season)) {
-      (_, id) = row.key()
-      if not state.is_canceled(id) { @add_move(id, @open(state, tx, row.value())) }
+      key = row.key()
+      if not state.is_canceled(key) { @add_move(key.1, @open(state, tx, row.value())) }
     }
 
     key = state.origin_of(field)

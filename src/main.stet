@@ -18,6 +18,8 @@
 //   `Farm.spread_from_shed` have claims against that.
 // - Work on one field changes another. Farm's methods have claims against that. A cancel changes
 //   only the fields that tracing.stet gives a share, and model.tests checks the shares' sizes.
+// - A canceled spreading stays on land that was passed on, or comes off it twice. lineage.stet
+//   follows the land to any farm, and a unique index refuses a second cancel.
 // - Nitrogen or land appears or vanishes with no entry in the history. `State.rules` refuses that.
 // - One farmer's history fills the server, or is too long for a cancel to follow. The `Quota` in
 //   `State.rules` refuses that.

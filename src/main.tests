@@ -137,3 +137,20 @@ test "whatever fails, a transfer changes both farms or neither" {
     }
   })
 }
+
+test "whatever fails, a cancel changes all of its farms or none" {
+  coop.with_neighbors((people, it) => {
+    east = people.divide(it.hill, [4_000, 6_000]).text_at("event.parts.0.field")
+    expect people.transfer("ann", "bob", [east]).status() == 201
+    before = people.both_farms()
+    reply = simulate(() => coop.cancel(people.agnes, it.manure))
+    if people.both_farms() == before {
+      expect reply.end is not :status(201)
+    } else {
+      for (farmer, grams) in [("ann", 21_000), ("bob", 14_000)] {
+        expect people.history(farmer).int_at("entries.0.event.removed_g") == grams
+        expect people.clem.get("/farmers/{farmer}/fields").int_at("fields.0.recorded_g") == 0
+      }
+    }
+  })
+}

@@ -17,23 +17,24 @@ pub type Role = farmer | clerk | agronomist
 pub const admin_rank = 1
 
 pub data HistoryIndexes {
-  cancels: store.Index<Text>,            // by the id of the entry that's canceled
+  cancels: store.Index<(Text, Text)>,    // by farmer id and the id of the entry that's canceled
   spreadings: store.Index<(Text, Int)>,  // by field id and season
-  arrivals: store.Index<Text>,           // by the id of each field that the entry gave its farm
   endings: store.Index<Text>,            // by the id of each field that was divided or combined
   parts: store.Index<Text>,              // by farmer id, with the number of parts in each division
+  // By the id of each field that an entry gave its farm. The entry's id puts them in order.
+  arrivals: store.Index<(Text, Text)>,
 }
 
 pub HistoryIndexes is store.Indexes<(Text, Text), Private<Entry>> {
   fn add_keys(edit self, key: (Text, Text), stored: Private<Entry>) {
     entry = stored.read_for_index(@cancels)
 
-    // No entry can be canceled twice.
-    if entry.event is :canceled(it) { @cancels.add_unique(it.entry) }
+    // No entry can be canceled twice on one farm.
+    if entry.event is :canceled(it) { @cancels.add_unique((key.0, it.entry)) }
     if entry.event is :spread(it) { @spreadings.add((it.field, entry.season)) }
     if entry.event is :spread_from_shed(it) { @spreadings.add((it.field, entry.season)) }
     if entry.event is :divided(it) { @parts.add_amount(key.0, it.parts.size) }
-    for id in entry.event.fields_added() { @arrivals.add(id) }
+    for id in entry.event.fields_added() { @arrivals.add((id, key.1)) }
     for id in entry.event.fields_ended() { @endings.add(id) }
   }
 }
@@ -64,13 +65,14 @@ pub fn State.role_on(self, farmer_id: Str, member_id: Str) -> Role? {
   if role is :farmer { none } else { role }
 }
 
-pub fn State.is_canceled(self, entry_id: Str) -> Bool {
-  @history.count_by(it => it.cancels, entry_id) > 0
+// Takes the entry's key in the history.
+pub fn State.is_canceled(self, key: (Text, Text)) -> Bool {
+  @history.count_by(it => it.cancels, key) > 0
 }
 
 // Returns the key of the entry that made a field.
 pub fn State.origin_of(self, field_id: Str) -> (Text, Text) {
-  [key] = @history.all_with_key(it => it.arrivals, field_id).limit(1).keys()
+  [key] = @history.all_by(it => it.arrivals).under(field_id).limit(1).keys()
     else panic("every field is in the index")
   key
 }
@@ -78,6 +80,13 @@ pub fn State.origin_of(self, field_id: Str) -> (Text, Text) {
 // Returns the key of the entry that divided a field or combined it, if any has.
 pub fn State.ending_of(self, field_id: Str) -> (Text, Text)? {
   @history.all_with_key(it => it.endings, field_id).keys().first()
+}
+
+// Returns the id of the last farmer to have had a field.
+pub fn State.farmer_of(self, field_id: Str) -> Text {
+  [key] = @history.all_by(it => it.arrivals).under(field_id).reversed().limit(1).keys()
+    else panic("every field is in the index")
+  key.0
 }
 
 pub fn State.current_season(self) -> Season {

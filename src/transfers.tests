@@ -146,3 +146,85 @@ test "a field that's passed to two farmers as its bags are collected is counted 
     expect offered.sum() == 100_000
   })
 }
+
+test "a canceled spreading comes off the new farm, and its bags go back to the old one" {
+  with_neighbors((people, it) => {
+    expect people.collect("urea", 3).status() == 201
+    urea = people.ann.post(path(it.hill, "depot-fertilizer"), load("urea", 150))
+    expect people.transfer("ann", "bob", [it.hill]).status() == 201
+
+    canceled = coop.cancel(people.agnes, urea)
+    expect canceled.status() == 201 and canceled.int_at("event.removed_g") == -69_000
+    expect people.figure("ann", "unspread_g") == 69_000
+    expect people.figure("ann", "overdrawn_g") == 69_000
+    expect people.history("bob").json_at("entries.0.event")
+      == `{"type":"canceled","entry":"ID","removed_g":69000}`.replace("ID", urea.text_at("id"))
+    expect people.figure("bob", "remaining_g") == 100_000
+    expect refusal(coop.cancel(people.agnes, urea)) == "409 already_canceled"
+    expect people.agnes.post("/farmers/bob/history/{urea.text_at("id")}/cancel", "").status() == 404
+  })
+}
+
+test "a canceled load comes off each farm that has some of its land" {
+  with_neighbors((people, it) => {
+    divided = people.divide(it.hill, [4_000, 6_000])
+    (east, west) = (divided.text_at("event.parts.0.field"), divided.text_at("event.parts.1.field"))
+    expect people.transfer("ann", "bob", [east]).status() == 201
+
+    low = people.add_maize("bob")
+    expect it.bob.post("/farmers/bob/fields/{low}/manure", load("cattle", 2_000)).status() == 201
+    combined = it.bob.post("/farmers/bob/fields/combine", coop.combination([east, low]))
+    his = "/farmers/bob/fields/{combined.text_at("event.into.field")}"
+    expect it.bob.get(his).int_at("manure_g") == 12_000
+
+    expect coop.cancel(people.agnes, it.manure).int_at("event.removed_g") == 21_000
+    expect people.history("bob").int_at("entries.0.event.removed_g") == 14_000
+    expect people.field(west).int_at("recorded_g") == 0
+    expect it.bob.get(his).int_at("manure_g") == 4_000
+    expect it.bob.get(his).json_at("later_seasons_g") == "[2000,1000]"
+  })
+}
+
+test "an agronomist can't cancel a spreading while its land is on their own farm" {
+  with_neighbors((people, it) => {
+    seen = people.field(it.hill).body
+    expect people.transfer("ann", "bob", [it.hill]).status() == 201
+    coop.make_agronomist("bob")
+    expect coop.cancel(it.bob, it.manure).status() == 403
+
+    expect people.transfer("bob", "ann", [it.hill]).status() == 201
+    expect people.field(it.hill).body == seen
+    his = people.history("bob").body
+    canceled = coop.cancel(it.bob, it.manure)
+    expect canceled.status() == 201 and canceled.int_at("event.removed_g") == 35_000
+    expect people.history("bob").body == his
+  })
+}
+
+test "land whose share was rounded to nothing still bars its farmer, but gets no entry" {
+  with_neighbors((people, it) => {
+    gram = people.ann.post(path(it.hill, "other-fertilizer"), `{"product":"npk","kg":0.01}`)
+    corner = people.divide(it.hill, [1, 9_999]).text_at("event.parts.0.field")
+    expect people.transfer("ann", "bob", [corner]).status() == 201
+    coop.make_agronomist("bob")
+    expect coop.cancel(it.bob, gram).status() == 403
+    expect coop.cancel(people.agnes, gram).int_at("event.removed_g") == 1
+    expect people.history("bob").int_at("entries.size") == 1
+  })
+}
+
+test "a spreading that's canceled twice at once, as its land is passed on, comes off once" {
+  with_neighbors((people, it) => {
+    expect people.ann.post(path(it.hill, "manure"), load("cattle", 20_000)).status() == 201
+    statuses = simulate(
+      only: [],
+      () => tasks.all(
+        () => coop.cancel(people.agnes, it.manure).status(),
+        () => people.transfer("ann", "bob", [it.hill]).status(),
+        () => coop.cancel(people.agnes, it.manure).status(),
+      ),
+    )
+    expect statuses is (201, 201, 409) | (409, 201, 201)
+    expect it.bob.get("/farmers/bob/fields/{it.hill}").int_at("recorded_g") == 70_000
+  })
+}
