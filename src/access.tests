@@ -22,6 +22,7 @@ test "a request that works for the right person tells another farmer nothing" {
       (people.ann, "fields/{ids[1]}/divide", "\{\"parts\":[{half},{half}]}"),
       (people.ann, "fields/combine", pair),
       (people.agnes, "history/{mistake.text_at("id")}/cancel", ""),
+      (people.agnes, "fields/{people.register(1)}/withdraw", ""),
       (people.agnes, "transfers", coop.deed("bo", [ids[0]], with_shed: true)),
     ]
 
@@ -45,6 +46,7 @@ test "each change to a farm is open to just its roles, even if the farmer is on 
     ids = List.filled_by(4, _ => people.register(10_000))
     hill = people.plant(10_000, "maize")
     spread = people.ann.post(path(hill, "manure"), load("cattle", 1)).text_at("id")
+    withdrawn = people.withdraw("ann", people.register(1)).text_at("id")
     collected = people.collect("npk", 1).text_at("id")
     half = `{"name":"Half","area_m2":5000}`
     pair = json.object().put("fields", copy ids[2..]).put("name", "All").finish()
@@ -64,6 +66,8 @@ test "each change to a farm is open to just its roles, even if the farmer is on 
       ("ann agnes", "POST", "fields/combine", pair),
       ("agnes", "POST", "history/{spread}/cancel", ""),
       ("clem", "POST", "history/{collected}/cancel", ""),
+      ("agnes", "POST", "fields/{ids[0]}/withdraw", ""),
+      ("agnes", "POST", "history/{withdrawn}/cancel", ""),
       ("agnes", "POST", "transfers", coop.deed("admin", [hill], with_shed: true)),
     ]
 

@@ -111,8 +111,8 @@ pub fn combination(ids: List<Text>) -> Text {
 }
 
 // Cancels the entry that was the reply to an earlier request.
-pub fn cancel(caller: TestClient, entry: Reply) -> Reply {
-  caller.post("/farmers/ann/history/{entry.text_at("id")}/cancel", "")
+pub fn cancel(caller: TestClient, entry: Reply, farmer: Str = "ann") -> Reply {
+  caller.post("/farmers/{farmer}/history/{entry.text_at("id")}/cancel", "")
 }
 
 // Ann has Hill, a hectare of maize with 10 tonnes of cattle manure on it. Bob has no land.
@@ -148,6 +148,10 @@ pub fn People.transfer(
   with_shed: Bool = false,
 ) -> Reply {
   @agnes.post("/farmers/{from}/transfers", deed(to, ids, with_shed))
+}
+
+pub fn People.withdraw(self, farmer: Str, id: Str) -> Reply {
+  @agnes.post("/farmers/{farmer}/fields/{id}/withdraw", "")
 }
 
 // Returns one of the numbers in a farmer's allowance.

@@ -4,6 +4,7 @@ import error
 import server/http { Request, Response, SignedIn }
 import server/saved_state { Tx }
 import server/verbs { Verbs }
+import ./access
 import ./events { Canceled, Entry }
 import ./history { Change }
 import ./ledger { Ledger }
@@ -36,6 +37,10 @@ fn cancel(caller: SignedIn<Text>, request: Request, farmer: Str, id: Str) -> Res
         take_off_land(edit change, edit state, edit tx, id, entry)
           - it.lots.sum(lot => lot.nitrogen_g)
       }
+      :withdrawn(it) => {
+        change.farm.register(it.field, it.restored())
+        -it.nitrogen_g
+      }
       :registered(_)
           | :amended(_)
           | :planted(_)
@@ -45,13 +50,14 @@ fn cancel(caller: SignedIn<Text>, request: Request, farmer: Str, id: Str) -> Res
           | :transferred_out(_)
           | :transferred_in(_) => {
         fail error.conflict(
-          "only a spreading or a collection can be canceled",
+          "only a spreading, a collection or a withdrawal can be canceled",
           code: "not_cancelable",
         )
       }
     }
 
-    change.save(edit state, tx, :canceled(Canceled { entry: id, removed_g }))
+    restored_m2 = if entry.event is :withdrawn(it) { some(it.area_m2) } else { none }
+    change.save(edit state, tx, :canceled(Canceled { entry: id, removed_g, restored_m2 }))
   })
 }
 
@@ -66,9 +72,20 @@ fn take_off_land(
 ) -> Grams {
   mistake = entry.application() else panic("the entry is a spreading")
   (earlier, later) = lineage.moves_around(state, tx, id, mistake)
+  traced = tracing.trace_batch(mistake, earlier, later)
+  farmed = by_farmer(state, traced)
+
+  // This comes first, so that an agronomist who farms some of the land always gets 403.
+  for farmer_id, _ in farmed {
+    access.writer_for(state, tx, tx.members.get(farmer_id)).permit(:correct)
+  }
+
+  if traced.any((field, _) => state.is_withdrawn(field)) {
+    fail error.conflict("some of that land has been withdrawn", code: "land_withdrawn")
+  }
 
   var lost_at_home: Grams = 0
-  for farmer_id, shares in by_farmer(state, tracing.trace_batch(mistake, earlier, later)) {
+  for farmer_id, shares in farmed {
     removed_g = shares.values().sum(share => share.total())
     if farmer_id == home.farmer_id() {
       home.farm.remove(shares)
@@ -87,10 +104,12 @@ fn take_off_land(
   lost_at_home
 }
 
-// Groups the fields' shares by the id of each one's farmer.
+// Groups the fields' shares by the id of each one's farmer. A withdrawn field has none, and is left
+// out.
 fn by_farmer(state: State, shares: Map<Text, Ledger>) -> Map<Text, Map<Text, Ledger>> {
   var groups = Map<Text, Map<Text, Ledger>>()
   for field, share in shares {
+    if state.is_withdrawn(field) { continue }
     groups.get_or_insert(state.farmer_of(field), Map()).put(field, share)
   }
 

@@ -1,7 +1,8 @@
 // The entries in a farm's history. Each change to a farm adds one, which is also the reply.
 import json { Json }
-import ./field { Plot }
-import ./ledger { Batch, Source }
+import server/store
+import ./field { Field, Planting, Plot }
+import ./ledger { Batch, Ledger, Source }
 import ./shed { Lot }
 import ./units { Bags, Grams, Name, Season, SquareMeters, Weight }
 
@@ -20,6 +21,7 @@ pub type Event =
   | canceled(Canceled)
   | transferred_out(TransferredOut)
   | transferred_in(TransferredIn)
+  | withdrawn(Withdrawn)
 
 pub Event is Json { tag = :member("type") }
 
@@ -39,12 +41,44 @@ pub data Divided { field: Text, parts: List<Plot> }
 pub data Combined { fields: List<Text>, into: Plot }
 
 // `entry` may be in another farm's history. `removed_g` is what this farm lost in all, which is
-// negative if it gained.
-pub data Canceled { entry: Text, removed_g: Int }
+// negative if it gained. `restored_m2` is the area of a field that's brought back.
+pub data Canceled { entry: Text, removed_g: Int, restored_m2: SquareMeters? = none }
+pub Canceled is store.Row
+pub Canceled is Json { skip restored_m2 }
 
 // `to` and `from` are members' names. `nitrogen_g` is all that moved, including any bags.
 pub data TransferredOut { to: Text, fields: List<Plot>, nitrogen_g: Grams }
 pub data TransferredIn { from: Text, fields: List<Plot>, nitrogen_g: Grams }
+
+// While a field is withdrawn, this is the only place that has its crop and its ledger.
+pub data Withdrawn {
+  field: Text,
+  name: Name,
+  area_m2: SquareMeters,
+  nitrogen_g: Grams,
+  planting: Planting? = none,
+  nitrogen: Ledger = Ledger.new(),
+}
+
+pub Withdrawn is store.Row
+
+pub Withdrawn is Json {
+  skip planting
+  skip nitrogen
+}
+
+pub fn Withdrawn.new(id: Str, gone: Field) -> Withdrawn {
+  // **A field comes back as it left.**
+  claim identical(result.restored(), gone)
+  claim result.field == id and result.nitrogen_g == gone.nitrogen.all_grams()
+
+  Field { name, area, planting, nitrogen } = gone
+  Withdrawn { field: id, name, area_m2: area, nitrogen_g: nitrogen.total(), planting, nitrogen }
+}
+
+pub fn Withdrawn.restored(self) -> Field {
+  Field { name: @name, area: @area_m2, planting: @planting, nitrogen: @nitrogen }
+}
 
 // A batch of manure or fertilizer, and the field that it went on.
 pub data Application { field: Text, batch: Batch }
@@ -71,7 +105,8 @@ pub fn Entry.application(self) -> Application? {
       | :combined(_)
       | :canceled(_)
       | :transferred_out(_)
-      | :transferred_in(_) => none
+      | :transferred_in(_)
+      | :withdrawn(_) => none
   }
 }
 
@@ -88,7 +123,8 @@ pub fn Event.fields_added(self) -> List<Text> {
       | :collected(_)
       | :spread_from_shed(_)
       | :canceled(_)
-      | :transferred_out(_) => []
+      | :transferred_out(_)
+      | :withdrawn(_) => []
   }
 }
 
@@ -109,6 +145,7 @@ pub fn Event.nitrogen_change(self) -> Int {
     :canceled(it) => -it.removed_g
     :transferred_out(it) => -it.nitrogen_g
     :transferred_in(it) => it.nitrogen_g
+    :withdrawn(it) => -it.nitrogen_g
   }
 }
 
@@ -119,12 +156,9 @@ pub fn Event.area_change(self) -> Int {
     :amended(it) => it.area_m2 - it.was_area_m2
     :transferred_out(it) => -it.fields.sum(plot => plot.area_m2)
     :transferred_in(it) => it.fields.sum(plot => plot.area_m2)
-    :planted(_)
-      | :spread(_)
-      | :collected(_)
-      | :spread_from_shed(_)
-      | :divided(_)
-      | :combined(_)
-      | :canceled(_) => 0
+    :withdrawn(it) => -it.area_m2
+    :canceled(it) => it.restored_m2 else 0
+    :planted(_) | :spread(_) | :collected(_) | :spread_from_shed(_) | :divided(_) | :combined(_) =>
+      0
   }
 }

@@ -60,6 +60,7 @@ pub fn Farm.field(self, id: Str) -> read Field {
 
 pub fn Farm.register(edit self, id: Str, take new: Field) {
   require not @fields.has(id)
+  claim identical(@fields[id], new) and differs_only_at(old self, self, id)
 
   @fields[id] = new
 }
@@ -469,6 +470,10 @@ fn refuse_extra_allowance(before: Grams, after: Grams) {
   }
 }
 
+fn Farm.give_up(edit self, id: Str) -> Field {
+  @fields.swap_remove(id) else fail error.not_found("the farmer has no such field")
+}
+
 // Passes some fields to another farm, and the whole shed too if `with_shed` is set. Returns the
 // grams that moved.
 pub fn Farm.transfer(
@@ -518,8 +523,9 @@ pub fn Farm.transfer(
   before = @collectable(needs) + to.collectable(needs)
   var moved: Grams = 0
   for id in ids {
-    moved += @field(id).nitrogen.total()
-    to.register(id, @fields.swap_remove(id) else never)
+    gone = @give_up(id)
+    moved += gone.nitrogen.total()
+    to.register(id, gone)
   }
 
   if with_shed {
@@ -530,6 +536,27 @@ pub fn Farm.transfer(
 
   refuse_extra_allowance(before, @collectable(needs) + to.collectable(needs))
   moved
+}
+
+// Takes a field out of the cooperative, and returns it.
+pub fn Farm.withdraw(edit self, id: Str, needs: Needs) -> Field {
+  // **It never adds to what the farmer may collect.** Nothing else is refused, unless there's no
+  // such field.
+  spec had = (old @fields).get(id)
+  claim succeeds
+    == (had is not none and @grams_collectable(needs) <= (old self).grams_collectable(needs))
+
+  // **The field leaves whole,** and nothing else does.
+  claim if succeeds { had is some(it) and identical(result, it) }
+  claim not @fields.has(id) and differs_only_at(old self, self, id)
+  claim if succeeds {
+    is_conserved_with(old self, self, result.nitrogen, result.area)
+  }
+
+  before = @collectable(needs)
+  gone = @give_up(id)
+  refuse_extra_allowance(before, @collectable(needs))
+  gone
 }
 
 // Each share's field exists, and has all of that share.

@@ -3,7 +3,7 @@ import error
 import json { Json }
 import server/http { Request, Response, SignedIn }
 import server/verbs { Verbs }
-import ./events { Amended, Combined, Divided, TransferredIn, TransferredOut }
+import ./events { Amended, Combined, Divided, TransferredIn, TransferredOut, Withdrawn }
 import ./field { Field, Plot }
 import ./history
 import ./state { database }
@@ -15,6 +15,7 @@ pub fn add_routes(edit router: http.Router<Text>) {
   router.write("POST /farmers/:farmer/fields/:id/divide", divide)
   router.write("POST /farmers/:farmer/fields/combine", combine)
   router.write("POST /farmers/:farmer/transfers", transfer)
+  router.write("POST /farmers/:farmer/fields/:id/withdraw", withdraw)
 }
 
 data NewField is Json { name: Name, area_m2: SquareMeters }
@@ -98,5 +99,13 @@ fn transfer(caller: SignedIn<Text>, request: Request, farmer: Str, new: Transfer
     arrival = TransferredIn { from: giver.farmer_name, fields, nitrogen_g }
     _ = receiver.save(edit state, tx, :transferred_in(arrival))
     giver.save(edit state, tx, :transferred_out(TransferredOut { to, fields, nitrogen_g }))
+  })
+}
+
+fn withdraw(caller: SignedIn<Text>, request: Request, farmer: Str, id: Str) -> Response {
+  database.write(request, caller, (state, tx) => {
+    var change = history.begin(state, edit tx, farmer, :move_land)
+    gone = change.farm.withdraw(id, state.needs())
+    change.save(edit state, tx, :withdrawn(Withdrawn(id, gone)))
   })
 }

@@ -8,6 +8,8 @@
 //   against that.
 // - Passing land on makes or loses a gram or a square meter, or adds to what its farmers may
 //   collect. `Farm.transfer` has claims against both, and `State.rules` refuses the first.
+// - A withdrawal adds to what its farmer may collect, or the field doesn't come back as it left.
+//   `Farm.withdraw`, `Withdrawn.new` and `Farm.register` have claims against that.
 // - Manure releases more than it contained. `Manure.releases` has a claim against that.
 // - A farmer gets a bag beyond their allowance. `Farm.collect` has claims against that.
 // - A bag is counted twice. `Farm.spread_from_shed` has a claim against that.

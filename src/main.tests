@@ -58,6 +58,9 @@ fn set_up_farmer(name: Str) -> Customer {
   back = coop.deed(name, thirds, with_shed: true)
   expect agnes.post("/farmers/clem/transfers", back).status() == 201
 
+  withdrawn = agnes.post("{farm}/fields/{thirds[0]}/withdraw", "").text_at("id")
+  expect agnes.post("{farm}/history/{withdrawn}/cancel", "").status() == 201
+
   spare = log_in(name)
   Customer {
     people: [farmer],
@@ -72,6 +75,7 @@ fn set_up_farmer(name: Str) -> Customer {
       "POST /farmers/:farmer/fields",
       "PUT /farmers/:farmer/fields/:id",
       "/farmers/:farmer/transfers",
+      "/farmers/:farmer/fields/:id/withdraw",
       "/farmers/:farmer/collections",
       "/farmers/:farmer/history/:id/cancel",
     ],

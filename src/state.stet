@@ -23,6 +23,7 @@ pub data HistoryIndexes {
   parts: store.Index<Text>,              // by farmer id, with the number of parts in each division
   // By the id of each field that an entry gave its farm. The entry's id puts them in order.
   arrivals: store.Index<(Text, Text)>,
+  withdrawals: store.Index<(Text, Text)>,  // by field id and entry id
 }
 
 pub HistoryIndexes is store.Indexes<(Text, Text), Private<Entry>> {
@@ -34,6 +35,7 @@ pub HistoryIndexes is store.Indexes<(Text, Text), Private<Entry>> {
     if entry.event is :spread(it) { @spreadings.add((it.field, entry.season)) }
     if entry.event is :spread_from_shed(it) { @spreadings.add((it.field, entry.season)) }
     if entry.event is :divided(it) { @parts.add_amount(key.0, it.parts.size) }
+    if entry.event is :withdrawn(it) { @withdrawals.add((it.field, key.1)) }
     for id in entry.event.fields_added() { @arrivals.add((id, key.1)) }
     for id in entry.event.fields_ended() { @endings.add(id) }
   }
@@ -87,6 +89,11 @@ pub fn State.farmer_of(self, field_id: Str) -> Text {
   [key] = @history.all_by(it => it.arrivals).under(field_id).reversed().limit(1).keys()
     else panic("every field is in the index")
   key.0
+}
+
+pub fn State.is_withdrawn(self, field_id: Str) -> Bool {
+  latest = @history.all_by(it => it.withdrawals).under(field_id).reversed().limit(1).keys()
+  latest.any(key => not @is_canceled(key))
 }
 
 pub fn State.current_season(self) -> Season {

@@ -77,8 +77,7 @@ test "a collection can be canceled once it's back in its collector's shed" {
   with_neighbors((people, it) => {
     collected = people.collect("urea", 3)
     expect people.transfer("ann", "bob", [it.hill], with_shed: true).status() == 201
-    expect people.clem.post("/farmers/bob/history/{collected.text_at("id")}/cancel", "").status()
-      == 404
+    expect coop.cancel(people.clem, collected, "bob").status() == 404
     expect people.transfer("bob", "ann", [it.hill], with_shed: true).status() == 201
     expect coop.cancel(people.clem, collected).int_at("event.removed_g") == 69_000
   })
@@ -90,6 +89,7 @@ test "a field's surplus fertilizer has to count against its new farmer" {
     surplus = load("urea", 300, over_allowance: true)
     expect people.ann.post(path(it.hill, "other-fertilizer"), surplus).status() == 201
     expect people.figure("ann", "remaining_g") == 82_000
+    expect refusal(people.withdraw("ann", it.hill)) == "409 extra_allowance"
     expect refusal(people.transfer("ann", "bob", [it.hill])) == "409 extra_allowance"
 
     _ = people.add_maize("bob")
@@ -99,11 +99,13 @@ test "a field's surplus fertilizer has to count against its new farmer" {
   })
 }
 
-test "a transfer that's refused changes no farm and no history" {
+test "a transfer or a withdrawal that's refused changes no farm and no history" {
   with_neighbors((people, it) => {
     his = people.fill_farm("bob")
     before = people.both_farms()
     for (caller, status) in [(people.ann, 403), (people.clem, 403), (it.bob, 404)] {
+      expect caller.post(path(it.hill, "withdraw"), "").status() == status
+
       // They don't learn who is a member, either.
       for to in ["bob", "nobody"] {
         expect caller.post("/farmers/ann/transfers", deed(to, [it.hill])).status() == status
@@ -121,6 +123,7 @@ test "a transfer that's refused changes no farm and no history" {
     expect people.transfer("bob", "clem", his + [it.hill]).status() == 400
     expect people.transfer("ann", "bob", [it.hill, "unknown"]).status() == 404
     expect people.transfer("ann", "bob", [his[0]]).status() == 404
+    expect people.withdraw("ann", his[0]).status() == 404
 
     full = people.transfer("ann", "bob", [it.hill])
     expect full.status() == 409 and full.contains("500 fields")
@@ -161,7 +164,7 @@ test "a canceled spreading comes off the new farm, and its bags go back to the o
       == `{"type":"canceled","entry":"ID","removed_g":69000}`.replace("ID", urea.text_at("id"))
     expect people.figure("bob", "remaining_g") == 100_000
     expect refusal(coop.cancel(people.agnes, urea)) == "409 already_canceled"
-    expect people.agnes.post("/farmers/bob/history/{urea.text_at("id")}/cancel", "").status() == 404
+    expect coop.cancel(people.agnes, urea, "bob").status() == 404
   })
 }
 
