@@ -79,8 +79,10 @@ pub fn People.next_season(self) {
   expect @agnes.put("/season", json.object().put("season", season).finish()).status() == 200
 }
 
-// The path of something that's done to one of Ann's fields.
-pub fn path(id: Str, action: Str) -> Text { "/farmers/ann/fields/{id}/{action}" }
+// The path of something that's done to a field.
+pub fn path(id: Str, action: Str, farmer: Str = "ann") -> Text {
+  "/farmers/{farmer}/fields/{id}/{action}"
+}
 
 // The body of a request to spread something.
 pub fn load(product: Str, kg: Int, over_allowance: Bool = false) -> Text {
@@ -98,8 +100,12 @@ pub fn order(product: Str, bags: Int) -> Text {
 }
 
 pub fn People.divide(self, id: Str, areas: [Int]) -> Reply {
+  @ann.post(path(id, "divide"), division(areas))
+}
+
+pub fn division(areas: [Int]) -> Text {
   parts = areas.map(area => json.object().put("name", "Part").put("area_m2", area).finish())
-  @ann.post(path(id, "divide"), "\{\"parts\":[{parts.join(",")}]}")
+  "\{\"parts\":[{parts.join(",")}]}"
 }
 
 pub fn People.combine(self, ids: List<Text>) -> Reply {
@@ -170,11 +176,9 @@ pub fn People.both_farms(self) -> List<Text> {
 
 // Gives a farmer who has no land the 500 fields that a farm may have, and returns their ids.
 pub fn People.fill_farm(self, farmer: Str) -> List<Text> {
-  parts = List.filled(100, `{"name":"Strip","area_m2":100}`).join(",")
+  strips = division([100; 100])
   for _ in 0..5 {
-    divided =
-      @agnes.post("/farmers/{farmer}/fields/{@add_maize(farmer)}/divide", "\{\"parts\":[{parts}]}")
-    expect divided.status() == 201
+    expect @agnes.post(path(@add_maize(farmer), "divide", farmer), strips).status() == 201
   }
 
   listed = json.parse(@agnes.get("/farmers/{farmer}/fields").body)

@@ -2,7 +2,7 @@
 // gram after each one. The quantities are uneven, so nearly every step has to round.
 import json
 import random
-import server/scenarios { Reply, kill, start }
+import server/scenarios { Reply, TestClient, kill, start }
 import ./coop { People, path, refusal, with_people }
 import ./plain_farm { Crop, Dose, Fertilizer, Manure, Model, Sack }
 
@@ -20,10 +20,13 @@ type Step =
   | manure(Work)
   | buy_and_spread(Work)
   | spread_bags(Work)
-  | collect(product: Pick, amount: Pick)
+  | collect(field: Pick, product: Pick, amount: Pick)
   | divide(field: Pick, shape: Pick)
   | combine(field: Pick, count: Pick)
   | amend(field: Pick, area: Pick)
+  | transfer(field: Pick, count: Pick, to: Pick, with_shed: Bool)
+  | withdraw(Pick)
+  | cancel_withdrawal(Pick)
   | cancel_spreading(Pick)
   | cancel_collection(Pick)
   | revise_catalog(Pick)
@@ -37,15 +40,18 @@ const manure_weights = [777, 10_001, 333_333, 1_000_001, 12_345_678, 8_192_000_0
 const fertilizer_weights = [3, 1_001, 7_777, 25_000, 50_003, 12_800_001]
 const crop_names: List<Text> = ["maize", "beans"]
 const fertilizer_names: List<Text> = ["urea", "npk"]
+const farmer_names: List<Text> = ["ann", "bob", "cy"]
 
-data Spreading { reply: Reply, sacks: List<Sack> }
+data Spreading { farmer: Text, reply: Reply, sacks: List<Sack> }
 
-// The lists have what can still be canceled.
+// The lists have what can still be canceled, each with the farmer whose entry it is.
 data Trial {
   people: People,
+  farmers: Map<Text, TestClient>,
   model: Model = Model {},
   spreadings: List<Spreading> = [],
-  collections: List<(Reply, Sack)> = [],
+  collections: List<(Text, Reply, Sack)> = [],
+  withdrawals: List<(Text, Reply)> = [],
 }
 
 fn decimal(thousandths: Int) -> Text { "{thousandths / 1_000}.{(thousandths % 1_000).zero_pad(3)}" }
@@ -95,10 +101,25 @@ fn Trial.enter(self, route: Str, a: (Str, Text), b: (Str, Text)) {
   expect @people.agnes.put(route, "\{\"{a.0}\":{a.1},\"{b.0}\":{b.1}}").status() == 200
 }
 
-// Counts back from the newest field.
+// Counts back from the newest field that anyone farms.
 fn Trial.field_id(self, pick: Int) -> Text {
-  ids = @model.patches().keys().sorted().reversed()
+  ids = @farmed_ids()
   ids[pick % ids.size]
+}
+
+fn Trial.farmed_ids(self) -> List<Text> {
+  @model.patches().filter((_, patch) => patch.farmer is not none).keys().sorted().reversed()
+}
+
+fn Trial.farmer_of(self, pick: Int) -> Text {
+  @model.patches()[@field_id(pick)].farmer else panic("a withdrawn field isn't picked")
+}
+
+// Returns the ids of all of one farmer's fields, starting with the one that's picked.
+fn Trial.farm_from(self, pick: Int) -> List<Text> {
+  ids = @model.patches_of(@farmer_of(pick)).keys().sorted().reversed()
+  first = ids.find(@field_id(pick)) else panic("a field is on its farmer's farm")
+  List.filled_by(ids.size, i => ids[(first + i) % ids.size])
 }
 
 fn Trial.season_of(self, work: Work) -> Int {
@@ -107,10 +128,10 @@ fn Trial.season_of(self, work: Work) -> Int {
 
 fn Trial.plant(edit self, work: Work, by_agronomist: Bool) {
   (id, season, crop) = (@field_id(work.field), @season_of(work), crop_names[work.product % 2])
-  patch = @model.patches()[id]
-  sender = if by_agronomist { @people.agnes } else { @people.ann }
+  (patch, farmer) = (@model.patches()[id], @farmer_of(work.field))
+  sender = if by_agronomist { @people.agnes } else { @farmers[farmer] }
   reply = sender.post(
-    path(id, "plantings"),
+    path(id, "plantings", farmer),
     json.object().put("crop", crop).put("season", season).put("replace", work.insists).finish(),
   )
   if not by_agronomist and (work.is_late or patch.crops.has(season)) {
@@ -132,10 +153,11 @@ fn Trial.plant(edit self, work: Work, by_agronomist: Bool) {
 }
 
 fn Trial.send(self, work: Work, action: Str, product: Str, weight: Int) -> Reply {
-  sender = if work.is_late { @people.agnes } else { @people.ann }
+  farmer = @farmer_of(work.field)
+  sender = if work.is_late { @people.agnes } else { @farmers[farmer] }
   options = "\"season\":{@season_of(work)},\"over_allowance\":{work.insists}"
   sender.post(
-    path(@field_id(work.field), action),
+    path(@field_id(work.field), action, farmer),
     "\{\"product\":\"{product}\",\"kg\":{decimal(weight)},{options}}",
   )
 }
@@ -146,41 +168,43 @@ fn Trial.record(
   work: Work,
   source: Str,
   releases: [Int],
-  take spreading: Spreading,
+  reply: Reply,
+  sacks: List<Sack> = [],
 ) -> Bool {
   id = @field_id(work.field)
   if not work.is_late
       and not work.insists
       and releases[0] > max(@model.room(@model.patches()[id]), 0) {
-    expect refusal(spreading.reply) == "409 over_allowance"
+    expect refusal(reply) == "409 over_allowance"
     return false
   }
 
   dose = Dose { field: id, source, season: @season_of(work), releases }
-  @model.deeds.push(:spread(spreading.reply.text_at("id"), dose))
-  @spreadings.push(spreading)
+  @model.deeds.push(:spread(reply.text_at("id"), dose))
+  @spreadings.push(Spreading { farmer: @farmer_of(work.field), reply, sacks })
   true
 }
 
 fn Trial.spread_bags(edit self, work: Work) {
   (product, weight) = (fertilizer_names[work.product % 2], fertilizer_weights[work.amount])
   reply = @send(work, "depot-fertilizer", product, weight)
-  (sacks, left) = @model.draw(product, weight, @season_of(work)) else {
+  farmer = @farmer_of(work.field)
+  (sacks, left) = @model.draw(farmer, product, weight, @season_of(work)) else {
     expect refusal(reply) == "409 not_collected"
     return
   }
 
   grams = sacks.sum(it => it.grams)
-  if @record(work, "fertilizer", [grams], Spreading { reply, sacks }) { @model.shed = left }
+  if @record(work, "fertilizer", [grams], reply, sacks) { @model.sheds[farmer] = left }
 }
 
-fn Trial.collect(edit self, product: Str, amount: Pick) {
+fn Trial.collect(edit self, farmer: Str, product: Str, amount: Pick) {
   fertilizer = @model.fertilizers[product]
   per_bag = fertilizer.grams_in(fertilizer.bag)
-  most = max(@model.remaining() / per_bag, 1)
+  most = max(@model.remaining(farmer) / per_bag, 1)
   bags = [1, 1, 2, 3, most, most + 1][amount]
-  reply = @people.collect(product, bags)
-  if bags * per_bag > @model.remaining() {
+  reply = @people.clem.post("/farmers/{farmer}/collections", coop.order(product, bags))
+  if bags * per_bag > @model.remaining(farmer) {
     expect refusal(reply) == "409 over_allowance"
     return
   }
@@ -193,26 +217,27 @@ fn Trial.collect(edit self, product: Str, amount: Pick) {
     grams: bags * per_bag,
   }
 
-  @model.shed.push(sack)
-  @collections.push((reply, sack))
+  @model.sheds[farmer].push(sack)
+  @collections.push((farmer, reply, sack))
 }
 
-fn Trial.divide(edit self, id: Str, shape: Pick) {
+fn Trial.divide(edit self, field: Pick, shape: Pick) {
+  (id, farmer) = (@field_id(field), @farmer_of(field))
   area = @model.patches()[id].area
   if area < 7 { return }
   var sizes: List<Int> = [[area / 2, area / 3, 1][shape % 3]]
   if shape >= 3 { sizes.push(area / 7) }
   sizes.push(area - sizes.sum())
-  reply = @people.divide(id, sizes)
+  reply = @farmers[farmer].post(path(id, "divide", farmer), coop.division(sizes))
   parts = List.filled_by(sizes.size, i => (reply.text_at("event.parts.{i}.field"), sizes[i]))
   @model.deeds.push(:divided(id, parts))
 }
 
 fn Trial.combine(edit self, first: Pick, count: Size) {
-  patches = @model.patches()
-  if count > patches.size { return }
-  ids = List.filled_by(count, i => @field_id(first + i))
-  reply = @people.combine(ids)
+  (patches, farmer) = (@model.patches(), @farmer_of(first))
+  ids = copy @farm_from(first).first_items(count)
+  if ids.size < count { return }
+  reply = @farmers[farmer].post("/farmers/{farmer}/fields/combine", coop.combination(ids))
   crop = patches[ids[0]].crops.get(@model.season)
   if ids.any(id => patches[id].crops.get(@model.season) != crop) {
     expect refusal(reply) == "409 different_crops"
@@ -222,28 +247,97 @@ fn Trial.combine(edit self, first: Pick, count: Size) {
   @model.deeds.push(:combined(ids, reply.text_at("event.into.field")))
 }
 
+// Takes on the `proposed` model, unless it would let the farmers collect more.
+fn Trial.move_land(edit self, take proposed: Model, reply: Reply) -> Bool {
+  gain = farmer_names.sum(name => max(proposed.remaining(name), 0) - max(@model.remaining(name), 0))
+  if gain > 0 {
+    expect refusal(reply) == "409 extra_allowance"
+    return false
+  }
+
+  lost = farmer_names.sum(name => max(@model.nitrogen(name) - proposed.nitrogen(name), 0))
+  expect reply.int_at("event.nitrogen_g") == lost
+  @model = proposed
+  true
+}
+
+fn Trial.transfer(edit self, first: Pick, count: Size, receiver: Pick, with_shed: Bool) {
+  (from, ids) = (@farmer_of(first), copy @farm_from(first).first_items(count))
+  to = farmer_names.filter(name => name != from)[receiver % 2]
+  var proposed = copy @model
+  for id in ids { proposed.deeds.push(:moved(id, to)) }
+  if with_shed {
+    proposed.stock(to, @model.sheds[from])
+    proposed.sheds[from] = []
+  }
+
+  _ = @move_land(proposed, @people.transfer(from, to, ids, with_shed))
+}
+
+fn Trial.withdraw(edit self, field: Pick) {
+  if @farmed_ids().size == 1 { return }  // The other steps need a field.
+  (id, farmer) = (@field_id(field), @farmer_of(field))
+  var proposed = copy @model
+  proposed.deeds.push(:moved(id, none))
+  reply = @people.withdraw(farmer, id)
+  if @move_land(proposed, reply) { @withdrawals.push((farmer, reply)) }
+}
+
+fn Trial.cancel_withdrawal(edit self, pick: Pick) {
+  if @withdrawals.is_empty() { return }
+  (farmer, withdrawn) = @withdrawals.remove((@withdrawals.size - 1) * pick / 5)
+  before = copy @model
+  @model.deeds.push(:moved(withdrawn.text_at("event.field"), farmer))
+  @cancel(farmer, withdrawn, before)
+}
+
+// The entry's own farm, and just those others that lose nitrogen, have to record what they lost.
+fn Trial.cancel(self, farmer: Str, mistake: Reply, before: Model) {
+  expect coop.cancel(@people.agnes, mistake, farmer).status() == 201
+  for name in farmer_names {
+    lost = before.nitrogen(name) - @model.nitrogen(name)
+    history = json.parse(@farmers[name].get("/farmers/{name}/history?limit=1").body)
+    event = history.at("entries").item(0).at("event")
+    is_recorded = event.at("entry").as_text() == mistake.text_at("id")
+    expect is_recorded == (name == farmer or lost != 0)
+    if is_recorded { expect event.at("removed_g").int() == lost }
+  }
+}
+
 fn Trial.cancel_spreading(edit self, pick: Pick) {
   if @spreadings.is_empty() { return }
-  mistake = @spreadings.remove((@spreadings.size - 1) * pick / 5)
-  expect coop.cancel(@people.agnes, mistake.reply).status() == 201
+  at = (@spreadings.size - 1) * pick / 5
+  mistake = @spreadings[at]
+  if @model.patches()
+      .any((_, it) => it.farmer is none and it.spreadings.has(mistake.reply.text_at("id"))) {
+    expect refusal(coop.cancel(@people.agnes, mistake.reply, mistake.farmer))
+      == "409 land_withdrawn"
+    return
+  }
+
+  @spreadings.remove(at)
+  before = copy @model
   @model.deeds.retain(
     deed => not (deed is :spread(entry, _) and entry == mistake.reply.text_at("id"))
   )
-  @model.shed = (@model.shed + mistake.sacks).sorted_by(sack => sack.entry[..])
+  @model.stock(mistake.farmer, mistake.sacks)
+  @cancel(mistake.farmer, mistake.reply, before)
 }
 
 fn Trial.cancel_collection(edit self, pick: Pick) {
   if @collections.is_empty() { return }
   at = (@collections.size - 1) * pick / 5
-  (mistake, sack) = @collections[at]
-  reply = coop.cancel(@people.clem, mistake)
-  if @spreadings.any(it => it.sacks.any(used => used.entry == sack.entry)) {
+  (farmer, mistake, sack) = @collections[at]
+  reply = coop.cancel(@people.clem, mistake, farmer)
+  is_passed_on =
+    @model.sheds.any((name, shed) => name != farmer and shed.any(it => it.entry == sack.entry))
+  if is_passed_on or @spreadings.any(it => it.sacks.any(used => used.entry == sack.entry)) {
     expect refusal(reply) == "409 already_spread"
     return
   }
 
   expect reply.status() == 201
-  @model.shed.retain(it => it.entry != sack.entry)
+  @model.sheds[farmer].retain(it => it.entry != sack.entry)
   @collections.remove(at)
 }
 
@@ -254,27 +348,28 @@ fn Trial.take_step(edit self, step: Step) {
     :manure(work) => {
       weight = manure_weights[work.amount]
       reply = @send(work, "manure", "cattle", weight)
-      _ = @record(work, "manure", @model.manures["cattle"].releases(weight), Spreading {
-        reply,
-        sacks: [],
-      })
+      _ = @record(work, "manure", @model.manures["cattle"].releases(weight), reply)
     }
     :buy_and_spread(work) => {
       (product, weight) = (fertilizer_names[work.product % 2], fertilizer_weights[work.amount])
       reply = @send(work, "other-fertilizer", product, weight)
       grams = @model.fertilizers[product].grams_in(weight)
-      _ = @record(work, "fertilizer", [grams], Spreading { reply, sacks: [] })
+      _ = @record(work, "fertilizer", [grams], reply)
     }
     :spread_bags(work) => @spread_bags(work)
-    :collect(product, amount) => @collect(fertilizer_names[product % 2], amount)
-    :divide(field, shape) => @divide(@field_id(field), shape)
+    :collect(field, product, amount) =>
+      @collect(@farmer_of(field), fertilizer_names[product % 2], amount)
+    :divide(field, shape) => @divide(field, shape)
     :combine(field, count) => @combine(field, 2 + count / 4)
     :amend(field, area) => {
       id = @field_id(field)
       plot = json.object().put("name", "Hill").put("area_m2", areas[area]).finish()
-      expect @people.agnes.put("/farmers/ann/fields/{id}", plot).status() == 201
+      expect @people.agnes.put("/farmers/{@farmer_of(field)}/fields/{id}", plot).status() == 201
       @model.deeds.push(:measured(id, areas[area]))
     }
+    :transfer(field, count, to, with_shed) => @transfer(field, 1 + count / 2, to, with_shed)
+    :withdraw(field) => @withdraw(field)
+    :cancel_withdrawal(pick) => @cancel_withdrawal(pick)
     :cancel_spreading(pick) => @cancel_spreading(pick)
     :cancel_collection(pick) => @cancel_collection(pick)
     :revise_catalog(edition) => @revise_catalog(edition)
@@ -290,15 +385,21 @@ fn Trial.take_step(edit self, step: Step) {
 }
 
 fn Trial.compare(self) {
-  (allowance, remaining, season) = (@people.allowance(), @model.remaining(), @model.season)
+  for farmer in farmer_names { @compare_farm(farmer) }
+}
+
+fn Trial.compare_farm(self, farmer: Str) {
+  allowance = @people.clem.get("/farmers/{farmer}/allowance")
+  (remaining, season) = (@model.remaining(farmer), @model.season)
   expect allowance.int_at("remaining_g") == max(remaining, 0)
   expect allowance.int_at("overdrawn_g") == max(-remaining, 0)
-  expect allowance.int_at("unspread_g") == @model.shed.sum(it => it.grams)
+  expect allowance.int_at("unspread_g") == @model.sheds[farmer].sum(it => it.grams)
   for name, it in @model.fertilizers {
     expect allowance.int_at("bags.{name}") == max(remaining, 0) / it.grams_in(it.bag)
   }
 
-  (listed, patches) = (json.parse(@people.ann.get("/farmers/ann/fields").body), @model.patches())
+  listed = json.parse(@farmers[farmer].get("/farmers/{farmer}/fields").body)
+  patches = @model.patches_of(farmer)
   expect listed.at("fields").items().map(it => it.at("id").text()) == patches.keys().sorted()
   for shown in listed.at("fields").items() {
     patch = patches[shown.at("id").text()]
@@ -320,7 +421,12 @@ fn Trial.compare(self) {
 
 fn run(steps: [Step]) {
   with_people(people => {
-    var trial = Trial { people }
+    farmers = Map.of(
+      farmer_names,
+      name => (name, if name == "ann" { people.ann } else { coop.sign_up(name) }),
+    )
+    var trial = Trial { people, farmers }
+    for name in farmer_names { trial.model.sheds[name] = [] }
     trial.revise_catalog(0)
     for area in areas[..3] {
       trial.model.deeds.push(:measured(people.register(area), area))
@@ -333,6 +439,7 @@ fn run(steps: [Step]) {
     }
 
     // A gram that's astray shows once the spreadings around it are gone.
+    while not trial.withdrawals.is_empty() { trial.cancel_withdrawal(0) }
     while not trial.spreadings.is_empty() {
       trial.cancel_spreading(Pick(trial.spreadings.size % 6))
       trial.compare()
@@ -348,12 +455,13 @@ test "the server agrees with a plain model of a farm" (steps: Steps) {
 // Generated runs are short, and seldom take one load through several divisions and seasons.
 test "they still agree after many seasons" {
   set_time_limit(5m)
+  moves_land = each(false, true)
   var rng = random.new(each(0..8)), steps = List<Step>()
   for _ in 0..200 {
     (field, product, amount) = (Pick(rng.below(6)), Pick(rng.below(6)), Pick(rng.below(6)))
     work = Work { field, product, amount, is_late: rng.below(5) == 0, insists: rng.below(2) == 0 }
 
-    choices: List<Step> = [
+    var choices: List<Step> = [
       :plant(work),
       :plant(work),
       :replant(work),
@@ -362,8 +470,8 @@ test "they still agree after many seasons" {
       :buy_and_spread(work),
       :spread_bags(work),
       :spread_bags(work),
-      :collect(product, amount),
-      :collect(product, amount),
+      :collect(field, product, amount),
+      :collect(field, product, amount),
       :divide(field, amount),
       :combine(field, amount),
       :amend(field, amount),
@@ -372,9 +480,39 @@ test "they still agree after many seasons" {
       :revise_catalog(amount),
       :next_season,
     ]
+    if moves_land {
+      choices.append([
+        :transfer(field, amount, product, work.insists),
+        :transfer(field, 0, product, work.insists),
+        :transfer(field, 0, product, false),
+        :divide(field, amount),
+        :combine(field, amount),
+        :withdraw(field),
+        :cancel_withdrawal(amount),
+      ])
+    }
+
     steps.push(choices[rng.below(choices.size)])
   }
 
   steps.push(:crash)
+  run(steps)
+}
+
+// Within one season, loads from all three farms end up in the same fields and are rounded together.
+test "they agree when loads from several farms are mixed" {
+  set_time_limit(5m)
+  var rng = random.new(each(0..4)), steps: List<Step> = [:next_season]
+  for _ in 0..100 {
+    (field, product, amount) = (Pick(rng.below(6)), Pick(rng.below(6)), Pick(rng.below(6)))
+    choices: List<Step> = [
+      :manure(Work { field, product, amount, is_late: product == 0, insists: true }),
+      :transfer(field, 0, product, false),
+      :divide(field, amount),
+      :combine(field, amount),
+    ]
+    steps.push(choices[rng.below(choices.size)])
+  }
+
   run(steps)
 }

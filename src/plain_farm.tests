@@ -1,4 +1,4 @@
-// A plain model of one farm, which shares no code with the server. It keeps a list of deeds, and
+// A plain model of the farms, which shares no code with the server. It keeps a list of deeds, and
 // works the fields out afresh from that, so to cancel a spreading is just to forget it.
 
 // Every number is in thousandths of what an agronomist enters.
@@ -25,10 +25,13 @@ pub type Deed =
   | spread(entry: Text, dose: Dose)
   | divided(id: Text, parts: List<(Text, Int)>)
   | combined(ids: List<Text>, into: Text)
+  | moved(id: Text, farmer: Text?)
 
 pub data Patch {
   area: Int = 0,
+  farmer: Text? = "ann",          // none while it's withdrawn
   crops: Map<Int, Text> = Map(),  // by season
+  spreadings: Set<Text> = Set(),  // the ids of the entries that went on any of its land
   // by source, season of the work, and season of release
   grams: Map<(Text, Int, Int), Int> = Map(),
 }
@@ -53,7 +56,7 @@ fn Patch.add(edit self, dose: Dose) {
 }
 
 fn Patch.cut_off(edit self, area: Int) -> Patch {
-  var part = Patch { area, crops: @crops }
+  var part = Patch { area, farmer: @farmer, crops: @crops, spreadings: @spreadings }
   for key in @grams.keys() {
     part.grams[key] = @grams[key] * area / @area
     @grams[key] -= part.grams[key]
@@ -69,7 +72,7 @@ pub data Model {
   fertilizers: Map<Text, Fertilizer> = Map(),
   manures: Map<Text, Manure> = Map(),
   deeds: List<Deed> = [],
-  shed: List<Sack> = [],
+  sheds: Map<Text, List<Sack>> = Map(),  // by farmer
 }
 
 pub fn Model.patches(self) -> Map<Text, Patch> {
@@ -83,15 +86,20 @@ pub fn Model.patches(self) -> Map<Text, Patch> {
         patch.grams.retain((key, _) => key.0 != "beans" or key.1 != dose.season)
         patch.add(dose)
       }
-      :spread(_, dose) => patches[dose.field].add(dose)
+      :spread(entry, dose) => {
+        patches[dose.field].add(dose)
+        patches[dose.field].spreadings.add(entry)
+      }
+      :moved(id, farmer) => patches[id].farmer = farmer
       :divided(id, parts) => {
         for (part_id, area) in parts { patches[part_id] = patches[id].cut_off(area) }
         patches.swap_remove(id)
       }
       :combined(ids, into) => {
-        var whole = Patch { crops: patches[ids[0]].crops }
+        var whole = Patch { farmer: patches[ids[0]].farmer, crops: patches[ids[0]].crops }
         for id in ids {
           whole.area += patches[id].area
+          whole.spreadings.add_all(patches[id].spreadings)
           for key, grams in patches[id].grams { whole.grams.get_or_insert(key, 0) += grams }
           patches.swap_remove(id)
         }
@@ -104,6 +112,20 @@ pub fn Model.patches(self) -> Map<Text, Patch> {
   patches
 }
 
+pub fn Model.patches_of(self, farmer: Str) -> Map<Text, Patch> {
+  @patches().filter((_, patch) => patch.farmer == farmer)
+}
+
+// All that a farmer has, on the land and in the shed.
+pub fn Model.nitrogen(self, farmer: Str) -> Int {
+  @patches_of(farmer).values().sum(it => it.grams.values().sum())
+    + @sheds[farmer].sum(it => it.grams)
+}
+
+pub fn Model.stock(edit self, farmer: Str, sacks: List<Sack>) {
+  @sheds[farmer] = (@sheds[farmer] + sacks).sorted_by(sack => sack.entry[..])
+}
+
 pub fn Model.need(self, patch: Patch) -> Int {
   crop = patch.crops.get(@season) else return 0
   patch.area * @crops[crop].need / 10_000
@@ -111,15 +133,23 @@ pub fn Model.need(self, patch: Patch) -> Int {
 
 pub fn Model.room(self, patch: Patch) -> Int { @need(patch) - patch.released(@season) }
 
-pub fn Model.remaining(self) -> Int {
-  patches = @patches().values()
+pub fn Model.remaining(self, farmer: Str) -> Int {
+  patches = @patches_of(farmer).values()
   wanted = patches.sum(it => max(@need(it) - it.released(@season, ["manure", "beans"]), 0))
-  wanted - patches.sum(it => it.released(@season, ["fertilizer"])) - @shed.sum(it => it.grams)
+  wanted
+    - patches.sum(it => it.released(@season, ["fertilizer"]))
+    - @sheds[farmer].sum(it => it.grams)
 }
 
 // Returns what would be taken from the shed and what would be left, or none if there's too little.
-pub fn Model.draw(self, product: Str, weight: Int, season: Int) -> (List<Sack>, List<Sack>)? {
-  var taken = List<Sack>(), left = copy @shed, wanted = weight
+pub fn Model.draw(
+  self,
+  farmer: Str,
+  product: Str,
+  weight: Int,
+  season: Int,
+) -> (List<Sack>, List<Sack>)? {
+  var taken = List<Sack>(), left = copy @sheds[farmer], wanted = weight
   for edit sack in left {
     if wanted == 0 or sack.product != product or sack.season > season { continue }
     used = min(wanted, sack.weight)
