@@ -14,7 +14,9 @@ import ./tracing
 import ./units { Grams }
 
 pub fn add_routes(edit router: http.Router<Text>) {
-  router.write("POST /farmers/:farmer/history/:id/cancel", cancel)
+  router.with(history.several_farms, group => {
+    group.write("POST /farmers/:farmer/history/:id/cancel", cancel)
+  })
 }
 
 fn cancel(caller: SignedIn<Text>, request: Request, farmer: Str, id: Str) -> Response {

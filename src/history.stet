@@ -16,6 +16,9 @@ pub fn add_routes(edit router: http.Router<Text>) {
   router.read("GET /farmers/:farmer/history", list)
 }
 
+// For routes that may change several farms. The usual limits allow for only one of the largest.
+pub const several_farms = http.Options { cpu: 20s, memory: 2 << 30 }
+
 // A change to one farm that's under way.
 pub type Change {
   pub readonly id: Text,  // the id that its entry will have

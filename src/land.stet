@@ -14,8 +14,10 @@ pub fn add_routes(edit router: http.Router<Text>) {
   router.write("PUT /farmers/:farmer/fields/:id", amend)
   router.write("POST /farmers/:farmer/fields/:id/divide", divide)
   router.write("POST /farmers/:farmer/fields/combine", combine)
-  router.write("POST /farmers/:farmer/transfers", transfer)
   router.write("POST /farmers/:farmer/fields/:id/withdraw", withdraw)
+  router.with(history.several_farms, group => {
+    group.write("POST /farmers/:farmer/transfers", transfer)
+  })
 }
 
 data NewField is Json { name: Name, area_m2: SquareMeters }

@@ -86,9 +86,12 @@ pub fn main() {
   port = settings.port("PORT") else 8080
   http_config = http.Config { max_body: 65_536, staff_role: admin_rank }
 
+  // A cancel saves every farm that has some of its land, and a large one takes about 10 MB.
+  store_options = saved_state.Options { max_change_bytes: 1 << 30 }
+
   // Check the settings first, since opening the data may upgrade it, and that can't be undone.
   http_config.validate(host)
-  with saved_state.Store = database.open() {
+  with saved_state.Store = database.open(store_options) {
     members.add_admin_from_env("ADMIN_NAME", "ADMIN_PASSWORD", database, admin_rank)
     cores.each(config.core_count(port), _ => {
       http.serve(

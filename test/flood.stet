@@ -3,9 +3,10 @@
 import exec
 import json
 import web
-import ./service { attempt, plot, send, sign_in, start }
+import ./service { attempt, plot, send, sign_in, start, transfer }
 
 const area = 10_000
+const load: Str = `{"product":"slow","kg":1000,"over_allowance":true}`
 
 // Divides a field evenly and combines the parts. Returns its new id, or none if the division
 // gets 409.
@@ -28,7 +29,6 @@ fn flood(agnes: web.Client, name: Str, count: Size) {
   var id = send(agnes, "POST", "/farmers/{name}/fields", plot(area)).at("event").at("field").text()
 
   // A cancel does the most work when another load was divided along with its own.
-  load = `{"product":"slow","kg":1000,"over_allowance":true}`
   _ = send(farmer, "POST", "/farmers/{name}/fields/{id}/manure", load)
   mistake = send(farmer, "POST", "/farmers/{name}/fields/{id}/manure", load).at("id").text()
 
@@ -54,6 +54,24 @@ fn flood(agnes: web.Client, name: Str, count: Size) {
   }
 }
 
+// Each farmer in turn uses up their parts on the same land, so its cancel follows 30 farms' worth.
+fn flood_in_turn(agnes: web.Client) {
+  names = List.filled_by(31, i => "tenant{i}")
+  farmers = names.map(name => sign_in("/join", name))
+  var id = send(agnes, "POST", "/farmers/tenant0/fields", plot(area)).at("event").at("field").text()
+  _ = send(agnes, "POST", "/farmers/tenant0/fields/{id}/manure", load)
+  mistake = send(agnes, "POST", "/farmers/tenant0/fields/{id}/manure", load).at("id").text()
+  for i in 0..30 {
+    loop { id = recut(farmers[i], names[i], id, 100) else break }
+    transfer(agnes, names[i], names[i + 1], [id])
+  }
+
+  _ = send(agnes, "POST", "/farmers/tenant0/history/{mistake}/cancel")
+  if send(agnes, "GET", "/farmers/tenant30/fields/{id}").at("recorded_g").int() != 10_000 {
+    panic("the nitrogen is wrong")
+  }
+}
+
 fn main() {
   server = start(memory: "256M")
   agnes = sign_in("/join", "agnes")
@@ -68,4 +86,8 @@ fn main() {
 
   for count in [100, 10, 2] { flood(agnes, "farmer{count}", count) }
   _ = exec.stop(server, :kill, 0s)
+
+  larger = start()
+  flood_in_turn(agnes)
+  _ = exec.stop(larger, :kill, 0s)
 }

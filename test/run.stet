@@ -1,25 +1,54 @@
 // Takes the built server through the largest farm: 500 fields, each with 40 seasons of manure and
-// beans under the longest tables.
+// beans under the longest tables. Its land then passes to other farmers.
 import exec
 import json
 import unix
 import web
-import ./service { plot, send, sign_in, start }
+import ./service { plot, send, sign_in, start, transfer }
 
 const area = 1_000_000_000
 
 // Divides a field evenly, and returns the parts' ids.
-fn divide(ann: web.Client, id: Str, area_m2: Int, count: Size) -> List<Text> {
+fn divide(sender: web.Client, farmer: Str, id: Str, area_m2: Int, count: Size) -> List<Text> {
   parts = List.filled(count, plot(area_m2 / count)).join(",")
-  reply = send(ann, "POST", "/farmers/ann/fields/{id}/divide", "\{\"parts\":[{parts}]}")
+  reply = send(sender, "POST", "/farmers/{farmer}/fields/{id}/divide", "\{\"parts\":[{parts}]}")
   List.filled_by(count, i => reply.at("event").at("parts").item(i).at("field").text())
 }
 
-fn recorded(ann: web.Client) -> Int {
+fn divide_in_500(sender: web.Client, farmer: Str, id: Str, area_m2: Int) -> List<Text> {
+  divide(sender, farmer, id, area_m2, 5)
+    .flat_map(fifth => divide(sender, farmer, fifth, area_m2 / 5, 100))
+}
+
+fn recorded(sender: web.Client, farmer: Str = "ann") -> Int {
   var total = 0
-  listed = send(ann, "GET", "/farmers/ann/fields")
+  listed = send(sender, "GET", "/farmers/{farmer}/fields")
   for field in listed.at("fields").items() { total += field.at("recorded_g").int() }
   total
+}
+
+// Passes all of Ann's farm to Bob, who passes a field to each of ten heirs. They make 500 of it, so
+// the cancel of one of her loads changes eleven of the largest farms.
+fn pass_on(agnes: web.Client, mistake: Str) {
+  before = recorded(agnes)
+  ids = send(agnes, "GET", "/farmers/ann/fields").at("fields").items().map(it => it.at("id").text())
+  _ = sign_in("/join", "bob")
+  transfer(agnes, "ann", "bob", ids, with_shed: true)
+
+  heirs = List.filled_by(10, i => "heir{i}")
+  var parts = List<Text>()
+  for i, heir in heirs {
+    _ = sign_in("/join", heir)
+    transfer(agnes, "bob", heir, [ids[i]])
+    parts = divide_in_500(agnes, heir, ids[i], area / 500)
+  }
+
+  transfer(agnes, "heir9", "ann", parts)
+  withdrawn = send(agnes, "POST", "/farmers/ann/fields/{parts[0]}/withdraw").at("id").text()
+  _ = send(agnes, "POST", "/farmers/ann/history/{withdrawn}/cancel")
+  _ = send(agnes, "POST", "/farmers/ann/history/{mistake}/cancel")
+  left = (heirs + ["ann", "bob"]).map(farmer => recorded(agnes, farmer)).sum()
+  if left != before - 9_999_900_000 { panic("the load didn't come off just once") }
 }
 
 fn main() {
@@ -57,7 +86,7 @@ fn main() {
   }
 
   before = recorded(ann)
-  ids = divide(ann, whole, area, 5).flat_map(fifth => divide(ann, fifth, area / 5, 100))
+  ids = divide_in_500(ann, "ann", whole, area)
   if recorded(ann) != before { panic("dividing changed the nitrogen") }
 
   _ = send(clem, "POST", "/farmers/ann/collections", `{"product":"urea","bags":1000000}`)
@@ -84,6 +113,8 @@ fn main() {
   if send(clem, "GET", "/farmers/ann/allowance").at("remaining_g").int() != remaining {
     panic("the allowance is wrong")
   }
+
+  pass_on(agnes, loads[1])
 
   // On Windows, :term is a kill.
   stopped = exec.stop(server, :term, 10s)

@@ -57,3 +57,8 @@ pub fn sign_in(path: Url, name: Str) -> web.Client {
 pub fn plot(area_m2: Int) -> Text {
   json.object().put("name", "x".repeat(120)).put("area_m2", area_m2).finish()
 }
+
+pub fn transfer(agnes: web.Client, from: Str, to: Str, ids: List<Text>, with_shed: Bool = false) {
+  deed = json.object().put("to", to).put("fields", ids).put("with_shed", with_shed).finish()
+  _ = send(agnes, "POST", "/farmers/{from}/transfers", deed)
+}
