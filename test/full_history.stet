@@ -1,9 +1,10 @@
 // A farmer sends tiny loads of manure until they're refused. The staff must still be able to work
 // on that farm, whether or not the server is restarted.
 import exec
+import json
 import tasks
 import web
-import ./service { attempt, plot, send, sign_in, start }
+import ./service { attempt, plot, send, sign_in, start, transfer }
 
 const tiny_load: Str = `{"product":"cattle","kg":0.001}`
 
@@ -21,20 +22,25 @@ fn flood(sender: web.Client, path: Url, count: Size) -> Int {
     .sum()
 }
 
-fn expect_refusal(sender: web.Client, path: Url, words: Str) {
-  (status, reply) = attempt(sender, path, tiny_load)
-  if status != 409 { panic("a load past the limit was accepted") }
+fn expect_refusal(sender: web.Client, path: Url, words: Str, body: Str = tiny_load) {
+  (status, reply) = attempt(sender, path, body)
+  if status != 409 { panic("a change past the limit was accepted") }
   if not reply.at("message").text().contains(words) { panic("the refusal gives the wrong reason") }
 }
 
 data Staff { admin: web.Client, agnes: web.Client, clem: web.Client }
 
+// Gives Clem a hectare, and returns its id.
+fn register(agnes: web.Client) -> Text {
+  send(agnes, "POST", "/farmers/clem/fields", plot(10_000)).at("event").at("field").text()
+}
+
 fn fill_history<E>(staff: Staff, name: Str, between_steps: fn() fails E) {
   farmer = sign_in("/join", name)
-  id = send(staff.agnes, "POST", "/farmers/{name}/fields", plot(10_000))
-    .at("event")
-    .at("field")
-    .text()
+  id = register(staff.agnes)
+  load = `{"product":"cattle","kg":1,"over_allowance":true}`
+  earlier = send(staff.agnes, "POST", "/farmers/clem/fields/{id}/manure", load)
+  transfer(staff.agnes, "clem", name, [id])
   _ = send(farmer, "POST", "/farmers/{name}/fields/{id}/plantings", `{"crop":"maize"}`)
   manure: Url = "/farmers/{name}/fields/{id}/manure"
   mistake = send(farmer, "POST", manure, tiny_load).at("id").text()
@@ -60,6 +66,12 @@ fn fill_history<E>(staff: Staff, name: Str, between_steps: fn() fails E) {
   if accepted != (0, 9_997) { panic("the staff didn't get all of their room") }
   _ = send(staff.agnes, "POST", "/farmers/{name}/history/{mistake}/cancel")
   expect_refusal(staff.agnes, manure, "100,000 entries")
+
+  // Nor can a request that's made of another farm add an entry to this one.
+  deed = json.object().put("to", name).put("fields", [register(staff.agnes)]).finish()
+  expect_refusal(staff.agnes, "/farmers/clem/transfers", "100,000 entries", deed)
+  cancel: Url = "/farmers/clem/history/{earlier.at("id").text()}/cancel"
+  expect_refusal(staff.agnes, cancel, "100,000 entries", "")
 }
 
 fn main() {
