@@ -75,7 +75,7 @@ fn take_off_land(
   mistake = entry.application() else panic("the entry is a spreading")
   (earlier, later) = lineage.moves_around(state, tx, id, mistake)
   traced = tracing.trace_batch(mistake, earlier, later)
-  farmed = by_farmer(state, traced)
+  var farmed = by_farmer(state, traced)
 
   // This comes first, so that an agronomist who farms some of the land always gets 403.
   for farmer_id, _ in farmed {
@@ -86,25 +86,46 @@ fn take_off_land(
     fail error.conflict("some of that land has been withdrawn", code: "land_withdrawn")
   }
 
-  var lost_at_home: Grams = 0
+  at_home = farmed.swap_remove(home.farmer_id()) else Map()
   for farmer_id, shares in farmed {
-    removed_g = shares.values().sum(share => share.total())
-    if farmer_id == home.farmer_id() {
-      home.farm.remove(shares)
-      lost_at_home = removed_g
-      continue
-    }
+    invariant is_recorded(old state, state)
 
-    farmer = tx.members.get(farmer_id) else panic("members are never removed")
-    var other = history.begin(state, edit tx, farmer.name, :correct)
-    other.farm.remove(shares)
-    if removed_g > 0 {
-      _ = other.save(edit state, tx, :canceled(Canceled { entry: id, removed_g }))
-    }
+    take_off_other_farm(edit state, edit tx, farmer_id, id, shares)
   }
 
-  lost_at_home
+  home.farm.remove(at_home)
+  total(at_home)
 }
+
+fn take_off_other_farm(
+  edit state: State,
+  edit tx: Tx,
+  farmer_id: Str,
+  id: Str,
+  shares: Map<Text, Ledger>,
+) {
+  claim is_recorded(old state, state)
+
+  removed_g = total(shares)
+  if removed_g == 0 { return }
+
+  farmer = tx.members.get(farmer_id) else panic("members are never removed")
+  var change = history.begin(state, edit tx, farmer.name, :correct)
+  change.farm.remove(shares)
+  _ = change.save(edit state, tx, :canceled(Canceled { entry: id, removed_g }))
+}
+
+// No history has shrunk, and each farm that has changed has a new entry.
+spec fn is_recorded(before: State, after: State) -> Bool {
+  every farmer: Text {
+    added = after.history.count_in(:under(farmer)) - before.history.count_in(:under(farmer))
+    added >= 0
+      and (identical(after.farms.row(farmer), before.farms.row(farmer))
+        or (added > 0 and after.farms.row(farmer)?.owner == farmer))
+  }
+}
+
+fn total(shares: Map<Text, Ledger>) -> Grams { shares.values().sum(share => share.total()) }
 
 // Groups the fields' shares by the id of each one's farmer. A withdrawn field has none, and is left
 // out.

@@ -470,10 +470,6 @@ fn refuse_extra_allowance(before: Grams, after: Grams) {
   }
 }
 
-fn Farm.give_up(edit self, id: Str) -> Field {
-  @fields.swap_remove(id) else fail error.not_found("the farmer has no such field")
-}
-
 // Passes some fields to another farm, and the whole shed too if `with_shed` is set. Returns the
 // grams that moved.
 pub fn Farm.transfer(
@@ -520,10 +516,15 @@ pub fn Farm.transfer(
 
   claim if not with_shed { @shed == old @shed and to.shed == (old to).shed }
 
+  for id in ids { _ = @field(id) }  // This fails if one is missing.
+
   before = @collectable(needs) + to.collectable(needs)
   var moved: Grams = 0
-  for id in ids {
-    gone = @give_up(id)
+  for at, id in ids {
+    invariant is_replaced(old self, self, ids[..at], []) and is_replaced(old to, to, [], ids[..at])
+    invariant every done in ids[..at] { identical(to.fields.get(done), (old @fields).get(done)) }
+
+    gone = @fields.swap_remove(id) else panic("no field is listed twice")
     moved += gone.nitrogen.total()
     to.register(id, gone)
   }
@@ -554,7 +555,8 @@ pub fn Farm.withdraw(edit self, id: Str, needs: Needs) -> Field {
   }
 
   before = @collectable(needs)
-  gone = @give_up(id)
+  gone = copy @field(id)
+  @fields.swap_remove(id)
   refuse_extra_allowance(before, @collectable(needs))
   gone
 }
