@@ -37,7 +37,8 @@
   stay. The admin can't reset their own password, and changes it as any member does. If the operator
   adds a second admin, neither can reset the other's.
 - A transfer's `to` is matched whatever its case, and its entries show each name as that member wrote it.
-- A field that's been passed on or withdrawn gets 404 on its old farm.
+- A field that's been passed on or withdrawn gets 404 on its old farm. A cancel is never refused for
+  adding to an allowance.
 - Withdrawn land is on nobody's farm. So it doesn't count toward the 500 fields until it's brought back,
   and an agronomist who once farmed it gets `land_withdrawn` for another farm's spreading, and not 403.
 - The whole cooperative is in one season. The first may have any number, and each later one is the

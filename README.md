@@ -39,6 +39,11 @@ call "$clem" GET /farmers/ann/allowance    # 100 kg of nitrogen, which is 4 bags
 call "$clem" POST /farmers/ann/collections '{"product":"urea","bags":3}'
 call "$ann" POST "/farmers/ann/fields/$hill/depot-fertilizer" '{"product":"urea","kg":150}'
 call "$clem" GET /farmers/ann/allowance    # 1 bag, as it was before she spread them
+
+bob=$(token /join bob)
+call "$agnes" POST /farmers/ann/transfers '{"to":"bob","fields":["'"$hill"'"]}'
+call "$bob" GET /farmers/bob/allowance     # Hill's 1 bag is now his
+call "$ann" GET /farmers/ann/allowance     # and she has none
 ```
 
 ## Routes
@@ -66,8 +71,10 @@ The rest are under `/farmers/:name`. Staff are clerks and agronomists.
 | `POST /fields/:id/manure`, `…/depot-fertilizer`, `…/other-fertilizer` | the farmer, agronomist | `product`, `kg`, and optionally `season` and `over_allowance` |
 | `POST /fields/:id/divide` | the farmer, agronomist | `parts`, each with `name` and `area_m2` |
 | `POST /fields/combine` | the farmer, agronomist | `fields` (their ids), `name` |
+| `POST /transfers` | agronomist | `to` (a member's name), `fields` (1 to 500 ids), and optionally `with_shed` |
+| `POST /fields/:id/withdraw` | agronomist | |
 | `POST /collections` | clerk | `product`, `bags` |
-| `POST /history/:id/cancel` | clerk for a collection, agronomist for a spreading | |
+| `POST /history/:id/cancel` | clerk for a collection, agronomist for a spreading or a withdrawal | |
 
 Each change to a farm replies with its new history entry. Send an `Idempotency-Key` header to make it
 safe to retry. Kilograms and percentages take three decimal places, and a name that ends in `_g` is
@@ -77,11 +84,30 @@ A crop that's recorded late, for an earlier season, covers the whole field as it
 was several fields then. It replaces what that season's crop left on all of it. If that would remove any
 nitrogen, it gets 409 `would_replace`, with the grams in the message, unless it says `"replace": true`.
 
+## When land changes hands
+
+A **transfer** moves each field with its id, name, area, crop and all of its nitrogen, this season's
+fertilizer included. So **a field's surplus fertilizer counts against its new farmer.** Bags stay behind
+unless `with_shed` is true, which moves the whole shed. The farms get a `transferred_out` and a
+`transferred_in` entry. Neither can be canceled, so pass the land back instead.
+
+A **withdrawal** takes a field out of the cooperative, with its nitrogen. Canceling its entry, in any
+season, brings the field back as it left, with each release still due in its original season.
+
+Either gets 409 `extra_allowance` if it would raise the sum of its farmers' `remaining_g`, as when land
+goes and its bags stay. No agronomist may move land from or to their own farm.
+
+A **spreading is canceled** on the farm where it was recorded, and comes off its land wherever that is
+now. The depot's bags go back to the shed that they were spread from. Each other farm that loses nitrogen
+gets a `canceled` entry too, and every entry's `removed_g` is what that farm lost in all, which is
+negative if it gained. The cancel gets 403 if any of the land is on the agronomist's own farm, and
+otherwise 409 `land_withdrawn` while any of it is withdrawn.
+
 ## What's proved
 
 These are about the functions that work out each answer, on calls that don't panic. That the routes
 reach them with the right values, and send back what they return, is only tested. A change that they
-accept is still refused if it would take the farm past its limits, which NOTES.md lists.
+accept is still refused if it would take a farm past its limits, which NOTES.md lists.
 
 - **Dividing and combining** change neither a farm's area nor its nitrogen, in all or for any one source
   and season, and leave the other fields and the shed alone. Of each amount in a field's ledger, a part
@@ -89,6 +115,11 @@ accept is still refused if it would take the farm past its limits, which NOTES.m
   field gets just what its fields had. A division is accepted exactly when its parts add up to the
   field, and a combination when its fields exist, have the same crop and aren't too large together.
   They can still change the farmer's allowance, by evening the nitrogen out (see NOTES.md).
+- **A transfer** changes neither the nitrogen nor the area of its two farms together, and never raises the
+  sum of their `remaining_g`. It's refused only for that, or for a missing field. Each field arrives just
+  as it left, and no other changes. Bags move only with `with_shed`, and then all do, in order of collection.
+- **A withdrawal** takes just that field off the farm, and never raises its `remaining_g`. It's refused only
+  for that, or for a missing field. The field that's put back from its entry is the one that left.
 - **A load of manure** releases what its table says, and never more than it contained.
 - **A planting** puts what its crop's table says on that field, in place of what any other crop of that
   season left. It changes no other nitrogen, and never displaces a later season's crop. On a field that
@@ -102,35 +133,39 @@ accept is still refused if it would take the farm past its limits, which NOTES.m
   refused exactly when it doesn't fit, and never leaves more in the shed than the crops can still use.
 - **Spreading collected bags** takes just that weight of that product out of the shed, and in the current
   season leaves the farmer's allowance exactly as it was.
-- **Canceling a spreading** takes exactly its grams off the farm's fields, and its bags go back to the
-  shed. The grams are shared among just the fields that now have its land. Each of those loses just its
-  share, and no other field changes. If one doesn't hold its share, the cancel fails and changes nothing.
-  That they always do hold their shares is only tested, as are reading the spreading, the divisions and
-  the combinations from the history, and the route's taking each of these steps.
+- **Canceling a spreading** shares exactly its grams among just the fields that now have its land, and its
+  bags go back to the shed. On each farm, those fields lose just their shares, and no other field changes.
+  If one doesn't hold its share, the cancel fails. That they always do hold their shares is only tested,
+  as are finding the spreadings, divisions and combinations in the histories, finding who has each field
+  now or whether it's withdrawn, and the route's taking each of these steps once on each farm.
 - **Canceling a collection** is accepted exactly when all of it is in the shed, and removes no other bags.
 - **A farm is opened** for its farmer and the staff, and nobody else, and nobody is staff on their own
   farm. Others get the same refusal as for a farmer who doesn't exist. Only a clerk may issue bags or
-  take them back, only an agronomist may register land or correct fieldwork, and a clerk may not record
-  fieldwork. That each route asks for the right permission is only tested.
+  take them back, only an agronomist may register, transfer or withdraw land or correct fieldwork, and a
+  clerk may not record fieldwork. That each route asks for the right permission is only tested.
 
 **Proved for every route,** and also checked on every change: only the admin gives roles, only an
 agronomist changes the catalog or the season, and no season is skipped or reopened. Only its farmer or
 the staff change a farm, each change adds to its history, and no entry is edited or removed.
 
 **Checked on every change,** and not proved: a farm's nitrogen and area move by just what its new
-history entry says, no entry is canceled twice, farms and the catalog stay within their limits, and a
-farmer never takes the last 10,000 entries or 1,000 parts of their farm, which are kept for the staff.
+history entry says, what one farm passes on another receives, no farm cancels an entry twice, farms and
+the catalog stay within their limits, and a farmer never takes the last 10,000 entries or 1,000 parts of
+their farm, which are kept for the staff.
 
 **Checked by the compiler:** only `POST /password` and the admin's reset call the library's functions for
 changing and setting a password. Who may use those routes, and that old tokens stop working, is only tested.
 
 **Only tested:** that a cancel leaves each field as if the spreading had never been recorded, that no
 reply to another farmer depends on a farm, that the staff can find whoever joins, that endless divisions
-neither fill the server nor stop a cancel, simultaneous requests, and surviving crashes and disk faults.
-The whole server is also compared, to the gram, with a plain model of a farm. That covers uneven
-divisions, work for an earlier season, changes to the catalog, corrected areas and every kind of cancel.
+neither fill the server nor stop a cancel, simultaneous requests, and surviving crashes and disk faults,
+in which a request changes all of its farms or none. The whole server is also compared, to the gram, with
+a plain model of three farms. That covers uneven divisions, work for an earlier season, changes to the
+catalog, corrected areas, transfers, withdrawals and every kind of cancel.
 
 A farm is saved as one row, so a change takes longer as the farm grows. With 500 fields and the longest
 tables, that's about 0.2 s after 40 seasons and 0.5 s after 80. By 100 it's refused as too large.
-A cancel also reads the farm's history from the first spreading of that season on, which takes about
-0.2 s for a full history with as many divisions as are allowed.
+A cancel also reads its land's divisions, combinations and spreadings of that season. That takes about
+0.2 s for each full history that the land has been through, and up to 0.3 s more for each other such
+40-season farm that it changes. Other changes wait meanwhile. A transfer or a cancel is refused, and changes
+nothing, if it needs more than 20 s or 2 GB of memory, or would write more than 1 GB.
