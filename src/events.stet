@@ -2,7 +2,7 @@
 import json { Json }
 import server/store
 import ./field { Field, Planting, Plot }
-import ./ledger { Batch, Ledger, Source }
+import ./ledger { Batch, Ledger, Release, Source }
 import ./shed { Lot }
 import ./units { Bags, Grams, Name, Season, SquareMeters, Weight }
 
@@ -57,27 +57,35 @@ pub data Withdrawn {
   area_m2: SquareMeters,
   nitrogen_g: Grams,
   planting: Planting? = none,
-  nitrogen: Ledger = Ledger.new(),
+  // A Ledger's Map would stop the store from packing entries, which doubles a history's memory.
+  amounts: List<(Release, Grams)> = [],
 }
 
 pub Withdrawn is store.Row
 
 pub Withdrawn is Json {
   skip planting
-  skip nitrogen
+  skip amounts
 }
 
 pub fn Withdrawn.new(id: Str, gone: Field) -> Withdrawn {
   // **A field comes back as it left.**
-  claim identical(result.restored(), gone)
+  claim result.restored() == gone
   claim result.field == id and result.nitrogen_g == gone.nitrogen.all_grams()
 
   Field { name, area, planting, nitrogen } = gone
-  Withdrawn { field: id, name, area_m2: area, nitrogen_g: nitrogen.total(), planting, nitrogen }
+  Withdrawn {
+    field: id,
+    name,
+    area_m2: area,
+    nitrogen_g: nitrogen.total(),
+    planting,
+    amounts: nitrogen.amounts(),
+  }
 }
 
 pub fn Withdrawn.restored(self) -> Field {
-  Field { name: @name, area: @area_m2, planting: @planting, nitrogen: @nitrogen }
+  Field { name: @name, area: @area_m2, planting: @planting, nitrogen: Ledger.of_amounts(@amounts) }
 }
 
 // A batch of manure or fertilizer, and the field that it went on.

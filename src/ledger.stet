@@ -17,6 +17,14 @@ pub Ledger is store.Row, Equal
 
 pub fn Ledger.new() -> Ledger { Ledger {} }
 
+pub fn Ledger.of_amounts(amounts: [(Release, Grams)]) -> Ledger {
+  Ledger { grams: Map.of_pairs(amounts) }
+}
+
+pub fn Ledger.amounts(self) -> List<(Release, Grams)> {
+  @grams.entry_list().map(it => (it.key, it.value))
+}
+
 pub spec fn Ledger.at(self, release: Release) -> Int { @grams.get(release) else 0 }
 
 pub spec fn Ledger.all_grams(self) -> Int { @grams.values().sum() }
