@@ -1,10 +1,9 @@
 # Notes
 
 ## Open questions
-- Should unspread bags stop land from leaving before its crop is recorded? `extra_allowance` goes by
-  `remaining_g` at that moment, as the ticket says, and a field with no crop adds nothing to that. So
-  early in a season it can pass on without last season's bags, and its new farmer gets its whole
-  allowance once they plant it. The bags go on counting against the farmer who kept them.
+- Should a farmer see what was done on their land while somebody else farmed it? A field's history goes
+  back to when its land was registered, but those entries are on another farm, and rule 6 keeps that from
+  them. So they get only their own farm's entries, and the staff get them all.
 
 ## Rules that must always hold
 1. Dividing or combining fields never creates or loses a gram of nitrogen, or a square meter of land.
@@ -25,6 +24,9 @@
 12. A transfer or a withdrawal never adds to the nitrogen that its farmers may collect between them,
     which is the sum of their `remaining_g`.
 13. A canceled spreading comes off its land exactly once, whoever farms it now.
+14. A field's history never lists an entry twice, or work on a field that it wasn't made from.
+15. Reading a field's history page by page gives the same entries, in the same order, whatever the
+    `limit`.
 
 ## Other rules
 - Anyone may join, but has no allowance until an agronomist registers a field for them. Accounts and
@@ -39,6 +41,8 @@
 - A transfer's `to` is matched whatever its case, and its entries show each name as that member wrote it.
 - A field that's been passed on or withdrawn gets 404 on its old farm. A cancel is never refused for
   adding to an allowance.
+- Last season's unspread bags don't hold back a field that has no crop yet. They go on counting against
+  whoever keeps them.
 - Withdrawn land is on nobody's farm. So it doesn't count toward the 500 fields until it's brought back,
   and an agronomist who once farmed it gets `land_withdrawn` for another farm's spreading, and not 403.
 - The whole cooperative is in one season. The first may have any number, and each later one is the
@@ -80,6 +84,12 @@
   `already_spread`, whether the bags were spread or passed on.
 - If a field ever lacks its share of a spreading, the cancel gets 500 and changes nothing.
 - Another farmer's farm gets 404, as if it didn't exist.
+- A field's history follows its land through every farm that has had it, and leaves out the entries of
+  those that the caller may not see. So a farmer gets their own entries from before the land left and came
+  back, and their own farm's cancel of a load that an earlier farmer spread.
+- Where a transfer or a cancel has an entry on several farms, a field's history gives the staff each of
+  them, even a cancel's entry on a farm that only had other parts of the spreading's land.
+- In either history, a `from` that isn't one of its own cursors gets the first page.
 - A farm has at most 500 fields and 100,000 entries, and all of its divisions together make at most
   10,000 parts. A division or a combination takes 2 to 100 fields, a table lists up to 20 seasons, and
   the catalog has up to 1,000 each of crops, fertilizers and manures. A request that would take any farm
