@@ -118,6 +118,21 @@ pub fn Entry.application(self) -> Application? {
   }
 }
 
+// Returns the id of every field that the event names.
+pub fn Event.fields_named(self) -> List<Text> {
+  match self {
+    :registered(_) | :divided(_) | :combined(_) | :transferred_in(_) =>
+      @fields_ended() + @fields_added()
+    :amended(it) => [it.field]
+    :planted(it) => [it.field]
+    :spread(it) => [it.field]
+    :spread_from_shed(it) => [it.field]
+    :transferred_out(it) => it.fields.map(plot => plot.field)
+    :withdrawn(it) => [it.field]
+    :collected(_) | :canceled(_) => []
+  }
+}
+
 // Returns the ids of the fields that the event makes, or brings from another farm.
 pub fn Event.fields_added(self) -> List<Text> {
   match self {

@@ -1,4 +1,4 @@
-// The one way to change a farm, and the route that lists its changes.
+// The one way to change a farm, and the routes that list its changes.
 import error
 import json { Json }
 import server/http { Request, Response, SignedIn }
@@ -7,6 +7,7 @@ import server/private_rows { Private }
 import server/saved_state { Tx }
 import server/verbs { Verbs }
 import ./access { Action, Viewer }
+import ./ancestry
 import ./events { Entry, Event }
 import ./farm { Farm }
 import ./state { database, State }
@@ -14,6 +15,7 @@ import ./units { Season }
 
 pub fn add_routes(edit router: http.Router<Text>) {
   router.read("GET /farmers/:farmer/history", list)
+  router.read("GET /farmers/:farmer/fields/:id/history", list_for_field)
 }
 
 // For routes that may change several farms. The usual limits allow for only one of the largest.
@@ -98,4 +100,29 @@ fn list(caller: SignedIn<Text>, farmer: Str, wanted: Wanted) -> HistoryPage {
   page =
     rows.page(wanted.from, wanted.limit, ((_, id), stored) => view(id, viewer.entry(stored), all))
   HistoryPage { entries: page.items, next: page.next }
+}
+
+// The same, for one field and those that it was made from.
+fn list_for_field(
+  caller: SignedIn<Text>,
+  request: Request,
+  farmer: Str,
+  id: Str,
+  wanted: Wanted,
+) -> HistoryPage {
+  state = database.state()
+  all = database.members()
+  request.compute(() => {
+    viewer = access.viewer_for(state, caller, all.by_name(farmer))
+    _ = viewer.farm(state).field(id)  // This fails unless the farm has the field now.
+
+    rows = ancestry.entries_about(state, id).all().under(id).reversed()
+    page = rows.page<EntryView>(wanted.from, wanted.limit, ((_, entry_id), farmer_id) => {
+      if farmer_id != viewer.farmer_id() { return none }
+      stored = state.history.get((farmer_id, entry_id)) else panic("the key is from an index")
+      view(entry_id, viewer.entry(stored), all)
+    })
+
+    HistoryPage { entries: page.items, next: page.next }
+  })
 }

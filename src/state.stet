@@ -24,6 +24,9 @@ pub data HistoryIndexes {
   // By the id of each field that an entry gave its farm. The entry's id puts them in order.
   arrivals: store.Index<(Text, Text)>,
   withdrawals: store.Index<(Text, Text)>,  // by field id and entry id
+  mentions: store.Index<Text>,             // by the id of each field that an entry names
+  // By the id of a field that a division or a combination made, and of each that it was made from.
+  parents: store.Index<(Text, Text)>,
 }
 
 pub HistoryIndexes is store.Indexes<(Text, Text), Private<Entry>> {
@@ -36,8 +39,14 @@ pub HistoryIndexes is store.Indexes<(Text, Text), Private<Entry>> {
     if entry.event is :spread_from_shed(it) { @spreadings.add((it.field, entry.season)) }
     if entry.event is :divided(it) { @parts.add_amount(key.0, it.parts.size) }
     if entry.event is :withdrawn(it) { @withdrawals.add((it.field, key.1)) }
-    for id in entry.event.fields_added() { @arrivals.add((id, key.1)) }
-    for id in entry.event.fields_ended() { @endings.add(id) }
+    for id in entry.event.fields_named() { @mentions.add(id) }
+
+    (added, ended) = (entry.event.fields_added(), entry.event.fields_ended())
+    for id in added { @arrivals.add((id, key.1)) }
+    for parent in ended {
+      @endings.add(parent)
+      for id in added { @parents.add((id, parent)) }
+    }
   }
 }
 
@@ -82,6 +91,11 @@ pub fn State.origin_of(self, field_id: Str) -> (Text, Text) {
 // Returns the key of the entry that divided a field or combined it, if any has.
 pub fn State.ending_of(self, field_id: Str) -> (Text, Text)? {
   @history.all_with_key(it => it.endings, field_id).keys().first()
+}
+
+// Returns the ids of the fields that were divided or combined to make this one.
+pub fn State.parents_of(self, field_id: Str) -> List<Text> {
+  @history.all_by(it => it.parents).under(field_id).map(row => row.walk_key().1)
 }
 
 // Returns the id of the last farmer to have had a field.

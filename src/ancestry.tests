@@ -1,0 +1,110 @@
+// Scenes in which someone reads one field's history.
+import server/scenarios { Reply, TestClient, anonymous }
+import ./coop { Neighbors, People, load, path, with_neighbors }
+
+with scenarios
+
+// Ann has Hill, with its load of manure, and then Low, whose id is the scene's last argument.
+fn with_two_fields(scene: fn(People, Neighbors, Text)) {
+  with_neighbors((people, it) => scene(people, it, people.plant(10_000, "maize")))
+}
+
+fn history(caller: TestClient, id: Str, farmer: Str = "ann") -> Reply {
+  caller.get(path(id, "history", farmer))
+}
+
+// Lists one member of each entry on a page, as in "event.type".
+fn column(page: Reply, name: Str) -> List<Text> {
+  List.filled_by(page.int_at("entries.size"), i => page.text_at("entries.{i}.{name}"))
+}
+
+fn types(page: Reply) -> Text { column(page, "event.type").join(" ") }
+
+// Returns the ids of the two parts.
+fn divide_hill(people: People, hill: Str) -> (Text, Text) {
+  divided = people.divide(hill, [4_000, 6_000])
+  (divided.text_at("event.parts.0.field"), divided.text_at("event.parts.1.field"))
+}
+
+test "a field's history has its own entries, just as the farm's has them" {
+  with_two_fields((people, it, low) => {
+    expect people.collect("urea", 3).status() == 201
+    expect people.ann.post(path(it.hill, "depot-fertilizer"), load("urea", 150)).status() == 201
+
+    page = history(people.ann, it.hill)
+    expect types(page) == "spread_from_shed spread planted registered"
+    expect page.json_at("next") == "null"
+    whole = people.history("ann")
+    for i, at in [0, 4, 5, 6] {
+      expect page.json_at("entries.{i}") == whole.json_at("entries.{at}")
+    }
+
+    expect types(history(people.ann, low)) == "planted registered"
+    for id in [it.hill, low] {
+      expect history(people.clem, id).body == history(people.ann, id).body
+      expect history(people.agnes, id).body == history(people.ann, id).body
+    }
+  })
+}
+
+test "a part has the whole field's entries, unscaled, and no other part's" {
+  with_two_fields((people, it, _) => {
+    (east, west) = divide_hill(people, it.hill)
+    own = people.ann.post(path(west, "manure"), load("cattle", 1_000))
+
+    page = history(people.ann, east)
+    expect types(page) == "divided spread planted registered"
+    expect page.json_at("entries.1") == it.manure.body
+      and page.json_at("entries.1.event.kg") == "10000.000"
+    expect column(history(people.ann, west), "id") == [own.text_at("id")] + column(page, "id")
+    expect history(people.ann, it.hill).status() == 404
+  })
+}
+
+test "parts that are combined again have each entry once, in pages" {
+  with_two_fields((people, it, _) => {
+    (east, west) = divide_hill(people, it.hill)
+    expect people.ann.post(path(west, "manure"), load("cattle", 1_000)).status() == 201
+    whole = people.combine([east, west]).text_at("event.into.field")
+    expect types(history(people.ann, whole)) == "combined spread divided spread planted registered"
+
+    first = people.ann.get(path(whole, "history?limit=4"))
+    expect types(first) == "combined spread divided spread"
+    second = people.ann.get(path(whole, "history?limit=4&from={first.text_at("next")}"))
+    expect types(second) == "planted registered" and second.json_at("next") == "null"
+    expect people.ann.get(path(whole, "history?limit=6")).json_at("next") == "null"
+  })
+}
+
+test "work that's recorded between two pages doesn't shift the second" {
+  with_two_fields((people, it, _) => {
+    next = people.ann.get(path(it.hill, "history?limit=1")).text_at("next")
+    expect people.ann.post(path(it.hill, "manure"), load("cattle", 1)).status() == 201
+    expect types(people.ann.get(path(it.hill, "history?from={next}"))) == "planted registered"
+  })
+}
+
+test "a cursor that isn't the history's own gets its first page" {
+  with_two_fields((people, it, low) => {
+    farms = people.ann.get("/farmers/ann/history?limit=4").text_at("next")
+    hills = people.ann.get(path(it.hill, "history?limit=1")).text_at("next")
+    for from in ["", "0", "nonsense", farms, hills] {
+      expect types(people.ann.get(path(low, "history?from={from}"))) == "planted registered"
+    }
+  })
+}
+
+test "a field's history is refused as the field is, and for a bad limit" {
+  with_two_fields((people, it, _) => {
+    expect history(people.ann, "unknown").status() == 404
+    for limit in [0, 201] {
+      expect people.ann.get(path(it.hill, "history?limit={limit}")).status() == 400
+    }
+
+    expect history(anonymous(), it.hill).status() == 401
+    expect history(coop.log_in("admin"), it.hill).status() == 404
+    expect history(it.bob, it.hill).status() == 404
+    expect history(it.bob, it.hill).body == history(it.bob, it.hill, "nobody").body
+    expect history(it.bob, it.hill, "bob").body == history(it.bob, "unknown", "bob").body
+  })
+}
