@@ -1,6 +1,6 @@
 // Scenes in which someone reads one field's history.
-import server/scenarios { Reply, TestClient, anonymous }
-import ./coop { Neighbors, People, load, path, with_neighbors }
+import server/scenarios { Reply, TestClient, anonymous, kill, start }
+import ./coop { Neighbors, People, cancel, load, path, with_neighbors }
 
 with scenarios
 
@@ -73,6 +73,53 @@ test "parts that are combined again have each entry once, in pages" {
     second = people.ann.get(path(whole, "history?limit=4&from={first.text_at("next")}"))
     expect types(second) == "planted registered" and second.json_at("next") == "null"
     expect people.ann.get(path(whole, "history?limit=6")).json_at("next") == "null"
+  })
+}
+
+test "a cancel is listed wherever its spreading is, even once that field is gone" {
+  with_two_fields((people, it, low) => {
+    (east, west) = divide_hill(people, it.hill)
+    on_west = people.ann.post(path(west, "manure"), load("cattle", 1_000))
+    joined = people.combine([east, low]).text_at("event.into.field")
+    had = column(history(people.ann, west), "id")
+    cancels = [it.manure, on_west].map(entry => cancel(people.agnes, entry).text_at("id"))
+
+    page = history(people.ann, joined)
+    expect types(page) == "canceled combined divided planted registered spread planted registered"
+    expect page.text_at("entries.0.id") == cancels[0]
+    expect List.filled_by(5, i => page.text_at("entries.{i + 3}.event.field"))
+      == [low, low, it.hill, it.hill, it.hill]
+    expect had.size == 5 and column(history(people.ann, west), "id") == cancels.reversed() + had
+  })
+}
+
+test "a collection isn't listed, and nor is its cancel" {
+  with_two_fields((people, it, _) => {
+    expect cancel(people.clem, people.collect("urea", 1)).status() == 201
+    expect types(history(people.ann, it.hill)) == "spread planted registered"
+  })
+}
+
+test "a withdrawn field has no history until it's back, and a late record is still the newest" {
+  with_two_fields((people, it, _) => {
+    plot = `{"name":"Hill","area_m2":9000}`
+    expect people.agnes.put("/farmers/ann/fields/{it.hill}", plot).status() == 201
+    withdrawn = people.withdraw("ann", it.hill)
+    expect history(people.ann, it.hill).status() == 404
+
+    people.next_season()
+    expect cancel(people.agnes, withdrawn).status() == 201
+    late = `{"product":"cattle","kg":1000,"season":2027}`
+    expect people.agnes.post(path(it.hill, "manure"), late).status() == 201
+    page = history(people.ann, it.hill)
+    expect types(page) == "spread canceled withdrawn amended spread planted registered"
+    expect page.int_at("entries.0.season") == 2027
+    next = people.ann.get(path(it.hill, "history?limit=5")).text_at("next")
+
+    kill()
+    start([])
+    expect history(people.ann, it.hill).body == page.body
+    expect types(people.ann.get(path(it.hill, "history?from={next}"))) == "planted registered"
   })
 }
 

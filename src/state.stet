@@ -17,7 +17,7 @@ pub type Role = farmer | clerk | agronomist
 pub const admin_rank = 1
 
 pub data HistoryIndexes {
-  cancels: store.Index<(Text, Text)>,    // by farmer id and the id of the entry that's canceled
+  cancels: store.Index<(Text, Text)>,    // by the id of the entry that's canceled, and farmer id
   spreadings: store.Index<(Text, Int)>,  // by field id and season
   endings: store.Index<Text>,            // by the id of each field that was divided or combined
   parts: store.Index<Text>,              // by farmer id, with the number of parts in each division
@@ -34,7 +34,7 @@ pub HistoryIndexes is store.Indexes<(Text, Text), Private<Entry>> {
     entry = stored.read_for_index(@cancels)
 
     // No entry can be canceled twice on one farm.
-    if entry.event is :canceled(it) { @cancels.add_unique((key.0, it.entry)) }
+    if entry.event is :canceled(it) { @cancels.add_unique((it.entry, key.0)) }
     if entry.event is :spread(it) { @spreadings.add((it.field, entry.season)) }
     if entry.event is :spread_from_shed(it) { @spreadings.add((it.field, entry.season)) }
     if entry.event is :divided(it) { @parts.add_amount(key.0, it.parts.size) }
@@ -78,7 +78,12 @@ pub fn State.role_on(self, farmer_id: Str, member_id: Str) -> Role? {
 
 // Takes the entry's key in the history.
 pub fn State.is_canceled(self, key: (Text, Text)) -> Bool {
-  @history.count_by(it => it.cancels, key) > 0
+  @history.count_by(it => it.cancels, (key.1, key.0)) > 0
+}
+
+// Returns the keys of the entries that cancel one, which may be on several farms.
+pub fn State.cancels_of(self, entry_id: Str) -> List<(Text, Text)> {
+  @history.all_by(it => it.cancels).under(entry_id).keys()
 }
 
 // Returns the key of the entry that made a field.
