@@ -104,3 +104,21 @@ pub fn Viewer.farm(self, state: State) -> Frozen<Farm> {
 pub fn Viewer.entry(self, stored: Private<Entry>) -> Entry {
   stored.read(@reader) else panic("an entry is kept under its owner's id")
 }
+
+// For a list of entries from several farms. Returns none unless the caller may see this one's.
+pub fn entry_for(
+  state: State,
+  caller: SignedIn<Text>,
+  farmer: Member,
+  stored: Private<Entry>,
+) -> Entry? {
+  // **An entry is shown to just its own farmer and the staff,** whoever has its land now.
+  claim succeeds
+  claim (result is not none) == is_welcome(state, caller.id, farmer)
+  claim if result is not none {
+    stored.owner == caller.id or state.roles.row(caller.id) is some(:clerk | :agronomist)
+  }
+
+  viewer = viewer_for(state, caller, farmer) catch _ { return none }
+  viewer.entry(stored)
+}

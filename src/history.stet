@@ -102,7 +102,8 @@ fn list(caller: SignedIn<Text>, farmer: Str, wanted: Wanted) -> HistoryPage {
   HistoryPage { entries: page.items, next: page.next }
 }
 
-// The same, for one field and those that it was made from.
+// The same, for one field and those that it was made from. If the land has changed hands, that
+// takes in entries from each of its other farms that the caller may see.
 fn list_for_field(
   caller: SignedIn<Text>,
   request: Request,
@@ -118,9 +119,9 @@ fn list_for_field(
 
     rows = ancestry.entries_about(state, id).all().under(id).reversed()
     page = rows.page<EntryView>(wanted.from, wanted.limit, ((_, entry_id), farmer_id) => {
-      if farmer_id != viewer.farmer_id() { return none }
+      owner = all.get(farmer_id) else panic("members are never removed")
       stored = state.history.get((farmer_id, entry_id)) else panic("the key is from an index")
-      view(entry_id, viewer.entry(stored), all)
+      view(entry_id, try access.entry_for(state, caller, owner, stored), all)
     })
 
     HistoryPage { entries: page.items, next: page.next }

@@ -28,6 +28,10 @@
 // - A farmer uses up the part of that quota that's kept for the staff. `State.rules` refuses that.
 // - A farmer sees another's farm, or is staff on their own farm. access.stet has claims against
 //   that.
+// - A field's history shows its farmer an earlier farmer's entries. `access.entry_for` has claims
+//   against that.
+// - A field's history lists an entry twice or other land's work, or depends on the page size.
+//   ancestry.stet keys the entries by their ids, and the store's own `page` walks them.
 
 import cores
 import settings
