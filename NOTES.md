@@ -89,7 +89,8 @@
   back, and their own farm's cancel of a load that an earlier farmer spread.
 - Where a transfer or a cancel has an entry on several farms, a field's history gives the staff each of
   them, even a cancel's entry on a farm that only had other parts of the spreading's land.
-- In either history, a `from` that isn't one of its own cursors gets the first page.
+- In either history, a `from` that isn't one of its own cursors gets the first page. A page of very large
+  entries ends before its `limit`, with a `next`.
 - A farm has at most 500 fields and 100,000 entries, and all of its divisions together make at most
   10,000 parts. A division or a combination takes 2 to 100 fields, a table lists up to 20 seasons, and
   the catalog has up to 1,000 each of crops, fertilizers and manures. A request that would take any farm

@@ -3,7 +3,7 @@
 import exec
 import json
 import web
-import ./service { attempt, plot, send, sign_in, start, transfer }
+import ./service { attempt, field_page, field_pages, plot, send, sign_in, start, transfer }
 
 const area = 10_000
 const load: Str = `{"product":"slow","kg":1000,"over_allowance":true}`
@@ -52,6 +52,9 @@ fn flood(agnes: web.Client, name: Str, count: Size) {
   if send(farmer, "GET", "/farmers/{name}/fields/{id}").at("recorded_g").int() != 20_000 {
     panic("the nitrogen is wrong")
   }
+
+  listed = field_pages(farmer, name, id).sum(page => page.size)
+  if listed != 5 + 2 * parts / count { panic("the field's history has {listed} entries") }
 }
 
 // Each farmer in turn uses up their parts on the same land, so its cancel follows 30 farms' worth.
@@ -69,6 +72,13 @@ fn flood_in_turn(agnes: web.Client) {
   _ = send(agnes, "POST", "/farmers/tenant0/history/{mistake}/cancel")
   if send(agnes, "GET", "/farmers/tenant30/fields/{id}").at("recorded_g").int() != 10_000 {
     panic("the nitrogen is wrong")
+  }
+
+  // The last farmer sees only the cancel and the land's arrival, and the staff see on past those.
+  his = field_page(farmers[30], "tenant30", id)
+  hers = field_page(agnes, "tenant30", id)
+  if his.ids != [hers.ids[0], hers.ids[2]] or his.next is not none or hers.next is none {
+    panic("the field's history is wrong")
   }
 }
 

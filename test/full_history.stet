@@ -4,7 +4,7 @@ import exec
 import json
 import tasks
 import web
-import ./service { attempt, plot, send, sign_in, start, transfer }
+import ./service { attempt, field_page, plot, send, sign_in, start, transfer }
 
 const tiny_load: Str = `{"product":"cattle","kg":0.001}`
 
@@ -64,8 +64,12 @@ fn fill_history<E>(staff: Staff, name: Str, between_steps: fn() fails E) {
   // The staff get all of the rest, even while the farmer keeps trying.
   accepted = tasks.all(() => flood(farmer, manure, 1_000), () => flood(staff.agnes, manure, 9_997))
   if accepted != (0, 9_997) { panic("the staff didn't get all of their room") }
-  _ = send(staff.agnes, "POST", "/farmers/{name}/history/{mistake}/cancel")
+  last = send(staff.agnes, "POST", "/farmers/{name}/history/{mistake}/cancel").at("id").text()
   expect_refusal(staff.agnes, manure, "100,000 entries")
+
+  // All but one of those entries are about the one field.
+  page = field_page(farmer, name, id)
+  if page.ids.size != 200 or page.ids[0] != last { panic("the field's history is wrong") }
 
   // Nor can a request that's made of another farm add an entry to this one.
   deed = json.object().put("to", name).put("fields", [register(staff.agnes)]).finish()

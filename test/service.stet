@@ -62,3 +62,24 @@ pub fn transfer(agnes: web.Client, from: Str, to: Str, ids: List<Text>, with_she
   deed = json.object().put("to", to).put("fields", ids).put("with_shed", with_shed).finish()
   _ = send(agnes, "POST", "/farmers/{from}/transfers", deed)
 }
+
+pub data Page { ids: List<Text>, next: Text? }
+
+// Reads up to 200 entries of a field's history.
+pub fn field_page(reader: web.Client, farmer: Str, id: Str, from: Str = "") -> Page {
+  page = send(reader, "GET", "/farmers/{farmer}/fields/{id}/history?limit=200&from={from}")
+  Page {
+    ids: page.at("entries").items().map(entry => entry.at("id").text()),
+    next: page.at("next").opt_text(),
+  }
+}
+
+// Returns the ids on every page. A page of large entries ends early, as in the farm's history.
+pub fn field_pages(reader: web.Client, farmer: Str, id: Str) -> List<List<Text>> {
+  var pages = List<List<Text>>(), from = ""
+  loop {
+    page = field_page(reader, farmer, id, from)
+    pages.push(page.ids)
+    from = page.next else return pages
+  }
+}
