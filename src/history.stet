@@ -15,7 +15,11 @@ import ./units { Season }
 
 pub fn add_routes(edit router: http.Router<Text>) {
   router.read("GET /farmers/:farmer/history", list)
-  router.read("GET /farmers/:farmer/fields/:id/history", list_for_field)
+
+  // Each page takes about 25 MB for each full history that the land has been through.
+  router.with(http.Options { memory: 2 << 30 }, group => {
+    group.read("GET /farmers/:farmer/fields/:id/history", list_for_field)
+  })
 }
 
 // For routes that may change several farms. The usual limits allow for only one of the largest.

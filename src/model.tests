@@ -4,7 +4,7 @@ import json
 import random
 import server/scenarios { Reply, TestClient, kill, start }
 import ./coop { People, path, refusal, with_people }
-import ./plain_farm { Crop, Dose, Fertilizer, Manure, Model, Sack }
+import ./plain_farm { Crop, Dose, Fertilizer, Line, Manure, Model, Sack }
 
 with scenarios
 
@@ -419,6 +419,41 @@ fn Trial.compare_farm(self, farmer: Str) {
   }
 }
 
+// Returns the JSON of each entry, from every page.
+fn read_pages(reader: TestClient, route: Str, limit: Int) -> List<Text> {
+  var entries = List<Text>(), from = ""
+  loop {
+    page = json.parse(reader.get("{route}?limit={limit}&from={from}").body)
+    listed = page.at("entries").items().map(it => it.json())
+    entries.append(listed)
+    from = page.at("next").opt_text() else {
+      expect listed.size <= limit and (from == "" or not listed.is_empty())
+      return entries
+    }
+
+    expect listed.size == limit
+  }
+}
+
+// Each field's history is read in pages of a different size.
+fn Trial.compare_histories(self) {
+  var lines = List<Line>()
+  for farmer in farmer_names {
+    for entry in read_pages(@people.clem, "/farmers/{farmer}/history", 200) {
+      lines.push(Line { farmer, id: json.parse(entry).at("id").text(), json: entry })
+    }
+  }
+
+  patches = @model.patches()
+  for i, id in @farmed_ids() {
+    farmer = patches[id].farmer else panic("the field is farmed")
+    (route, listed) = (path(id, "history", farmer), @model.history_of(id, lines))
+    expect read_pages(@people.clem, route, 2 + 3 * i) == listed.map(it => it.json)
+    expect read_pages(@farmers[farmer], route, 1 + i)
+      == listed.filter(it => it.farmer == farmer).map(it => it.json)
+  }
+}
+
 fn run(steps: [Step]) {
   with_people(people => {
     farmers = Map.of(
@@ -438,12 +473,16 @@ fn run(steps: [Step]) {
       trial.compare()
     }
 
+    trial.compare_histories()
+
     // A gram that's astray shows once the spreadings around it are gone.
     while not trial.withdrawals.is_empty() { trial.cancel_withdrawal(0) }
     while not trial.spreadings.is_empty() {
       trial.cancel_spreading(Pick(trial.spreadings.size % 6))
       trial.compare()
     }
+
+    trial.compare_histories()
   })
 }
 

@@ -112,6 +112,29 @@ pub fn Model.patches(self) -> Map<Text, Patch> {
   patches
 }
 
+// An entry in a farm's history, with the JSON that it has there.
+pub data Line { farmer: Text, id: Text, json: Text }
+
+// Picks a field's history out of all the farms' entries, newest first.
+pub fn Model.history_of(self, id: Str, lines: [Line]) -> List<Line> {
+  var ids: List<Text> = [id]
+  for deed in reverse @deeds {
+    if deed is :divided(whole, parts) and parts.any(part => ids.has(part.0)) { ids.push(whole) }
+    if deed is :combined(pieces, into) and ids.has(into) { ids.append(pieces) }
+  }
+
+  // A cancel names the entry that it cancels, which is older.
+  var listed = List<Line>()
+  for line in lines.sorted_by(line => line.id[..]) {
+    if ids.any(it => line.json.contains(it)) {
+      listed.push(line)
+      ids.push(line.id)
+    }
+  }
+
+  listed.reversed()
+}
+
 pub fn Model.patches_of(self, farmer: Str) -> Map<Text, Patch> {
   @patches().filter((_, patch) => patch.farmer == farmer)
 }
