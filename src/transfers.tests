@@ -59,6 +59,19 @@ test "land can't leave its unspread bags behind, but can take the shed along" {
   })
 }
 
+test "last season's bags don't hold back a field with no crop, and still count against their keeper" {
+  with_neighbors((people, it) => {
+    expect people.collect("urea", 3).status() == 201
+    people.next_season()
+    expect people.transfer("ann", "bob", [it.hill]).status() == 201
+    expect it.bob.post(path(it.hill, "plantings", "bob"), `{"crop":"maize"}`).status() == 201
+    expect people.figure("bob", "remaining_g") == 110_000
+
+    _ = people.add_maize("ann")
+    expect people.figure("ann", "remaining_g") == 120_000 - 69_000
+  })
+}
+
 test "bags that are passed on keep their collection and season, and the oldest are spread first" {
   with_neighbors((people, it) => {
     hers = people.collect("urea", 1)
