@@ -1,4 +1,5 @@
 // Scenes in which someone reads one field's history.
+import tasks
 import server/scenarios { Reply, TestClient, anonymous, kill, start }
 import ./coop { Neighbors, People, cancel, load, path, with_neighbors }
 
@@ -213,5 +214,29 @@ test "each farmer sees their own farm's entry for a cancel, and the staff see th
 
     both = history(people.agnes, west)
     expect column(both, "id") == [his.text_at("entries.0.id")] + column(hers, "id")
+  })
+}
+
+test "a history that's read as its land changes hands is from before or after, and never between" {
+  with_neighbors((people, it) => {
+    expect people.transfer("ann", "bob", [it.hill]).status() == 201
+    (_, _, page) = simulate(
+      only: [],
+      () => tasks.all(
+        () => people.transfer("bob", "ann", [it.hill]),
+        () => cancel(people.agnes, it.manure),
+        () => history(people.clem, it.hill),
+      ),
+    )
+
+    // The cancel has an entry on Bob's farm too, if it came first.
+    moves = "transferred_in transferred_out"
+    before = "{moves} spread planted registered"
+    possible = [
+      "{moves} {before}",
+      "canceled {moves} {before}",
+      "{moves} canceled canceled {before}",
+    ]
+    expect page.status() == 404 or possible.has(types(page))
   })
 }
