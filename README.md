@@ -39,6 +39,7 @@ call "$clem" GET /farmers/ann/allowance    # 100 kg of nitrogen, which is 4 bags
 call "$clem" POST /farmers/ann/collections '{"product":"urea","bags":3}'
 call "$ann" POST "/farmers/ann/fields/$hill/depot-fertilizer" '{"product":"urea","kg":150}'
 call "$clem" GET /farmers/ann/allowance    # 1 bag, as it was before she spread them
+call "$ann" GET "/farmers/ann/fields/$hill/history"    # the urea, the manure, the maize, and Hill itself
 
 bob=$(token /join bob)
 call "$agnes" POST /farmers/ann/transfers '{"to":"bob","fields":["'"$hill"'"]}'
@@ -65,7 +66,7 @@ The rest are under `/farmers/:name`. Staff are clerks and agronomists.
 | Route | Who | Body |
 |-|-|-|
 | `GET /allowance`, `/fields`, `/fields/:id` | the farmer, staff | |
-| `GET /history?limit=&from=` | the farmer, staff | |
+| `GET /history?limit=&from=`, `/fields/:id/history?limit=&from=` | the farmer, staff | |
 | `POST /fields`, `PUT /fields/:id` | agronomist | `name`, `area_m2` |
 | `POST /fields/:id/plantings` | the farmer, agronomist | `crop`, and optionally `season` and `replace` |
 | `POST /fields/:id/manure`, `…/depot-fertilizer`, `…/other-fertilizer` | the farmer, agronomist | `product`, `kg`, and optionally `season` and `over_allowance` |
@@ -83,6 +84,19 @@ whole grams. An error is `{"error": code, "message": …}`.
 A crop that's recorded late, for an earlier season, covers the whole field as it is now, even if that
 was several fields then. It replaces what that season's crop left on all of it. If that would remove any
 nitrogen, it gets 409 `would_replace`, with the grams in the message, unless it says `"replace": true`.
+
+## A field's history
+
+`GET /farmers/:name/fields/:id/history` lists every entry that names the field, or one that it was made
+from, and the cancels of those entries. It leaves out collections, and work on a division's other parts
+unless they were later combined into this field. A field that the farm doesn't have now gets 404.
+
+Like the farm's history, it replies `{"entries": […], "next": …}` with the newest first. `limit` is 1 to
+200, or 50 if it's left out. Send `next` as `from` to get the following page, until it's null. Each entry
+reads just as it does there, so **its amounts aren't scaled to this field's share.**
+
+If the land has changed hands, the staff get its entries from every farm. **A farmer gets only those on
+their own farm,** so they have to ask the staff about a load that an earlier farmer spread.
 
 ## When land changes hands
 
@@ -143,6 +157,8 @@ accept is still refused if it would take a farm past its limits, which NOTES.md 
   farm. Others get the same refusal as for a farmer who doesn't exist. Only a clerk may issue bags or
   take them back, only an agronomist may register, transfer or withdraw land or correct fieldwork, and a
   clerk may not record fieldwork. That each route asks for the right permission is only tested.
+- **An entry that's found for a field's history** is shown exactly when the caller is that entry's farmer
+  or on the staff. Finding the entries, each once, and putting them in pages is only tested.
 
 **Proved for every route,** and also checked on every change: only the admin gives roles, only an
 agronomist changes the catalog or the season, and no season is skipped or reopened. Only its farmer or
@@ -161,7 +177,8 @@ reply to another farmer depends on a farm, that the staff can find whoever joins
 neither fill the server nor stop a cancel, simultaneous requests, and surviving crashes and disk faults,
 in which a request changes all of its farms or none. The whole server is also compared, to the gram, with
 a plain model of three farms. That covers uneven divisions, work for an earlier season, changes to the
-catalog, corrected areas, transfers, withdrawals and every kind of cancel.
+catalog, corrected areas, transfers, withdrawals and every kind of cancel, and each field's history, as
+its farmer and the staff read it in pages of many sizes.
 
 A farm is saved as one row, so a change takes longer as the farm grows. With 500 fields and the longest
 tables, that's about 0.2 s after 40 seasons and 0.5 s after 80. By 100 it's refused as too large.
@@ -169,3 +186,7 @@ A cancel also reads its land's divisions, combinations and spreadings of that se
 0.2 s for each full history that the land has been through, and up to 0.3 s more for each other such
 40-season farm that it changes. Other changes wait meanwhile. A transfer or a cancel is refused, and changes
 nothing, if it needs more than 20 s or 2 GB of memory, or would write more than 1 GB.
+
+Each page of a field's history goes through all of that history. That takes about 0.15 s for 100,000
+entries, or 0.4 s if each of them made a field, and other requests are served meanwhile. A page is refused
+if it needs more than 30 s or 2 GB.
