@@ -119,46 +119,49 @@ otherwise 409 `land_withdrawn` while any of it is withdrawn.
 
 ## What's proved
 
-These are about the functions that work out each answer, on calls that don't panic. That the routes
-reach them with the right values, and send back what they return, is only tested. A change that they
-accept is still refused if it would take a farm past its limits, which NOTES.md lists.
+These are proved of the functions that work out each answer, whenever they finish without an internal
+error (a panic). That the routes give them the right values, and save and send what they return, is only
+tested. Where a rule says when a change is refused, it takes for granted that the caller may make it, that
+its crop, product and season exist, and that each farm stays within the limits in NOTES.md.
 
 - **Dividing and combining** change neither a farm's area nor its nitrogen, in all or for any one source
-  and season, and leave the other fields and the shed alone. Of each amount in a field's ledger, a part
-  gets its share by area, rounded down, and at most one odd gram for each part before it. A combined
+  and season, and leave the other fields and the shed alone. Of each amount that's recorded for a field, a
+  part gets its share by area, rounded down, and at most one odd gram for each part before it. A combined
   field gets just what its fields had. A division is accepted exactly when its parts add up to the
   field, and a combination when its fields exist, have the same crop and aren't too large together.
   They can still change the farmer's allowance, by evening the nitrogen out (see NOTES.md).
-- **A transfer** changes neither the nitrogen nor the area of its two farms together, and never raises the
-  sum of their `remaining_g`. It's refused only for that, or for a missing field. Each field arrives just
+- **A transfer** changes neither the nitrogen nor the area of its two farms together. Each field arrives just
   as it left, and no other changes. Bags move only with `with_shed`, and then all do, in order of collection.
-- **A withdrawal** takes just that field off the farm, and never raises its `remaining_g`. It's refused only
-  for that, or for a missing field. The field that's put back from its entry is the one that left.
+- **A withdrawal** takes just that field off the farm. If it's canceled, the field comes back as it left.
+- **Neither a transfer nor a withdrawal** raises the sum of its farmers' `remaining_g`, and each is refused
+  only for that, or for a missing field. That goes by the crops recorded at the time. A field with no crop
+  yet adds nothing to the sum, so once it's planted they may get more than they would have without the move.
 - **A load of manure** releases what its table says, and never more than it contained.
 - **A planting** puts what its crop's table says on that field, in place of what any other crop of that
   season left. It changes no other nitrogen, and never displaces a later season's crop. On a field that
-  exists, it's refused exactly when it's late, would remove nitrogen and doesn't say `replace`.
+  exists, it's refused exactly when it's for an earlier season whose crop left nitrogen there, and doesn't
+  say `replace`. That's so even if the new crop would leave as much.
 - **A late record** takes no gram off any field, unless it's a planting that says `replace`.
 - **A field's later seasons** are shown with just what's recorded as due in each.
-- **A spreading** in the current season, on a field that exists and of no more bags than the shed has, is
-  refused exactly when it's more than the crop can use and doesn't say `over_allowance`. It all goes on
-  the field that's named, and no other field changes.
+- **A spreading** all goes on the field that's named, and no other field changes. In the current season,
+  it's refused exactly when the field or the bags are missing, or when it's more than the crop can use and
+  doesn't say `over_allowance`. For manure, that counts only this season's release, and not later ones.
 - **The clerk's count** is the most whole bags that fit in the farmer's allowance. A collection is
   refused exactly when it doesn't fit, and never leaves more in the shed than the crops can still use.
 - **Spreading collected bags** takes just that weight of that product out of the shed, and in the current
   season leaves the farmer's allowance exactly as it was.
-- **Canceling a spreading** shares exactly its grams among just the fields that now have its land, and its
-  bags go back to the shed. On each farm, those fields lose just their shares, and no other field changes.
-  If one doesn't hold its share, the cancel fails. That they always do hold their shares is only tested,
-  as are finding the spreadings, divisions and combinations in the histories, finding who has each field
-  now or whether it's withdrawn, and the route's taking each of these steps once on each farm.
+- **Canceling a spreading** takes off exactly its grams in all, and only from fields that now have its land.
+  Its bags go back to the shed. If a field doesn't hold its share, the cancel fails. It's only tested that
+  each field's share is the right size and is there to take, that the cancel finds the right entries and
+  farms and notices withdrawn land, and that it changes each farm once.
 - **Canceling a collection** is accepted exactly when all of it is in the shed, and removes no other bags.
-- **A farm is opened** for its farmer and the staff, and nobody else, and nobody is staff on their own
-  farm. Others get the same refusal as for a farmer who doesn't exist. Only a clerk may issue bags or
-  take them back, only an agronomist may register, transfer or withdraw land or correct fieldwork, and a
-  clerk may not record fieldwork. That each route asks for the right permission is only tested.
-- **An entry that's found for a field's history** is shown exactly when the caller is that entry's farmer
-  or on the staff. Finding the entries, each once, and putting them in pages is only tested.
+- **Only its farmer and the staff are let in to a farm,** and nobody is staff on their own farm. Others get
+  the same refusal as for a farmer who doesn't exist. Only a clerk may issue bags or take them back, only
+  an agronomist may register, transfer or withdraw land or correct fieldwork, and a clerk may not record
+  fieldwork. That each route asks for the right permission is only tested. An agronomist who farms can
+  still change the catalog, which their own allowance depends on.
+- **A field's history** shows each entry that it finds to that entry's farmer and the staff, and to nobody
+  else. Finding the entries, each once, and putting them in pages is only tested.
 
 **Proved for every route,** and also checked on every change: only the admin gives roles, only an
 agronomist changes the catalog or the season, and no season is skipped or reopened. Only its farmer or
@@ -179,6 +182,8 @@ in which a request changes all of its farms or none. The whole server is also co
 a plain model of three farms. That covers uneven divisions, work for an earlier season, changes to the
 catalog, corrected areas, transfers, withdrawals and every kind of cancel, and each field's history, as
 its farmer and the staff read it in pages of many sizes.
+
+## Size and speed
 
 A farm is saved as one row, so a change takes longer as the farm grows. With 500 fields and the longest
 tables, that's about 0.2 s after 40 seasons and 0.5 s after 80. By 100 it's refused as too large.
