@@ -1,9 +1,7 @@
 # Notes
 
 ## Open questions
-- Should a farmer see what was done on their land while somebody else farmed it? A field's history goes
-  back to when its land was registered, but those entries are on another farm, and rule 6 keeps that from
-  them. So they get only their own farm's entries, and the staff get them all.
+None.
 
 ## Rules that must always hold
 1. Dividing or combining fields never creates or loses a gram of nitrogen, or a square meter of land.
