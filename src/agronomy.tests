@@ -1,5 +1,5 @@
-import server/scenarios { anonymous }
-import ./coop { appoint, open_cooperative, refusal, sign_up, with_server }
+import server/scenarios { anonymous, kill, start }
+import ./coop { appoint, open_cooperative, refusal, sign_up, with_people, with_server }
 
 with scenarios
 
@@ -20,6 +20,51 @@ test "any member reads the catalog, and only an agronomist sets it" {
       expect member.get("/catalog").json_at("fertilizers.urea")
         == `{"nitrogen_percent":46.000,"bag_kg":50.000}`
     }
+  })
+}
+
+test "an agronomist who farms can't change the catalog, and can do the rest of the job" {
+  with_people(people => {
+    _ = (people.plant(10_000, "maize"), sign_up("bob"))
+    coop.make_agronomist("ann")
+    catalog = people.ann.get("/catalog").body
+    for (path, body) in [
+      ("/crops/maize", `{"need_kg_per_ha":1200}`),
+      ("/crops/tall", `{"need_kg_per_ha":1200}`),
+      ("/fertilizers/urea", `{"nitrogen_percent":4.6,"bag_kg":50}`),
+      ("/manures/cattle", `{"nitrogen_percent":0.05,"release_percent":[40,20,10]}`),
+      ("/crops/maize", `{"need_kg_per_ha":120}`),  // even as it stands
+    ] {
+      refused = people.ann.put(path, body)
+      expect refused.status() == 403 and refused.text_at("error") == "not_allowed"
+      expect refused.text_at("message").contains("ask one who has no land")
+    }
+
+    expect people.ann.get("/catalog").body == catalog
+    expect people.allowance().int_at("bags.urea") == 5
+    expect people.ann.post("/farmers/bob/fields", `{"name":"Low","area_m2":1}`).status() == 201
+    expect people.ann.put("/season", `{"season":2028}`).status() == 200
+  })
+}
+
+test "the catalog is open to an agronomist just while they have no land" {
+  with_people(people => {
+    (hill, _) = (people.plant(10_000, "maize"), sign_up("bob"))
+    coop.make_agronomist("ann")
+    expect people.transfer("ann", "bob", [hill]).status() == 201
+    expect people.ann.put("/crops/maize", `{"need_kg_per_ha":130}`).status() == 200
+
+    low = people.ann.post("/farmers/agnes/fields", `{"name":"Low","area_m2":1}`)
+    need = `{"need_kg_per_ha":140}`
+    expect people.agnes.put("/crops/maize", need).status() == 403
+    kill()
+    start([])
+    expect people.agnes.put("/crops/maize", need).status() == 403
+
+    withdrawn = people.ann.post(coop.path(low.text_at("event.field"), "withdraw", "agnes"), "")
+    expect people.agnes.put("/crops/maize", need).status() == 200
+    expect coop.cancel(people.ann, withdrawn, "agnes").status() == 201
+    expect people.agnes.put("/crops/maize", need).status() == 403
   })
 }
 
