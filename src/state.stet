@@ -137,15 +137,21 @@ pub State is saved_state.Stored {
     kept_by_admin = tx.keeps_rule("only the admin gives roles", by_admin)
     proved require kept_by_admin
 
-    agronomy_is_unchanged = season == before.season
-      and crops.all_changes(before.crops, (_, _, _) => false)
+    catalog_is_unchanged = crops.all_changes(before.crops, (_, _, _) => false)
       and fertilizers.all_changes(before.fertilizers, (_, _, _) => false)
       and manures.all_changes(before.manures, (_, _, _) => false)
     kept_by_agronomist = tx.keeps_rule(
       "only an agronomist changes the catalog or the season",
-      is_agronomist or agronomy_is_unchanged,
+      is_agronomist or (catalog_is_unchanged and season == before.season),
     )
     proved require kept_by_agronomist
+
+    // Their own allowance depends on it. A withdrawn field is on nobody's farm.
+    has_land = before.farms.get(tx.user_id) is some(own)
+      and not contents(own, private_rows.read_as(own.owner)).fields.is_empty()
+    kept_by_landless =
+      tx.keeps_rule("nobody who has land changes the catalog", catalog_is_unchanged or not has_land)
+    proved require kept_by_landless
 
     // Skipping a season would lose what manure releases in it.
     in_order = if before.season is some(last) {

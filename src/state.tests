@@ -74,6 +74,28 @@ fn registration() -> Private<Entry> {
 
 fn hill() -> Field { Field { name: "Hill", area: 100 } }
 
+test "nobody who has land changes the catalog" {
+  user = each("ann", "bo", "agnes")  // Bo's farm is empty, and Agnes has never had one.
+  var before = State { season: 2027 }
+  before.roles.put(user, :agronomist)
+  before.crops.put("maize", Crop { need_kg_per_ha: 120 })
+  before.farms.put("bo", Private("bo", Frozen.of(Farm.new())))
+  register(edit before, hill())
+
+  expected = if user == "ann" { "nobody who has land changes the catalog" } else { "" }
+  for name in ["maize", "rice"] {
+    expect refusal_in(before, user, state => state.crops.put(name, Crop { need_kg_per_ha: 90 }))
+      == expected
+  }
+
+  urea = Fertilizer { nitrogen_percent: 46, bag_kg: 50 }
+  expect refusal_in(before, user, state => state.fertilizers.put("urea", urea)) == expected
+
+  goat = Manure { nitrogen_percent: 1, release_percent: [50] }
+  expect refusal_in(before, user, state => state.manures.put("goat", goat)) == expected
+  expect refusal_in(before, user, state => state.season = 2028) == ""
+}
+
 test "only its farmer or the staff change a farm" {
   expect refusal("agnes", state => register(edit state, hill())) == ""
   expect refusal(each("bo", "admin", ""), state => register(edit state, hill()))
