@@ -25,6 +25,7 @@ None.
 14. A field's history never lists an entry twice, or work on a field that it wasn't made from.
 15. Reading a field's history page by page gives the same entries, in the same order, whatever the
     `limit`.
+16. Nobody who has land changes a crop or a product in the catalog.
 
 ## Other rules
 - Anyone may join, but has no allowance until an agronomist registers a field for them. Accounts and

@@ -57,9 +57,13 @@ call "$ann" GET /farmers/ann/allowance     # and she has none
 | `PUT /members/:name/password` | admin, for anyone else | `new_password`. The old one and all of that member's tokens stop working |
 | `GET /catalog` | any member | |
 | `PUT /season` | agronomist | `season` |
-| `PUT /crops/:name` | agronomist | `need_kg_per_ha`, and for beans `residue_kg_per_ha`, a list for the seasons after their own |
-| `PUT /fertilizers/:name` | agronomist | `nitrogen_percent`, `bag_kg` |
-| `PUT /manures/:name` | agronomist | `nitrogen_percent`, and `release_percent`, a list that starts with the season of spreading |
+| `PUT /crops/:name` | agronomist with no land | `need_kg_per_ha`, and for beans `residue_kg_per_ha`, a list for the seasons after their own |
+| `PUT /fertilizers/:name` | agronomist with no land | `nitrogen_percent`, `bag_kg` |
+| `PUT /manures/:name` | agronomist with no land | `nitrogen_percent`, and `release_percent`, a list that starts with the season of spreading |
+
+**The catalog needs an agronomist with no land.** One who has a field gets 403 `not_allowed` for adding or
+changing a crop, a fertilizer or a manure, since their own allowance depends on those. Withdrawn land
+doesn't count. They can still open a season, and work on other farms.
 
 The rest are under `/farmers/:name`. Staff are clerks and agronomists.
 
@@ -158,14 +162,14 @@ its crop, product and season exist, and that each farm stays within the limits i
 - **Only its farmer and the staff are let in to a farm,** and nobody is staff on their own farm. Others get
   the same refusal as for a farmer who doesn't exist. Only a clerk may issue bags or take them back, only
   an agronomist may register, transfer or withdraw land or correct fieldwork, and a clerk may not record
-  fieldwork. That each route asks for the right permission is only tested. An agronomist who farms can
-  still change the catalog, which their own allowance depends on.
+  fieldwork. That each route asks for the right permission is only tested.
 - **A field's history** shows each entry that it finds to that entry's farmer and the staff, and to nobody
   else. Finding the entries, each once, and putting them in pages is only tested.
 
 **Proved for every route,** and also checked on every change: only the admin gives roles, only an
-agronomist changes the catalog or the season, and no season is skipped or reopened. Only its farmer or
-the staff change a farm, each change adds to its history, and no entry is edited or removed.
+agronomist changes the catalog or the season, nobody changes the catalog while they have a field, and no
+season is skipped or reopened. Only its farmer or the staff change a farm, each change adds to its history,
+and no entry is edited or removed.
 
 **Checked on every change,** and not proved: a farm's nitrogen and area move by just what its new
 history entry says, what one farm passes on another receives, no farm cancels an entry twice, farms and

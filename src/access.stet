@@ -25,6 +25,18 @@ pub fn require_agronomist(state: State, tx: Tx) {
   }
 }
 
+// An agronomist who farms could raise their own allowance by changing a crop or a product.
+pub fn require_landless_agronomist(state: State, tx: Tx) {
+  require_agronomist(state, tx)
+  own = writer_for(state, tx, tx.members.get(tx.user_id)).farm(state)
+  if not own.fields.is_empty() {
+    fail error.forbidden(
+      "an agronomist who has a field can't change the catalog, so ask one who has no land",
+      code: "not_allowed",
+    )
+  }
+}
+
 // Someone who has been let in to one farm, and their role there.
 pub check Viewer { reader: Reader, role: Role }
 

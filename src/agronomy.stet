@@ -42,7 +42,7 @@ fn show_catalog(_: SignedIn<Text>, request: Request) -> Catalog {
 
 fn set_crop(caller: SignedIn<Text>, request: Request, name: Name, crop: Crop) -> Response {
   database.write(request, caller, (state, tx) => {
-    access.require_agronomist(state, tx)
+    access.require_landless_agronomist(state, tx)
     state.crops.put(name, crop)
     http.json_of(200, crop)
   })
@@ -55,7 +55,7 @@ fn set_fertilizer(
   fertilizer: Fertilizer,
 ) -> Response {
   database.write(request, caller, (state, tx) => {
-    access.require_agronomist(state, tx)
+    access.require_landless_agronomist(state, tx)
     state.fertilizers.put(name, fertilizer)
     http.json_of(200, fertilizer)
   })
@@ -63,7 +63,7 @@ fn set_fertilizer(
 
 fn set_manure(caller: SignedIn<Text>, request: Request, name: Name, manure: Manure) -> Response {
   database.write(request, caller, (state, tx) => {
-    access.require_agronomist(state, tx)
+    access.require_landless_agronomist(state, tx)
     state.manures.put(name, manure)
     http.json_of(200, manure)
   })

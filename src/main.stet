@@ -4,6 +4,7 @@
 // - Anyone but the admin gives out a role. `State.rules` proves that no route lets them.
 // - Anyone but a member or the admin changes that member's password. server/members refuses that,
 //   and the claims below keep every route to the calls that it checks.
+// - Someone who has land changes a crop or a product. `State.rules` proves that no route lets them.
 // - Dividing or combining makes or loses a gram. `Farm.divide` and `Farm.combine` have claims
 //   against that.
 // - Passing land on makes or loses a gram or a square meter, or adds to what its farmers may
