@@ -1,0 +1,37 @@
+// Scenes in which a request's body asks for something that its route can't do.
+import server/scenarios
+import ./coop { path, with_neighbors, with_people }
+
+with scenarios
+
+test "a collection can't be canceled in part" {
+  with_people(people => {
+    _ = people.plant(10_000, "maize")
+    route = "/farmers/ann/history/{people.collect("urea", 5).text_at("id")}/cancel"
+    entries = people.history("ann").body
+    refused = people.clem.post(route, `{"bags":1}`)
+    expect refused.status() == 400 and refused.text_at("error") == "unknown_name"
+    expect people.clem.post(route, "bags=1", :form).status() == 400
+    expect people.clem.post(route, "[1]").status() == 400
+    expect people.figure("ann", "unspread_g") == 115_000 and people.history("ann").body == entries
+
+    canceled = people.clem.post(route, "\{}")
+    expect canceled.status() == 201 and canceled.int_at("event.removed_g") == 115_000
+  })
+}
+
+test "a load can't be canceled in part, nor a field withdrawn in part" {
+  with_neighbors((people, it) => {
+    for (route, body) in [
+      ("/farmers/ann/history/{it.manure.text_at("id")}/cancel", `{"kg":1000}`),
+      (path(it.hill, "withdraw"), `{"area_m2":100}`),
+    ] {
+      refused = people.agnes.post(route, body)
+      expect refused.status() == 400 and refused.text_at("error") == "unknown_name"
+    }
+
+    expect people.field(it.hill).int_at("manure_g") == 20_000
+    withdrawn = people.withdraw("ann", it.hill)
+    expect withdrawn.status() == 201 and withdrawn.int_at("event.nitrogen_g") == 35_000
+  })
+}
