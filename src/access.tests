@@ -43,36 +43,8 @@ test "each change to a farm is open to just its roles, even if the farmer is on 
     expect admin.put("/members/ann/role", json.object().put("role", own_role).finish()).status()
       == 200
 
-    ids = List.filled_by(4, _ => people.register(10_000))
-    hill = people.plant(10_000, "maize")
-    spread = people.ann.post(path(hill, "manure"), load("cattle", 1)).text_at("id")
-    withdrawn = people.withdraw("ann", people.register(1)).text_at("id")
-    collected = people.collect("npk", 1).text_at("id")
-    half = `{"name":"Half","area_m2":5000}`
-    pair = json.object().put("fields", copy ids[2..]).put("name", "All").finish()
-    requests: List<(Str, Str, Text, Text)> = [
-      ("agnes", "POST", "fields", half),
-      ("agnes", "PUT", "fields/{ids[0]}", half),
-      ("ann agnes", "POST", "fields/{ids[0]}/plantings", `{"crop":"maize"}`),
-      ("agnes", "POST", "fields/{ids[0]}/plantings", `{"crop":"beans"}`),
-      ("agnes", "POST", "fields/{hill}/plantings", `{"crop":"beans","season":2026}`),
-      ("ann agnes", "POST", "fields/{hill}/manure", load("cattle", 1)),
-      ("agnes", "POST", "fields/{hill}/manure", `{"product":"cattle","kg":1,"season":2026}`),
-      ("ann agnes", "POST", "fields/{hill}/other-fertilizer", load("npk", 1)),
-      ("agnes", "POST", "fields/{hill}/other-fertilizer", `{"product":"npk","kg":1,"season":2026}`),
-      ("clem", "POST", "collections", order("urea", 1)),
-      ("ann agnes", "POST", "fields/{hill}/depot-fertilizer", load("urea", 1)),
-      ("ann agnes", "POST", "fields/{ids[1]}/divide", "\{\"parts\":[{half},{half}]}"),
-      ("ann agnes", "POST", "fields/combine", pair),
-      ("agnes", "POST", "history/{spread}/cancel", ""),
-      ("clem", "POST", "history/{collected}/cancel", ""),
-      ("agnes", "POST", "fields/{ids[0]}/withdraw", ""),
-      ("agnes", "POST", "history/{withdrawn}/cancel", ""),
-      ("agnes", "POST", "transfers", coop.deed("admin", [hill], with_shed: true)),
-    ]
-
     callers = [("ann", people.ann), ("agnes", people.agnes), ("clem", people.clem)]
-    for (names, method, route, body) in requests {
+    for (names, method, route, body) in people.every_change() {
       allowed = names.words().list()
       expect status_of(admin, method, route, body) == 404
       for (name, caller) in callers {

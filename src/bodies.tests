@@ -1,5 +1,6 @@
 // Scenes in which a request's body asks for something that its route can't do.
-import server/scenarios
+import json
+import server/scenarios { BodyType }
 import ./coop { path, with_neighbors, with_people }
 
 with scenarios
@@ -33,5 +34,43 @@ test "a load can't be canceled in part, nor a field withdrawn in part" {
     expect people.field(it.hill).int_at("manure_g") == 20_000
     withdrawn = people.withdraw("ann", it.hill)
     expect withdrawn.status() == 201 and withdrawn.int_at("event.nitrogen_g") == 35_000
+  })
+}
+
+test "no change to a farm goes ahead with a field that it doesn't know" (value: json.Sample) {
+  with_people(people => {
+    for (names, method, route, body) in people.every_change() {
+      sender = coop.log_in(names.cut(' ').0)
+      var extended = json.parse(if body == "" { "\{}" } else { body }).root().tree()
+      expect extended.put("only", value.tree())
+
+      entries = people.history("ann").body
+      refused = sender.call(method, "/farmers/ann/{route}", json.encode_deep(extended))
+      expect refused.status() == 400 and refused.text_at("error") == "unknown_name"
+      expect people.history("ann").body == entries
+      expect sender.call(method, "/farmers/ann/{route}", body).status() == 201
+    }
+  })
+}
+
+test "a change that takes no fields goes ahead only if its body asks for nothing" (
+  value: json.Sample,
+  text: Text,
+  body_type: BodyType,
+) {
+  nothing = each("", "\{}", " \{ }\n")
+  others: List<Text> = [json.encode_deep(value.tree()), text, " ", "null", "[]", "\{}\{}"]
+  with_people(people => {
+    for (names, _, route, usual_body) in people.every_change() {
+      if usual_body != "" { continue }
+      (sender, entries) = (coop.log_in(names), people.history("ann").body)
+      for other in others {
+        if other == "" or other.trim() == "\{}" { continue }
+        expect sender.post("/farmers/ann/{route}", other, body_type).status() == 400
+      }
+
+      expect people.history("ann").body == entries
+      expect sender.post("/farmers/ann/{route}", nothing, body_type).status() == 201
+    }
   })
 }

@@ -184,3 +184,35 @@ pub fn People.fill_farm(self, farmer: Str) -> List<Text> {
   listed = json.parse(@agnes.get("/farmers/{farmer}/fields").body)
   listed.at("fields").items().map(it => it.at("id").text())
 }
+
+// Sets up Ann's farm, and returns a request for every kind of change to it, which all work if
+// they're sent in order. Each is who may send it, its method, its path in the farm, and its body.
+pub fn People.every_change(self) -> List<(Text, Text, Text, Text)> {
+  ids = List.filled_by(4, _ => @register(10_000))
+  hill = @plant(10_000, "maize")
+  spread = @ann.post(path(hill, "manure"), load("cattle", 1)).text_at("id")
+  withdrawn = @withdraw("ann", @register(1)).text_at("id")
+  collected = @collect("npk", 1).text_at("id")
+  half = `{"name":"Half","area_m2":5000}`
+  pair = combination(copy ids[2..])
+  [
+    ("agnes", "POST", "fields", half),
+    ("agnes", "PUT", "fields/{ids[0]}", half),
+    ("ann agnes", "POST", "fields/{ids[0]}/plantings", `{"crop":"maize"}`),
+    ("agnes", "POST", "fields/{ids[0]}/plantings", `{"crop":"beans"}`),
+    ("agnes", "POST", "fields/{hill}/plantings", `{"crop":"beans","season":2026}`),
+    ("ann agnes", "POST", "fields/{hill}/manure", load("cattle", 1)),
+    ("agnes", "POST", "fields/{hill}/manure", `{"product":"cattle","kg":1,"season":2026}`),
+    ("ann agnes", "POST", "fields/{hill}/other-fertilizer", load("npk", 1)),
+    ("agnes", "POST", "fields/{hill}/other-fertilizer", `{"product":"npk","kg":1,"season":2026}`),
+    ("clem", "POST", "collections", order("urea", 1)),
+    ("ann agnes", "POST", "fields/{hill}/depot-fertilizer", load("urea", 1)),
+    ("ann agnes", "POST", "fields/{ids[1]}/divide", "\{\"parts\":[{half},{half}]}"),
+    ("ann agnes", "POST", "fields/combine", pair),
+    ("agnes", "POST", "history/{spread}/cancel", ""),
+    ("clem", "POST", "history/{collected}/cancel", ""),
+    ("agnes", "POST", "fields/{ids[0]}/withdraw", ""),
+    ("agnes", "POST", "history/{withdrawn}/cancel", ""),
+    ("agnes", "POST", "transfers", deed("admin", [hill], with_shed: true)),
+  ]
+}
