@@ -26,6 +26,7 @@ None.
 15. Reading a field's history page by page gives the same entries, in the same order, whatever the
     `limit`.
 16. Nobody who has land changes a crop or a product in the catalog.
+17. A cancel or a withdrawal never goes ahead when its body asks for something else.
 
 ## Other rules
 - Anyone may join, but has no allowance until an agronomist registers a field for them. Accounts and
@@ -79,6 +80,8 @@ None.
   they're listed as lots of their own.
 - A part whose share of a spreading was rounded to nothing is still its land, so it can stop the cancel
   with 403 or `land_withdrawn`. But another farm that loses no gram gets no entry.
+- A cancel's or a withdrawal's body is read as JSON, whatever its content type, and before the farm is
+  looked up, as on the other routes. One of just blanks isn't empty, and gets 400.
 - A collection can be canceled only while all of it is in its collector's shed. Otherwise it gets 409
   `already_spread`, whether the bags were spread or passed on.
 - If a field ever lacks its share of a spreading, the cancel gets 500 and changes nothing.

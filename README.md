@@ -77,13 +77,17 @@ The rest are under `/farmers/:name`. Staff are clerks and agronomists.
 | `POST /fields/:id/divide` | the farmer, agronomist | `parts`, each with `name` and `area_m2` |
 | `POST /fields/combine` | the farmer, agronomist | `fields` (their ids), `name` |
 | `POST /transfers` | agronomist | `to` (a member's name), `fields` (1 to 500 ids), and optionally `with_shed` |
-| `POST /fields/:id/withdraw` | agronomist | |
+| `POST /fields/:id/withdraw` | agronomist | empty, or `{}` |
 | `POST /collections` | clerk | `product`, `bags` |
-| `POST /history/:id/cancel` | clerk for a collection, agronomist for a spreading or a withdrawal | |
+| `POST /history/:id/cancel` | clerk for a collection, agronomist for a spreading or a withdrawal | empty, or `{}` |
 
 Each change to a farm replies with its new history entry. Send an `Idempotency-Key` header to make it
 safe to retry. Kilograms and percentages take three decimal places, and a name that ends in `_g` is
 whole grams. An error is `{"error": code, "message": …}`.
+
+**A cancel and a withdrawal are both all or nothing.** Any body but an empty one or `{}` gets 400 and changes
+nothing, and one with a field, such as `{"bags":1}`, gets `unknown_name`. To withdraw part of a field, divide
+it first.
 
 A crop that's recorded late, for an earlier season, covers the whole field as it is now, even if that
 was several fields then. It replaces what that season's crop left on all of it. If that would remove any

@@ -63,14 +63,15 @@ test "a change that takes no fields goes ahead only if its body asks for nothing
   with_people(people => {
     for (names, _, route, usual_body) in people.every_change() {
       if usual_body != "" { continue }
-      (sender, entries) = (coop.log_in(names), people.history("ann").body)
+      sender = coop.log_in(names).with_header("content-type", body_type.content_type)
+      entries = people.history("ann").body
       for other in others {
         if other == "" or other.trim() == "\{}" { continue }
-        expect sender.post("/farmers/ann/{route}", other, body_type).status() == 400
+        expect sender.post("/farmers/ann/{route}", other).status() == 400
       }
 
       expect people.history("ann").body == entries
-      expect sender.post("/farmers/ann/{route}", nothing, body_type).status() == 201
+      expect sender.post("/farmers/ann/{route}", nothing).status() == 201
     }
   })
 }

@@ -5,6 +5,7 @@ import server/http { Request, Response, SignedIn }
 import server/saved_state { Tx }
 import server/verbs { Verbs }
 import ./access
+import ./bodies { NoFields }
 import ./events { Canceled, Entry }
 import ./history { Change }
 import ./ledger { Ledger }
@@ -19,7 +20,15 @@ pub fn add_routes(edit router: http.Router<Text>) {
   })
 }
 
-fn cancel(caller: SignedIn<Text>, request: Request, farmer: Str, id: Str) -> Response {
+fn cancel(
+  caller: SignedIn<Text>,
+  request: Request,
+  farmer: Str,
+  id: Str,
+  body: http.Body,
+  as_json: http.Later<NoFields>,
+) -> Response {
+  bodies.require_no_fields(body, as_json)
   database.write(request, caller, (state, tx) => {
     var change = history.begin(state, edit tx, farmer, :cancel)
     entry = change.entry(state, id)

@@ -3,6 +3,7 @@ import error
 import json { Json }
 import server/http { Request, Response, SignedIn }
 import server/verbs { Verbs }
+import ./bodies { NoFields }
 import ./events { Amended, Combined, Divided, TransferredIn, TransferredOut, Withdrawn }
 import ./field { Field, Plot }
 import ./history
@@ -104,7 +105,15 @@ fn transfer(caller: SignedIn<Text>, request: Request, farmer: Str, new: Transfer
   })
 }
 
-fn withdraw(caller: SignedIn<Text>, request: Request, farmer: Str, id: Str) -> Response {
+fn withdraw(
+  caller: SignedIn<Text>,
+  request: Request,
+  farmer: Str,
+  id: Str,
+  body: http.Body,
+  as_json: http.Later<NoFields>,
+) -> Response {
+  bodies.require_no_fields(body, as_json)
   database.write(request, caller, (state, tx) => {
     var change = history.begin(state, edit tx, farmer, :move_land)
     gone = change.farm.withdraw(id, state.needs())

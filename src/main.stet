@@ -23,6 +23,8 @@
 //   only the fields that tracing.stet gives a share, and model.tests checks the shares' sizes.
 // - A canceled spreading stays on land that was passed on, or comes off it twice. lineage.stet
 //   follows the land to any farm, and a unique index refuses a second cancel.
+// - A cancel or a withdrawal goes ahead when its body asks for something else. Both begin with
+//   `bodies.require_no_fields`, and bodies.tests sends every kind of change a field too many.
 // - Nitrogen or land appears or vanishes with no entry in the history. `State.rules` refuses that.
 // - One farmer's history fills the server, or is too long for a cancel to follow. The `Quota` in
 //   `State.rules` refuses that.

@@ -1,0 +1,11 @@
+// The check on a request's body, for the routes that take no fields.
+import json { Json }
+import server/http { Body, Later }
+
+pub data NoFields is Json {}
+
+// Fails with 400 unless the body is empty or `{}`, whatever its content type. A handler that takes
+// no body accepts any, and so would do everything when it was asked to do a part.
+pub fn require_no_fields(body: Body, as_json: Later<NoFields>) {
+  if not body.bytes.is_empty() { _ = as_json.read() }
+}
