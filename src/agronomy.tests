@@ -68,12 +68,35 @@ test "the catalog is open to an agronomist just while they have no land" {
   })
 }
 
+test "beans keep their residue when just their need is sent" {
+  coop.with_plain_beans(people => {
+    hill = people.register(10_000)
+    changed = people.agnes.put("/crops/beans", `{"need_kg_per_ha":25}`)
+    beans = `{"need_kg_per_ha":25.000,"residue_kg_per_ha":[30.000]}`
+    expect changed.status() == 200 and changed.body == beans
+    expect people.ann.get("/catalog").json_at("crops.beans") == beans
+
+    expect people.ann.post(coop.path(hill, "plantings"), `{"crop":"beans"}`).status() == 201
+    people.next_season()
+    expect people.ann.post(coop.path(hill, "plantings"), `{"crop":"maize"}`).status() == 201
+    expect people.field(hill).int_at("beans_g") == 30_000
+    expect people.figure("ann", "remaining_g") == 90_000 and people.figure("ann", "bags.urea") == 3
+
+    cleared = people.agnes.put("/crops/beans", `{"need_kg_per_ha":25,"residue_kg_per_ha":[]}`)
+    expect cleared.status() == 200 and cleared.json_at("residue_kg_per_ha") == "[]"
+    expect people.field(hill).int_at("beans_g") == 30_000
+    peas = people.agnes.put("/crops/peas", `{"need_kg_per_ha":25}`)
+    expect peas.json_at("residue_kg_per_ha") == "[]"
+  })
+}
+
 test "impossible values are refused" {
   with_server(() => {
     agnes = appoint("agnes", "agronomist")
     for (path, body) in [
       ("/crops/maize", `{"need_kg_per_ha":-1}`),
       ("/crops/beans", `{"need_kg_per_ha":20,"residue_kg_per_ha":[-30]}`),
+      ("/crops/beans", `{"need_kg_per_ha":20,"residue_kg_per_ha":null}`),
       ("/fertilizers/urea", `{"nitrogen_percent":0,"bag_kg":50}`),
       ("/fertilizers/urea", `{"nitrogen_percent":101,"bag_kg":50}`),
       ("/fertilizers/urea", `{"nitrogen_percent":46,"bag_kg":0}`),

@@ -59,6 +59,15 @@ pub fn gather() -> People {
 
 pub fn with_people(scene: fn(People)) { with_server(() => scene(gather())) }
 
+// The beans here leave 30 kg a hectare, all in the next season.
+pub fn with_plain_beans(scene: fn(People)) {
+  with_people(people => {
+    beans = `{"need_kg_per_ha":0,"residue_kg_per_ha":[30]}`
+    expect people.agnes.put("/crops/beans", beans).status() == 200
+    scene(people)
+  })
+}
+
 // Registers a field for Ann, and returns its id.
 pub fn People.register(self, area_m2: Int) -> Text {
   body = json.object().put("name", "Hill").put("area_m2", area_m2).finish()

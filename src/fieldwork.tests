@@ -1,5 +1,5 @@
 import server/scenarios
-import ./coop { People, load, path, refusal, with_people }
+import ./coop { load, path, refusal, with_people, with_plain_beans }
 
 with scenarios
 
@@ -58,15 +58,6 @@ test "only an agronomist records an earlier season, and nobody a later one" {
 
     next_year = `{"crop":"beans","season":2028}`
     expect refusal(people.agnes.post(path(id, "plantings"), next_year)) == "409 future_season"
-  })
-}
-
-// The beans here leave 30 kg a hectare, all in the next season.
-fn with_plain_beans(scene: fn(People)) {
-  with_people(people => {
-    beans = `{"need_kg_per_ha":0,"residue_kg_per_ha":[30]}`
-    expect people.agnes.put("/crops/beans", beans).status() == 200
-    scene(people)
   })
 }
 
