@@ -1,3 +1,5 @@
+import json
+import tasks
 import server/scenarios { anonymous, kill, start }
 import ./coop { appoint, open_cooperative, refusal, sign_up, with_people, with_server }
 
@@ -87,6 +89,37 @@ test "beans keep their residue when just their need is sent" {
     expect people.field(hill).int_at("beans_g") == 30_000
     peas = people.agnes.put("/crops/peas", `{"need_kg_per_ha":25}`)
     expect peas.json_at("residue_kg_per_ha") == "[]"
+  })
+}
+
+// This goes by the fields that the catalog shows, so it covers any that's added later.
+test "a field that's left out of a change to the catalog keeps its value" {
+  (kind, name) = each(("crops", "beans"), ("fertilizers", "urea"), ("manures", "cattle"))
+  with_people(people => {
+    catalog = people.agnes.get("/catalog")
+    entry = json.parse(catalog.json_at("{kind}.{name}"))
+    for left_out in entry.root().entries() {
+      var rest = entry.root().tree()
+      _ = rest.remove(left_out.name)
+      reply = people.agnes.put("/{kind}/{name}", json.encode_deep(rest))
+      expect reply.status() == if left_out.name == "residue_kg_per_ha" { 200 } else { 400 }
+      expect people.agnes.get("/catalog").body == catalog.body
+    }
+  })
+}
+
+test "one agronomist's new need doesn't undo another's new residue" {
+  with_people(people => {
+    abe = appoint("abe", "agronomist")
+    statuses = simulate(
+      only: [],
+      () => tasks.all(
+        () => people.agnes.put("/crops/beans", `{"need_kg_per_ha":25}`).status(),
+        () => abe.put("/crops/beans", `{"need_kg_per_ha":25,"residue_kg_per_ha":[40]}`).status(),
+      ),
+    )
+    expect statuses == (200, 200)
+    expect abe.get("/catalog").json_at("crops.beans.residue_kg_per_ha") == "[40.000]"
   })
 }
 

@@ -30,6 +30,7 @@ type Step =
   | cancel_spreading(Pick)
   | cancel_collection(Pick)
   | revise_catalog(Pick)
+  | revise_need(crop: Pick, need: Pick)
   | next_season
   | crash
 
@@ -95,6 +96,13 @@ fn Trial.revise_catalog(edit self, n: Pick) {
       ("release_percent", decimals(it.shares)),
     )
   }
+}
+
+// Sends just the need, so the crop keeps its residue.
+fn Trial.revise_need(edit self, crop: Str, need: Int) {
+  @model.crops[crop].need = need
+  reply = @people.agnes.put("/crops/{crop}", "\{\"need_kg_per_ha\":{decimal(need)}}")
+  expect reply.json_at("residue_kg_per_ha") == decimals(@model.crops[crop].residues)
 }
 
 fn Trial.enter(self, route: Str, a: (Str, Text), b: (Str, Text)) {
@@ -373,6 +381,7 @@ fn Trial.take_step(edit self, step: Step) {
     :cancel_spreading(pick) => @cancel_spreading(pick)
     :cancel_collection(pick) => @cancel_collection(pick)
     :revise_catalog(edition) => @revise_catalog(edition)
+    :revise_need(crop, need) => @revise_need(crop_names[crop % 2], 25_007 + 19_001 * need)
     :next_season => {
       @people.next_season()
       @model.season += 1
@@ -517,6 +526,7 @@ test "they still agree after many seasons" {
       :cancel_spreading(amount),
       :cancel_collection(amount),
       :revise_catalog(amount),
+      :revise_need(product, amount),
       :next_season,
     ]
     if moves_land {
