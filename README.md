@@ -65,6 +65,9 @@ call "$ann" GET /farmers/ann/allowance     # and she has none
 changing a crop, a fertilizer or a manure, since their own allowance depends on those. Withdrawn land
 doesn't count. They can still open a season, and work on other farms.
 
+If `residue_kg_per_ha` is left out, an existing crop keeps its residue, and a new one has none. A list
+replaces it, so `[]` clears it, and `null` gets 400. The reply shows the crop as it now stands.
+
 The rest are under `/farmers/:name`. Staff are clerks and agronomists.
 
 | Route | Who | Body |

@@ -4,14 +4,12 @@ import json { Json }
 import server/http { Request, Response, SignedIn }
 import server/verbs { Verbs }
 import ./access
-import ./catalog { Crop, Fertilizer, Manure }
+import ./catalog { Crop, Fertilizer, Manure, Residues }
 import ./state { database }
-import ./units { Name, Season }
+import ./units { KgPerHectare, Name, Season }
 
 pub fn add_routes(edit router: http.Router<Text>) {
   router.read("GET /catalog", show_catalog)
-
-  // allow(mass-assignment): an agronomist sets every field
   router.write("PUT /crops/:name", set_crop)
 
   // allow(mass-assignment): an agronomist sets every field
@@ -40,9 +38,19 @@ fn show_catalog(_: SignedIn<Text>, request: Request) -> Catalog {
   })
 }
 
-fn set_crop(caller: SignedIn<Text>, request: Request, name: Name, crop: Crop) -> Response {
+// If the residue is left out, the crop keeps the one that it has.
+data CropChange { need_kg_per_ha: KgPerHectare, residue_kg_per_ha: Residues? }
+CropChange is Json { null_is_none = false }
+
+fn set_crop(caller: SignedIn<Text>, request: Request, name: Name, new: CropChange) -> Response {
   database.write(request, caller, (state, tx) => {
     access.require_landless_agronomist(state, tx)
+    had = state.crops.get(name)?.residue_kg_per_ha else []
+    crop = Crop {
+      need_kg_per_ha: new.need_kg_per_ha,
+      residue_kg_per_ha: new.residue_kg_per_ha else had,
+    }
+
     state.crops.put(name, crop)
     http.json_of(200, crop)
   })
