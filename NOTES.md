@@ -27,6 +27,7 @@ None.
     `limit`.
 16. Nobody who has land changes a crop or a product in the catalog.
 17. A cancel or a withdrawal never goes ahead when its body asks for something else.
+18. A change that's sent again with its key within 30 days is never recorded twice.
 
 ## Other rules
 - Anyone may join, but has no allowance until an agronomist registers a field for them. Accounts and

@@ -84,9 +84,8 @@ The rest are under `/farmers/:name`. Staff are clerks and agronomists.
 | `POST /collections` | clerk | `product`, `bags` |
 | `POST /history/:id/cancel` | clerk for a collection, agronomist for a spreading or a withdrawal | empty, or `{}` |
 
-Each change to a farm replies with its new history entry. Send an `Idempotency-Key` header to make it
-safe to retry. Kilograms and percentages take three decimal places, and a name that ends in `_g` is
-whole grams. An error is `{"error": code, "message": …}`.
+Each change to a farm replies with its new history entry. Kilograms and percentages take three decimal
+places, and a name that ends in `_g` is whole grams. An error is `{"error": code, "message": …}`.
 
 **A cancel and a withdrawal are both all or nothing.** Any body but an empty one or `{}` gets 400 and changes
 nothing, and one with a field, such as `{"bags":1}`, gets `unknown_name`. To withdraw part of a field, divide
@@ -95,6 +94,19 @@ it first.
 A crop that's recorded late, for an earlier season, covers the whole field as it is now, even if that
 was several fields then. It replaces what that season's crop left on all of it. If that would remove any
 nitrogen, it gets 409 `would_replace`, with the grams in the message, unless it says `"replace": true`.
+
+## Retrying a change
+
+Send an `Idempotency-Key` header to make a change **safe to retry for 30 days** from when it was made. In
+that time, the same request from the same member gets the first reply and changes nothing, across restarts
+and new logins. **After the 30 days the key is forgotten, and the request is recorded as a new change,** so
+look in the history before sending one that old. A key that was saved when keys lasted a day keeps its day.
+
+- Another request with a key that's in use gets 409 `key_reused`. A refused request doesn't use up its key.
+- If the member's role has changed since, a retry gets 409 `already_done`, and changes nothing.
+- A member may have 3,000,000 keys in any 30 days. Past that, a request with a new key gets 429 `too_many`.
+- Keys are kept in memory with their replies. Once the server's memory is 70% full, a new key gets 507 if
+  its member has 1,000 already, unless that's the admin.
 
 ## A field's history
 
@@ -202,6 +214,8 @@ A cancel also reads its land's divisions, combinations and spreadings of that se
 0.2 s for each full history that the land has been through, and up to 0.3 s more for each other such
 40-season farm that it changes. Other changes wait meanwhile. A transfer or a cancel is refused, and changes
 nothing, if it needs more than 20 s or 2 GB of memory, or would write more than 1 GB.
+
+3,000,000 keys with short replies take about 1 GB of memory and as much disk, and add 10 s to a restart.
 
 Each page of a field's history goes through all of that history. That takes about 0.15 s for 100,000
 entries, or 0.4 s if each of them made a field, and other requests are served meanwhile. A page is refused

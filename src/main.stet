@@ -25,6 +25,8 @@
 //   follows the land to any farm, and a unique index refuses a second cancel.
 // - A cancel or a withdrawal goes ahead when its body asks for something else. Both begin with
 //   `bodies.require_no_fields`, and bodies.tests sends every kind of change a field too many.
+// - A change that's sent again with its key within 30 days is recorded twice. `database.write`
+//   saves the key with the change, and `main` has the store keep it that long.
 // - Nitrogen or land appears or vanishes with no entry in the history. `State.rules` refuses that.
 // - One farmer's history fills the server, or is too long for a cancel to follow. The `Quota` in
 //   `State.rules` refuses that.
@@ -93,8 +95,13 @@ pub fn main() {
   port = settings.port("PORT") else 8080
   http_config = http.Config { max_body: 65_536, staff_role: admin_rank }
 
-  // A cancel saves every farm that has some of its land, and a large one takes about 10 MB.
-  store_options = saved_state.Options { max_change_bytes: 1 << 30 }
+  store_options = saved_state.Options {
+    // A cancel saves every farm that has some of its land, and a large one takes about 10 MB.
+    max_change_bytes: 1 << 30,
+    // Farms can be offline for weeks. A member has the usual 100,000 keys for each of those days.
+    idempotency_key_ttl: 30 * 24h,
+    max_idempotency_keys_per_caller: 30 * 100_000,
+  }
 
   // Check the settings first, since opening the data may upgrade it, and that can't be undone.
   http_config.validate(host)

@@ -92,7 +92,7 @@ test "a key lasts 30 days from its change, however often it's sent, and is then 
 
     wait(2s)
     expect collect_and_spread(hill).all(id => not ids.has(id))
-    expect people.figure("ann", "unspread_g") == 46_000
+    expect log_in("clem").get("/farmers/ann/allowance").int_at("unspread_g") == 46_000
   })
 }
 
