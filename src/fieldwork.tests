@@ -129,6 +129,57 @@ test "last season's manure counts when it's recorded late" {
   })
 }
 
+fn late_manure(season: Int) -> Text { "\{\"product\":\"cattle\",\"kg\":10000,\"season\":{season}}" }
+
+test "work can be recorded for 20 seasons back and no further, and canceled at any age" {
+  with_plain_beans(people => {
+    hill = people.plant(10_000, "maize")
+    people.next_season()
+    expect people.ann.post(path(hill, "plantings"), `{"crop":"maize"}`).status() == 201
+    (manure, entries) = (path(hill, "manure"), people.history("ann").body)
+    mistakes: List<(Text, Text)> = [
+      ("manure", late_manure(27)),
+      ("manure", late_manure(2007)),
+      ("plantings", `{"crop":"beans","season":27}`),
+      ("other-fertilizer", `{"product":"urea","kg":50,"season":27}`),
+      ("depot-fertilizer", `{"product":"urea","kg":50,"season":27}`),
+    ]
+
+    for (action, body) in mistakes {
+      refused = people.agnes.post(path(hill, action), body)
+      expect refused.status() == 409 and refused.text_at("error") == "distant_season"
+      expect refused.text_at("message").contains("2028")
+      expect refusal(people.ann.post(path(hill, action), body)) == "403 not_allowed"
+    }
+
+    expect refusal(people.agnes.post(manure, late_manure(2029))) == "409 future_season"
+    expect people.history("ann").body == entries
+
+    oldest = people.agnes.post(manure, late_manure(2008))
+    expect oldest.status() == 201 and people.field(hill).int_at("manure_g") == 0
+    for season in [2026, 2027] {
+      expect people.agnes.post(manure, late_manure(season)).status() == 201
+    }
+
+    expect people.field(hill).int_at("manure_g") == 15_000
+
+    people.next_season()
+    canceled = coop.cancel(people.agnes, oldest)
+    expect canceled.status() == 201 and canceled.int_at("event.removed_g") == 35_000
+  })
+}
+
+test "a crop that's too long ago is refused for that, whether or not it would replace another" {
+  with_plain_beans(people => {
+    plantings = path(people.register(10_000), "plantings")
+    expect people.agnes.post(plantings, `{"crop":"beans","season":2007}`).status() == 201
+    people.next_season()
+    late = each(`{"crop":"maize","season":2007}`, `{"crop":"maize","season":2007,"replace":true}`)
+    refused = people.agnes.post(plantings, late)
+    expect refused.status() == 409 and refused.text_at("error") == "distant_season"
+  })
+}
+
 test "fertilizer counts in full, and only in its own season" {
   with_people(people => {
     id = people.plant(10_000, "maize")
