@@ -10,9 +10,16 @@ with scenarios
 
 type Pick = Int where 0 <= it <= 5
 
-// `is_late` has an agronomist record it for last season. `insists` sends `over_allowance` with a
-// spreading, and `replace` with a planting.
-data Work { field: Pick, product: Pick, amount: Pick, is_late: Bool, insists: Bool }
+// `is_late` has an agronomist record it for an earlier season, which `lateness` picks. `insists`
+// sends `over_allowance` with a spreading, and `replace` with a planting.
+data Work {
+  field: Pick,
+  product: Pick,
+  amount: Pick,
+  is_late: Bool,
+  insists: Bool,
+  lateness: Pick = 0,
+}
 
 type Step =
   | plant(Work)
@@ -39,6 +46,7 @@ type Steps = List<Step> where it.size <= 30
 const areas = [10_007, 9_001, 23_456, 7, 313, 5_120_000]
 const manure_weights = [777, 10_001, 333_333, 1_000_001, 12_345_678, 8_192_000_001]
 const fertilizer_weights = [3, 1_001, 7_777, 25_000, 50_003, 12_800_001]
+const seasons_late = [1, 1, 1, 1, 20, 21]
 const crop_names: List<Text> = ["maize", "beans"]
 const fertilizer_names: List<Text> = ["urea", "npk"]
 const farmer_names: List<Text> = ["ann", "bob", "cy"]
@@ -131,7 +139,15 @@ fn Trial.farm_from(self, pick: Int) -> List<Text> {
 }
 
 fn Trial.season_of(self, work: Work) -> Int {
-  @model.season - if work.is_late { 1 } else { 0 }
+  @model.season - if work.is_late { seasons_late[work.lateness] } else { 0 }
+}
+
+// Returns true if the work has to be refused for its season.
+fn Trial.is_distant(self, work: Work, reply: Reply) -> Bool {
+  if @model.season - @season_of(work) <= 20 { return false }
+  expect refusal(reply) == "409 distant_season"
+  expect reply.text_at("message").contains("{@model.season}")
+  true
 }
 
 fn Trial.plant(edit self, work: Work, by_agronomist: Bool) {
@@ -147,6 +163,7 @@ fn Trial.plant(edit self, work: Work, by_agronomist: Bool) {
     return
   }
 
+  if @is_distant(work, reply) { return }
   lost = patch.residue_of(season)
   if work.is_late and lost > 0 and not work.insists {
     expect refusal(reply) == "409 would_replace"
@@ -179,6 +196,7 @@ fn Trial.record(
   reply: Reply,
   sacks: List<Sack> = [],
 ) -> Bool {
+  if @is_distant(work, reply) { return false }
   id = @field_id(work.field)
   if not work.is_late
       and not work.insists
@@ -196,6 +214,7 @@ fn Trial.record(
 fn Trial.spread_bags(edit self, work: Work) {
   (product, weight) = (fertilizer_names[work.product % 2], fertilizer_weights[work.amount])
   reply = @send(work, "depot-fertilizer", product, weight)
+  if @is_distant(work, reply) { return }
   farmer = @farmer_of(work.field)
   (sacks, left) = @model.draw(farmer, product, weight, @season_of(work)) else {
     expect refusal(reply) == "409 not_collected"
@@ -507,7 +526,8 @@ test "they still agree after many seasons" {
   var rng = random.new(each(0..8)), steps = List<Step>()
   for _ in 0..200 {
     (field, product, amount) = (Pick(rng.below(6)), Pick(rng.below(6)), Pick(rng.below(6)))
-    work = Work { field, product, amount, is_late: rng.below(5) == 0, insists: rng.below(2) == 0 }
+    (is_late, insists) = (rng.below(5) == 0, rng.below(2) == 0)
+    work = Work { field, product, amount, is_late, insists, lateness: Pick(rng.below(6)) }
 
     var choices: List<Step> = [
       :plant(work),

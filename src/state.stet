@@ -190,6 +190,18 @@ pub State is saved_state.Stored {
     kept_by_insider = tx.keeps_rule("only its farmer or the staff change a farm", by_insider)
     proved require kept_by_insider
 
+    // Work from any longer ago could give a crop nothing now, so its season must be a slip.
+    is_recent = history.all_changes(before.history, (_, _, new_entry) => {
+      if season is some(current) and new_entry is some(row) {
+        0 <= current - contents(row, private_rows.read_as(row.owner)).season <= 20
+      } else {
+        true
+      }
+    })
+
+    kept_is_recent = tx.keeps_rule("a new entry is for this season or the 20 before", is_recent)
+    proved require kept_is_recent
+
     nitrogen_adds_up = history.totals_match(
       before.history,
       key: row => row.owner,

@@ -169,6 +169,17 @@ fn entry_of(farmer: Str, event: Event) -> Private<Entry> {
   Private(farmer, Entry { at: Moment.epoch(), by: "agnes", season: 2027, event })
 }
 
+test "a new entry is for this season or the 20 before" {
+  (current, is_allowed) = each((2026, false), (2027, true), (2047, true), (2048, false))
+  var before = State { season: Season(current) }
+  before.roles.put("agnes", :agronomist)
+  before.history.put(("ann", "old"), registration())  // Stored entries stay, whatever their age.
+  expect refusal_in(before, "agnes", state => state.crops.put("rice", Crop { need_kg_per_ha: 90 }))
+    == ""
+  expect refusal_in(before, "agnes", state => register(edit state, hill()))
+    == if is_allowed { "" } else { "a new entry is for this season or the 20 before" }
+}
+
 test "a full history takes no more entries, even if they leave the farm as it is" {
   set_time_limit(120s)
   same = events.Amended { field: "hill", name: "Hill", area_m2: 100, was_area_m2: 100 }
