@@ -52,6 +52,8 @@ None.
 - Only an agronomist can replace a season's crop, which removes what the old one would have released.
 - Only an agronomist can record work for an earlier season. That's never refused as over the
   allowance, but it can only use bags that had been collected by then.
+- `distant_season` comes after the 403 for the caller's role, and before the field, the crop or the product
+  is looked up, as `future_season` does.
 - A change to a crop's need applies at once. A change to a strength, a bag size, a release table or a
   field's area never alters nitrogen that's already recorded. So after correcting the area of a field of
   beans, record the crop again, with `replace` if its season is over.

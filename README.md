@@ -91,6 +91,10 @@ places, and a name that ends in `_g` is whole grams. An error is `{"error": code
 nothing, and one with a field, such as `{"bags":1}`, gets `unknown_name`. To withdraw part of a field, divide
 it first.
 
+**A planting or a spreading can be recorded for up to 20 seasons before the current one,** even if that's
+before the cooperative's first. No table reaches further, so an earlier `season` gets 409 `distant_season`,
+with the current one in the message. Older entries stay, and a spreading of any age can be canceled.
+
 A crop that's recorded late, for an earlier season, covers the whole field as it is now, even if that
 was several fields then. It replaces what that season's crop left on all of it. If that would remove any
 nitrogen, it gets 409 `would_replace`, with the grams in the message, unless it says `"replace": true`.
@@ -145,7 +149,8 @@ otherwise 409 `land_withdrawn` while any of it is withdrawn.
 These are proved of the functions that work out each answer, whenever they finish without an internal
 error (a panic). That the routes give them the right values, and save and send what they return, is only
 tested. Where a rule says when a change is refused, it takes for granted that the caller may make it, that
-its crop, product and season exist, and that each farm stays within the limits in NOTES.md.
+its body is valid, that its crop and product exist, that its season is the current one or one of the 20
+before, and that each farm stays within the limits in NOTES.md.
 
 - **Dividing and combining** change neither a farm's area nor its nitrogen, in all or for any one source
   and season, and leave the other fields and the shed alone. Of each amount that's recorded for a field, a
@@ -188,7 +193,8 @@ its crop, product and season exist, and that each farm stays within the limits i
 **Proved for every route,** and also checked on every change: only the admin gives roles, only an
 agronomist changes the catalog or the season, nobody changes the catalog while they have a field, and no
 season is skipped or reopened. Only its farmer or the staff change a farm, each change adds to its history,
-and no entry is edited or removed.
+no entry is edited or removed, and each new entry is for the current season or one of the 20 before. That
+a landless agronomist's change and work within the 20 are accepted is only tested.
 
 **Checked on every change,** and not proved: a farm's nitrogen and area move by just what its new
 history entry says, what one farm passes on another receives, no farm cancels an entry twice, farms and
@@ -198,13 +204,15 @@ their farm, which are kept for the staff.
 **Checked by the compiler:** only `POST /password` and the admin's reset call the library's functions for
 changing and setting a password. Who may use those routes, and that old tokens stop working, is only tested.
 
-**Only tested:** that a cancel leaves each field as if the spreading had never been recorded, that no
-reply to another farmer depends on a farm, that the staff can find whoever joins, that endless divisions
-neither fill the server nor stop a cancel, simultaneous requests, and surviving crashes and disk faults,
-in which a request changes all of its farms or none. The whole server is also compared, to the gram, with
-a plain model of three farms. That covers uneven divisions, work for an earlier season, changes to the
-catalog, corrected areas, transfers, withdrawals and every kind of cancel, and each field's history, as
-its farmer and the staff read it in pages of many sizes.
+**Only tested:** that a cancel leaves each field as if the spreading had never been recorded, that a cancel
+or a withdrawal refuses a body that asks for something else, that a crop keeps a residue that's left out,
+that a retry within 30 days isn't recorded twice, that no reply to another farmer depends on a farm, that
+the staff can find whoever joins, that endless divisions neither fill the server nor stop a cancel,
+simultaneous requests, and surviving crashes and disk faults, in which a request changes all of its farms
+or none. The whole server is also compared, to the gram, with a plain model of three farms. That covers
+uneven divisions, work for an earlier season, changes to the catalog, corrected areas, transfers,
+withdrawals and every kind of cancel, and each field's history, as its farmer and the staff read it in
+pages of many sizes.
 
 ## Size and speed
 

@@ -2,6 +2,7 @@
 // history.
 import error
 import server/http { Request, Response, SignedIn }
+import server/private_rows
 import server/saved_state { Tx }
 import server/verbs { Verbs }
 import ./access
@@ -113,7 +114,7 @@ fn take_off_other_farm(
   id: Str,
   shares: Map<Text, Ledger>,
 ) {
-  claim is_recorded(old state, state)
+  claim is_recorded(old state, state) and is_current(old state, state)
 
   removed_g = total(shares)
   if removed_g == 0 { return }
@@ -122,6 +123,15 @@ fn take_off_other_farm(
   var change = history.begin(state, edit tx, farmer.name, :correct)
   change.farm.remove(shares)
   _ = change.save(edit state, tx, :canceled(Canceled { entry: id, removed_g }))
+}
+
+// The history's new entries are all for the current season.
+spec fn is_current(before: State, after: State) -> Bool {
+  every key: (Text, Text) {
+    identical(after.history.row(key), before.history.row(key))
+      or (after.history.row(key) is some(row)
+        and row.read(private_rows.read_as(row.owner))?.season == after.season)
+  }
 }
 
 // No history has shrunk, and each farm that has changed has a new entry.

@@ -11,7 +11,7 @@ import ./ancestry
 import ./events { Entry, Event }
 import ./farm { Farm }
 import ./state { database, State }
-import ./units { Season }
+import ./units { Season, longest_table }
 
 pub fn add_routes(edit router: http.Router<Text>) {
   router.read("GET /farmers/:farmer/history", list)
@@ -35,7 +35,8 @@ pub type Change {
 }
 
 // Fails unless the caller may do `action` on the farm of the member who is named `farmer`. The
-// change counts in the current season, unless an agronomist names an earlier one.
+// change counts in the current season, unless an agronomist names an earlier one, which has to
+// be within the reach of the longest table.
 pub fn begin(
   state: State,
   edit tx: Tx,
@@ -54,6 +55,12 @@ pub fn begin(
   }
 
   if season < current { viewer.permit(:correct) }
+  if current - season > longest_table {
+    fail error.conflict(
+      "the current season is {current}, and work can be recorded for only the {longest_table} before it",
+      code: "distant_season",
+    )
+  }
 
   Change {
     id: tx.new_id(),

@@ -19,6 +19,8 @@
 // - What beans leave is lost or counted twice. `Farm.plant` has a claim against that.
 // - A late record removes nitrogen, and nobody said to replace it. `Farm.plant`, `Farm.spread` and
 //   `Farm.spread_from_shed` have claims against that.
+// - Work is lost to a mistyped season, more than 20 back. `State.rules` proves that no route
+//   records it.
 // - Work on one field changes another. Farm's methods have claims against that. A cancel changes
 //   only the fields that tracing.stet gives a share, and model.tests checks the shares' sizes.
 // - A canceled spreading stays on land that was passed on, or comes off it twice. lineage.stet
