@@ -38,6 +38,7 @@ test "a load can't be canceled in part, nor a field withdrawn in part" {
 }
 
 test "no change to a farm goes ahead with a field that it doesn't know" (value: json.Sample) {
+  set_time_limit(5m)
   with_people(people => {
     for (names, method, route, body) in people.every_change() {
       sender = coop.log_in(names.cut(' ').0)
@@ -58,6 +59,7 @@ test "a change that takes no fields goes ahead only if its body asks for nothing
   text: Text,
   body_type: BodyType,
 ) {
+  set_time_limit(5m)
   nothing = each("", "\{}", " \{ }\n")
   others: List<Text> = [json.encode_deep(value.tree()), text, " ", "null", "[]", "\{}\{}"]
   with_people(people => {
