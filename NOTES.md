@@ -84,7 +84,8 @@ None.
 - A part whose share of a spreading was rounded to nothing is still its land, so it can stop the cancel
   with 403 or `land_withdrawn`. But another farm that loses no gram gets no entry.
 - A cancel's or a withdrawal's body is read as JSON, whatever its content type, and before the farm is
-  looked up, as on the other routes. One of just blanks isn't empty, and gets 400.
+  looked up, as on the other routes. One of just blanks isn't empty, and gets 400. One over 64 KiB
+  gets 413, as any request does.
 - A collection can be canceled only while all of it is in its collector's shed. Otherwise it gets 409
   `already_spread`, whether the bags were spread or passed on.
 - If a field ever lacks its share of a spreading, the cancel gets 500 and changes nothing.

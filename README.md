@@ -104,7 +104,7 @@ nitrogen, it gets 409 `would_replace`, with the grams in the message, unless it 
 Send an `Idempotency-Key` header to make a change **safe to retry for 30 days** from when it was made. In
 that time, the same request from the same member gets the first reply and changes nothing, across restarts
 and new logins. **After the 30 days the key is forgotten, and the request is recorded as a new change,** so
-look in the history before sending one that old. A key that was saved when keys lasted a day keeps its day.
+look in the history before sending one that old. A key saved by an older build may last only a day.
 
 - Another request with a key that's in use gets 409 `key_reused`. A refused request doesn't use up its key.
 - If the member's role has changed since, a retry gets 409 `already_done`, and changes nothing.

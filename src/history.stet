@@ -57,7 +57,7 @@ pub fn begin(
   if season < current { viewer.permit(:correct) }
   if current - season > longest_table {
     fail error.conflict(
-      "the current season is {current}, and work can be recorded for only the {longest_table} before it",
+      "the current season is {current}, and a late record can go back only {longest_table}",
       code: "distant_season",
     )
   }
