@@ -7,7 +7,6 @@ with scenarios
 
 test "a request that works for the right person tells another farmer nothing" {
   with_people(people => {
-    bo = sign_up("bo")
     ids = List.filled_by(4, _ => people.register(10_000))
     mistake = people.ann.post(path(ids[0], "manure"), load("cattle", 1, over_allowance: true))
     half = `{"name":"Half","area_m2":5000}`
@@ -23,13 +22,13 @@ test "a request that works for the right person tells another farmer nothing" {
       (people.ann, "fields/combine", pair),
       (people.agnes, "history/{mistake.text_at("id")}/cancel", ""),
       (people.agnes, "fields/{people.register(1)}/withdraw", ""),
-      (people.agnes, "transfers", coop.deed("bo", [ids[0]], with_shed: true)),
+      (people.agnes, "transfers", coop.deed("bob", [ids[0]], with_shed: true)),
     ]
 
     for (sender, route, body) in requests {
-      refused = bo.post("/farmers/ann/{route}", body)
+      refused = people.bob.post("/farmers/ann/{route}", body)
       expect refused.status() == 404
-      expect refused.body == bo.post("/farmers/nobody/{route}", body).body
+      expect refused.body == people.bob.post("/farmers/nobody/{route}", body).body
       expect sender.post("/farmers/ann/{route}", body).status() == 201
     }
   })
@@ -39,10 +38,8 @@ test "each change to a farm is open to just its roles, even if the farmer is on 
   own_role = each("farmer", "clerk", "agronomist")
   worker = each("ann", "agnes")
   with_people(people => {
+    coop.appoint("ann", own_role)
     admin = coop.log_in("admin")
-    expect admin.put("/members/ann/role", json.object().put("role", own_role).finish()).status()
-      == 200
-
     callers = [("ann", people.ann), ("agnes", people.agnes), ("clem", people.clem)]
     for (names, method, route, body) in people.every_change() {
       allowed = names.words().list()
@@ -85,12 +82,12 @@ fn spread_and_halve(sender: TestClient, field_path: Str, half_m2: Int) -> List<R
 test "no reply to an outsider depends on Ann's farm" {
   set_time_limit(5m)
   two_worlds.run(coop.with_server, worlds => {
-    (people, bo) = (coop.gather(), sign_up("bo"))
-    outsiders = [bo, anonymous()]
+    people = coop.gather()
+    outsiders = [people.bob, anonymous()]
     divided = worlds.secretly(people.ann, outsiders, () => work_a_farm(people, "ann", people.ann))
 
     // The test can't make these requests up by itself.
-    _ = work_a_farm(people, "bo", bo)
+    _ = work_a_farm(people, "bob", people.bob)
     hers = "/farmers/ann/fields/{divided.text_at("event.parts.0.field")}"
     for outsider in outsiders {
       _ = spread_and_halve(outsider, hers, 2_500)

@@ -11,7 +11,7 @@ test "only the admin gives roles" {
     expect ann.put("/members/ann/role", `{"role":"clerk"}`).status() == 403
     expect admin.put("/members/ann/role", `{"role":"clerk"}`).status() == 200
     expect admin.put("/members/ann/role", `{"role":"queen"}`).status() == 400
-    expect admin.put("/members/bo/role", `{"role":"clerk"}`).status() == 404
+    expect admin.put("/members/nobody/role", `{"role":"clerk"}`).status() == 404
   })
 }
 
@@ -60,7 +60,7 @@ test "a reset ends the old password and every token, and keeps the role, farm an
 
 test "only the admin resets a password, and not their own" {
   coop.with_people(people => {
-    for caller in [people.clem, people.agnes, people.ann, sign_up("bo")] {
+    for caller in [people.clem, people.agnes, people.ann, people.bob] {
       for name in ["ann", "admin", "nobody"] { expect reset(caller, name).status() == 403 }
       expect reset(caller, "ann").body == reset(caller, "nobody", "x").body
     }
@@ -131,10 +131,10 @@ test "a thief who logs in or changes the password during a reset is still shut o
 
 test "nobody joins under an email address, since the staff couldn't find them" {
   with_server(() => {
-    reply = anonymous().post("/join", `{"name":"bo@example.com","password":"a long password"}`)
+    reply = anonymous().post("/join", `{"name":"bob@example.com","password":"a long password"}`)
     expect reply.status() == 400 and reply.text_at("error") == "bad_name"
     expect anonymous()
-        .post("/login", `{"name":"bo@example.com","password":"a long password"}`)
+        .post("/login", `{"name":"bob@example.com","password":"a long password"}`)
         .status()
       == 401
   })
@@ -145,7 +145,7 @@ test "whoever can join can be served, whatever is in their name" {
   marks = " !\"#$%&'()*+,-./:;<=>?@[\\]^_`\{|}~éÖßİ＠".char_list()
   coop.with_people(people => {
     for mark in marks {
-      for name in ["{mark}", "{mark}bo", "bo{mark}", "bo{mark}hill.org"] {
+      for name in ["{mark}", "{mark}jo", "jo{mark}", "jo{mark}hill.org"] {
         login = json.object().put("name", name).put("password", "a long password").finish()
         joined = anonymous().post("/join", login)
         if joined.status() != 200 {

@@ -7,9 +7,9 @@ with scenarios
 
 test "any member reads the catalog, and only an agronomist sets it" {
   with_server(() => {
-    open_cooperative(appoint("agnes", "agronomist"))
+    open_cooperative(sign_up("agnes", "agronomist"))
     expect anonymous().get("/catalog").status() == 401
-    for member in [sign_up("ann"), appoint("clem", "clerk")] {
+    for member in [sign_up("ann"), sign_up("clem", "clerk")] {
       for (path, body) in [
         ("/season", `{"season":2028}`),
         ("/crops/maize", `{"need_kg_per_ha":900}`),
@@ -27,8 +27,8 @@ test "any member reads the catalog, and only an agronomist sets it" {
 
 test "an agronomist who farms can't change the catalog, and can do the rest of the job" {
   with_people(people => {
-    _ = (people.plant(10_000, "maize"), sign_up("bob"))
-    coop.make_agronomist("ann")
+    _ = people.plant(10_000, "maize")
+    coop.appoint("ann", "agronomist")
     catalog = people.ann.get("/catalog").body
     for (path, body) in [
       ("/crops/maize", `{"need_kg_per_ha":1200}`),
@@ -51,8 +51,8 @@ test "an agronomist who farms can't change the catalog, and can do the rest of t
 
 test "the catalog is open to an agronomist just while they have no land" {
   with_people(people => {
-    (hill, _) = (people.plant(10_000, "maize"), sign_up("bob"))
-    coop.make_agronomist("ann")
+    hill = people.plant(10_000, "maize")
+    coop.appoint("ann", "agronomist")
     expect people.transfer("ann", "bob", [hill]).status() == 201
     expect people.ann.put("/crops/maize", `{"need_kg_per_ha":130}`).status() == 200
 
@@ -110,7 +110,7 @@ test "a field that's left out of a change to the catalog keeps its value" {
 
 test "one agronomist's new need doesn't undo another's new residue" {
   with_people(people => {
-    abe = appoint("abe", "agronomist")
+    abe = sign_up("abe", "agronomist")
     statuses = simulate(
       only: [],
       () => tasks.all(
@@ -125,7 +125,7 @@ test "one agronomist's new need doesn't undo another's new residue" {
 
 test "impossible values are refused" {
   with_server(() => {
-    agnes = appoint("agnes", "agronomist")
+    agnes = sign_up("agnes", "agronomist")
     for (path, body) in [
       ("/crops/maize", `{"need_kg_per_ha":-1}`),
       ("/crops/beans", `{"need_kg_per_ha":20,"residue_kg_per_ha":[-30]}`),
@@ -143,7 +143,7 @@ test "impossible values are refused" {
 
 test "the first season has any number, and the rest follow it" {
   with_server(() => {
-    agnes = appoint("agnes", "agronomist")
+    agnes = sign_up("agnes", "agronomist")
     expect agnes.get("/catalog").json_at("season") == "null"
     for (season, status) in [(7, 200), (9, 409), (8, 200), (8, 200), (7, 409)] {
       expect agnes.put("/season", "\{\"season\":{season}}").status() == status
@@ -155,7 +155,7 @@ test "the first season has any number, and the rest follow it" {
 
 test "no field is registered until a season is open" {
   with_server(() => {
-    (agnes, _) = (appoint("agnes", "agronomist"), sign_up("ann"))
+    (agnes, _) = (sign_up("agnes", "agronomist"), sign_up("ann"))
     expect refusal(agnes.post("/farmers/ann/fields", `{"name":"Hill","area_m2":1}`))
       == "409 no_season"
   })

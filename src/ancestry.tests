@@ -151,16 +151,16 @@ test "a field's history is refused as the field is, and for a bad limit" {
 
     expect history(anonymous(), it.hill).status() == 401
     expect history(coop.log_in("admin"), it.hill).status() == 404
-    expect history(it.bob, it.hill).status() == 404
-    expect history(it.bob, it.hill).body == history(it.bob, it.hill, "nobody").body
-    expect history(it.bob, it.hill, "bob").body == history(it.bob, "unknown", "bob").body
+    expect history(people.bob, it.hill).status() == 404
+    expect history(people.bob, it.hill).body == history(people.bob, it.hill, "nobody").body
+    expect history(people.bob, it.hill, "bob").body == history(people.bob, "unknown", "bob").body
   })
 }
 
 test "the staff follow a field to its earlier farm, but its new farmer sees only his own" {
   with_neighbors((people, it) => {
     expect people.transfer("ann", "bob", [it.hill]).status() == 201
-    expect it.bob.post(path(it.hill, "manure", "bob"), load("cattle", 1)).status() == 201
+    expect people.bob.post(path(it.hill, "manure", "bob"), load("cattle", 1)).status() == 201
     expect history(people.ann, it.hill).status() == 404
     expect history(people.agnes, it.hill).status() == 404
     expect history(people.ann, it.hill, "bob").status() == 404
@@ -169,25 +169,25 @@ test "the staff follow a field to its earlier farm, but its new farmer sees only
     expect types(page) == "spread transferred_in transferred_out spread planted registered"
     expect page.json_at("entries.3") == it.manure.body
     expect history(people.clem, it.hill, "bob").body == page.body
-    expect history(it.bob, it.hill, "bob").body == people.history("bob").body
+    expect history(people.bob, it.hill, "bob").body == people.history("bob").body
 
     // Nor does a cursor tell him of her entries, or let him reach them.
-    expect it.bob.get(path(it.hill, "history?limit=2", "bob")).json_at("next") == "null"
+    expect people.bob.get(path(it.hill, "history?limit=2", "bob")).json_at("next") == "null"
     next = people.agnes.get(path(it.hill, "history?limit=3", "bob")).text_at("next")
-    expect types(it.bob.get(path(it.hill, "history?from={next}", "bob"))) == ""
+    expect types(people.bob.get(path(it.hill, "history?from={next}", "bob"))) == ""
 
-    coop.make_agronomist("bob")
-    expect history(it.bob, it.hill, "bob").body == page.body
-    expect coop.log_in("admin").put("/members/bob/role", `{"role":"farmer"}`).status() == 200
-    expect types(history(it.bob, it.hill, "bob")) == "spread transferred_in"
+    coop.appoint("bob", "agronomist")
+    expect history(people.bob, it.hill, "bob").body == page.body
+    coop.appoint("bob", "farmer")
+    expect types(history(people.bob, it.hill, "bob")) == "spread transferred_in"
   })
 }
 
 test "land that comes back has its farmer's earlier entries, without those in between" {
   with_neighbors((people, it) => {
     expect people.transfer("ann", "bob", [it.hill]).status() == 201
-    expect it.bob.post(path(it.hill, "manure", "bob"), load("cattle", 1)).status() == 201
-    divided = it.bob.post(path(it.hill, "divide", "bob"), coop.division([4_000, 6_000]))
+    expect people.bob.post(path(it.hill, "manure", "bob"), load("cattle", 1)).status() == 201
+    divided = people.bob.post(path(it.hill, "divide", "bob"), coop.division([4_000, 6_000]))
     parts = List.filled_by(2, i => divided.text_at("event.parts.{i}.field"))
     expect people.transfer("bob", "ann", parts).status() == 201
     whole = people.combine(parts).text_at("event.into.field")
@@ -205,7 +205,7 @@ test "each farmer sees their own farm's entry for a cancel, and the staff see th
     expect people.transfer("ann", "bob", [east]).status() == 201
     canceled = cancel(people.agnes, it.manure)
 
-    his = history(it.bob, east, "bob")
+    his = history(people.bob, east, "bob")
     expect types(his) == "canceled transferred_in"
       and his.int_at("entries.0.event.removed_g") == 14_000
     hers = history(people.ann, west)

@@ -11,8 +11,15 @@ pub fn with_server(scene: fn()) {
   )
 }
 
-pub fn sign_up(name: Str) -> TestClient {
-  as_user(name).with_login(anonymous().post("/join", "name={name}&password={name}+password", :form))
+pub fn sign_up(name: Str, role: Str = "farmer") -> TestClient {
+  joined = anonymous().post("/join", "name={name}&password={name}+password", :form)
+  if role != "farmer" { appoint(name, role) }
+  as_user(name).with_login(joined)
+}
+
+pub fn appoint(name: Str, role: Str) {
+  body = json.object().put("role", role).finish()
+  expect log_in("admin").put("/members/{name}/role", body).status() == 200
 }
 
 pub fn log_in(name: Str) -> TestClient {
@@ -22,16 +29,6 @@ pub fn log_in(name: Str) -> TestClient {
 
 // Returns a reply's status and error code, as in "409 no_season".
 pub fn refusal(reply: Reply) -> Text { "{reply.status()} {reply.text_at("error")}" }
-
-pub fn appoint(name: Str, role: Str) -> TestClient {
-  member = sign_up(name)
-  expect log_in("admin").put("/members/{name}/role", "\{\"role\":\"{role}\"}").status() == 200
-  member
-}
-
-pub fn make_agronomist(name: Str) {
-  expect log_in("admin").put("/members/{name}/role", `{"role":"agronomist"}`).status() == 200
-}
 
 // Opens season 2027 and fills the catalog. A bag of urea has 23 kg of nitrogen, and a tonne of
 // cattle manure has 5 kg.
@@ -48,13 +45,14 @@ pub fn open_cooperative(agronomist: TestClient) {
   }
 }
 
-pub data People { agnes: TestClient, clem: TestClient, ann: TestClient }
+pub data People { agnes: TestClient, clem: TestClient, ann: TestClient, bob: TestClient }
 
-// Opens the cooperative, with Agnes as its agronomist, Clem as its clerk and Ann as a farmer.
+// Opens the cooperative, with Agnes as its agronomist, Clem as its clerk, and Ann and Bob as
+// farmers.
 pub fn gather() -> People {
-  agnes = appoint("agnes", "agronomist")
+  agnes = sign_up("agnes", "agronomist")
   open_cooperative(agnes)
-  People { agnes, clem: appoint("clem", "clerk"), ann: sign_up("ann") }
+  People { agnes, clem: sign_up("clem", "clerk"), ann: sign_up("ann"), bob: sign_up("bob") }
 }
 
 pub fn with_people(scene: fn(People)) { with_server(() => scene(gather())) }
@@ -131,13 +129,13 @@ pub fn cancel(caller: TestClient, entry: Reply, farmer: Str = "ann") -> Reply {
 }
 
 // Ann has Hill, a hectare of maize with 10 tonnes of cattle manure on it. Bob has no land.
-pub data Neighbors { bob: TestClient, hill: Text, manure: Reply }
+pub data Neighbors { hill: Text, manure: Reply }
 
 pub fn with_neighbors(scene: fn(People, Neighbors)) {
   with_people(people => {
     hill = people.plant(10_000, "maize")
     manure = people.ann.post(path(hill, "manure"), load("cattle", 10_000))
-    scene(people, Neighbors { bob: sign_up("bob"), hill, manure })
+    scene(people, Neighbors { hill, manure })
   })
 }
 

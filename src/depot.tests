@@ -65,7 +65,7 @@ test "only a clerk hands over bags, and never to themselves" {
 test "clerks who serve one farmer at the same time can't both give out the last bags" {
   with_people(people => {
     _ = people.plant(10_000, "maize")
-    clerks = [people.clem, coop.appoint("cleo", "clerk"), people.clem]
+    clerks = [people.clem, coop.sign_up("cleo", "clerk"), people.clem]
     statuses = simulate(only: [], () => tasks.map(clerks, clerk => {
       clerk.post("/farmers/ann/collections", order("urea", 2)).status()
     }))

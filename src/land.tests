@@ -25,7 +25,7 @@ test "a history is listed in pages, newest first, and is hidden from other farme
 
     second = people.clem.get("/farmers/ann/history?from={first.text_at("next")}")
     expect second.int_at("entries.size") == 1 and second.int_at("entries.0.event.area_m2") == 1
-    expect sign_up("bo").get("/farmers/ann/history").status() == 404
+    expect people.bob.get("/farmers/ann/history").status() == 404
   })
 }
 
@@ -59,9 +59,8 @@ test "the parts have to cover the field exactly" {
 
 test "only a farmer's own, different fields are combined" {
   with_people(people => {
-    _ = sign_up("bo")
     (mine, theirs) =
-      (people.register(100), people.agnes.post("/farmers/bo/fields", hill).text_at("event.field"))
+      (people.register(100), people.agnes.post("/farmers/bob/fields", hill).text_at("event.field"))
     expect people.combine([mine, mine]).status() == 400
     expect people.combine([mine, theirs]).status() == 404
     expect refusal(people.combine([mine, people.register(1_000_000_000)])) == "409 too_large"

@@ -9,8 +9,8 @@ with scenarios
 
 fn with_staff(scene: fn()) {
   coop.with_server(() => {
-    open_cooperative(appoint("agnes", "agronomist"))
-    _ = appoint("clem", "clerk")
+    open_cooperative(sign_up("agnes", "agronomist"))
+    _ = sign_up("clem", "clerk")
     scene()
   })
 }

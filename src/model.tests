@@ -484,10 +484,8 @@ fn Trial.compare_histories(self) {
 
 fn run(steps: [Step]) {
   with_people(people => {
-    farmers = Map.of(
-      farmer_names,
-      name => (name, if name == "ann" { people.ann } else { coop.sign_up(name) }),
-    )
+    farmers: Map<Text, TestClient> =
+      Map.of_pairs([("ann", people.ann), ("bob", people.bob), ("cy", coop.sign_up("cy"))])
     var trial = Trial { people, farmers }
     for name in farmer_names { trial.model.sheds[name] = [] }
     trial.revise_catalog(0)

@@ -100,7 +100,7 @@ test "a retry that can't have its first reply is refused, and not recorded" {
   with_people(people => {
     hill = people.plant(10_000, "maize")
     _ = collect_and_spread(hill)
-    coop.make_agronomist("ann")
+    coop.appoint("ann", "agronomist")
     wait(29 * day)
     again = send("ann", "load", "POST", path(hill, "manure"), load("cattle", 10_000))
     expect refusal(again) == "409 already_done"

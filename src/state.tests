@@ -75,11 +75,11 @@ fn registration() -> Private<Entry> {
 fn hill() -> Field { Field { name: "Hill", area: 100 } }
 
 test "nobody who has land changes the catalog" {
-  user = each("ann", "bo", "agnes")  // Bo's farm is empty, and Agnes has never had one.
+  user = each("ann", "bob", "agnes")  // Bob's farm is empty, and Agnes has never had one.
   var before = State { season: 2027 }
   before.roles.put(user, :agronomist)
   before.crops.put("maize", Crop { need_kg_per_ha: 120 })
-  before.farms.put("bo", Private("bo", Frozen.of(Farm.new())))
+  before.farms.put("bob", Private("bob", Frozen.of(Farm.new())))
   register(edit before, hill())
 
   expected = if user == "ann" { "nobody who has land changes the catalog" } else { "" }
@@ -98,7 +98,7 @@ test "nobody who has land changes the catalog" {
 
 test "only its farmer or the staff change a farm" {
   expect refusal("agnes", state => register(edit state, hill())) == ""
-  expect refusal(each("bo", "admin", ""), state => register(edit state, hill()))
+  expect refusal(each("bob", "admin", ""), state => register(edit state, hill()))
     == "only its farmer or the staff change a farm"
 }
 
@@ -135,13 +135,13 @@ test "what one farm passes on, another receives" {
   var arrived = Field { name: "Hill", area }, his = Farm.new()
   arrived.nitrogen.add(ledger.Batch { source: :manure, season: 2027, releases: [grams] })
   his.register("hill", arrived)
-  sent = events.TransferredOut { to: "bo", fields: [hill().plot("hill")], nitrogen_g: 0 }
+  sent = events.TransferredOut { to: "bob", fields: [hill().plot("hill")], nitrogen_g: 0 }
   received = events.TransferredIn { from: "ann", fields: [arrived.plot("hill")], nitrogen_g: grams }
   refused = refusal_in(before, "agnes", state => {
     state.farms.put("ann", Private("ann", Frozen.of(Farm.new())))
     state.history.put(("ann", "2"), entry_of("ann", :transferred_out(sent)))
-    state.farms.put("bo", Private("bo", Frozen.of(his)))
-    state.history.put(("bo", "3"), entry_of("bo", :transferred_in(received)))
+    state.farms.put("bob", Private("bob", Frozen.of(his)))
+    state.history.put(("bob", "3"), entry_of("bob", :transferred_in(received)))
   })
 
   expect refused
@@ -205,7 +205,7 @@ test "an entry of any kind is allowed exactly when its own farm's history has ro
 ) {
   var before = State {}
   for i in 0..hers { before.history.put(("ann", "{i}"), entry_of("ann", event)) }
-  for i in 0..his { before.history.put(("bo", "{i}"), entry_of("bo", event)) }
+  for i in 0..his { before.history.put(("bob", "{i}"), entry_of("bob", event)) }
 
   var after = copy before
   after.history.put(("ann", "new"), entry_of("ann", event))
@@ -215,10 +215,10 @@ test "an entry of any kind is allowed exactly when its own farm's history has ro
 
   expect Quota { entries: 2 }.allows(before, after) == (hers < 2)
 
-  // Bo, as staff on her farm, is held back neither by her limit nor by his own.
+  // Bob, as staff on her farm, is held back neither by her limit nor by his own.
   quota = Quota { farmers_entries: 2 }
   expect quota.leaves_room_for_staff(before, after, "ann") == (hers < 2)
-  expect quota.leaves_room_for_staff(before, after, "bo")
+  expect quota.leaves_room_for_staff(before, after, "bob")
 }
 
 fn division(farmer: Str, count: Size) -> Private<Entry> {
@@ -230,7 +230,7 @@ test "a farm's own earlier divisions limit its next one, and nothing else" (hers
   var before = State {}
   for id in ["1", "2"] {
     before.history.put(("ann", id), division("ann", hers))
-    before.history.put(("bo", id), division("bo", his))
+    before.history.put(("bob", id), division("bob", his))
   }
 
   count = each(2, 3)
@@ -278,7 +278,7 @@ test "the last 1,000 parts are for the staff, and only a division is refused for
   before.roles.put("agnes", :agronomist)
   before.roles.put("ann", role)
   before.history.put(("ann", "1"), division("ann", total - count))
-  before.history.put(("bo", "1"), division("bo", count))
+  before.history.put(("bob", "1"), division("bob", count))
 
   divided = division("ann", count)
   expect answer_to(before, "ann", divided) == if total <= 9_000 { "" } else { "kept" }

@@ -23,7 +23,7 @@ test "a field passes on with its crop and all of its nitrogen" {
       == `{"type":"transferred_in","from":"ann",` + moved
 
     his = "/farmers/bob/fields/{it.hill}"
-    expect it.bob.get(his).body == seen
+    expect people.bob.get(his).body == seen
     expect people.figure("bob", "remaining_g") == 31_000 and people.figure("bob", "bags.urea") == 1
     expect people.figure("ann", "remaining_g") == 0
     expect people.field(it.hill).status() == 404 and people.ann.get(his).status() == 404
@@ -36,8 +36,8 @@ test "a field passes on with its crop and all of its nitrogen" {
     kill()
     start([])
     people.next_season()
-    expect it.bob.post("{his}/plantings", `{"crop":"maize"}`).status() == 201
-    expect it.bob.get(his).int_at("manure_g") == 10_000
+    expect people.bob.post("{his}/plantings", `{"crop":"maize"}`).status() == 201
+    expect people.bob.get(his).int_at("manure_g") == 10_000
     expect people.figure("bob", "bags.urea") == 4
   })
 }
@@ -54,7 +54,7 @@ test "land can't leave its unspread bags behind, but can take the shed along" {
     expect people.figure("ann", "unspread_g") == 0 and people.figure("ann", "remaining_g") == 0
     expect refusal(coop.cancel(people.clem, collected)) == "409 already_spread"
 
-    spread = it.bob.post("/farmers/bob/fields/{it.hill}/depot-fertilizer", load("urea", 150))
+    spread = people.bob.post("/farmers/bob/fields/{it.hill}/depot-fertilizer", load("urea", 150))
     expect spread.status() == 201 and people.figure("bob", "remaining_g") == 31_000
   })
 }
@@ -64,7 +64,7 @@ test "last season's bags don't hold back a field with no crop, and still count a
     expect people.collect("urea", 3).status() == 201
     people.next_season()
     expect people.transfer("ann", "bob", [it.hill]).status() == 201
-    expect it.bob.post(path(it.hill, "plantings", "bob"), `{"crop":"maize"}`).status() == 201
+    expect people.bob.post(path(it.hill, "plantings", "bob"), `{"crop":"maize"}`).status() == 201
     expect people.figure("bob", "remaining_g") == 110_000
 
     _ = people.add_maize("ann")
@@ -80,7 +80,7 @@ test "bags that are passed on keep their collection and season, and the oldest a
     expect people.clem.post("/farmers/bob/collections", coop.order("urea", 1)).status() == 201
     expect people.transfer("ann", "bob", [it.hill], with_shed: true).status() == 201
 
-    spread = it.bob.post("/farmers/bob/fields/{low}/depot-fertilizer", load("urea", 50))
+    spread = people.bob.post("/farmers/bob/fields/{low}/depot-fertilizer", load("urea", 50))
     expect spread.text_at("event.lots.0.collection") == hers.text_at("id")
     expect spread.int_at("event.lots.0.season") == 2027
   })
@@ -116,7 +116,7 @@ test "a transfer or a withdrawal that's refused changes no farm and no history" 
   with_neighbors((people, it) => {
     his = people.fill_farm("bob")
     before = people.both_farms()
-    for (caller, status) in [(people.ann, 403), (people.clem, 403), (it.bob, 404)] {
+    for (caller, status) in [(people.ann, 403), (people.clem, 403), (people.bob, 404)] {
       expect caller.post(path(it.hill, "withdraw"), "").status() == status
 
       // They don't learn who is a member, either.
@@ -188,16 +188,17 @@ test "a canceled load comes off each farm that has some of its land" {
     expect people.transfer("ann", "bob", [east]).status() == 201
 
     low = people.add_maize("bob")
-    expect it.bob.post("/farmers/bob/fields/{low}/manure", load("cattle", 2_000)).status() == 201
-    combined = it.bob.post("/farmers/bob/fields/combine", coop.combination([east, low]))
+    expect people.bob.post("/farmers/bob/fields/{low}/manure", load("cattle", 2_000)).status()
+      == 201
+    combined = people.bob.post("/farmers/bob/fields/combine", coop.combination([east, low]))
     his = "/farmers/bob/fields/{combined.text_at("event.into.field")}"
-    expect it.bob.get(his).int_at("manure_g") == 12_000
+    expect people.bob.get(his).int_at("manure_g") == 12_000
 
     expect coop.cancel(people.agnes, it.manure).int_at("event.removed_g") == 21_000
     expect people.history("bob").int_at("entries.0.event.removed_g") == 14_000
     expect people.field(west).int_at("recorded_g") == 0
-    expect it.bob.get(his).int_at("manure_g") == 4_000
-    expect it.bob.get(his).json_at("later_seasons_g") == "[2000,1000]"
+    expect people.bob.get(his).int_at("manure_g") == 4_000
+    expect people.bob.get(his).json_at("later_seasons_g") == "[2000,1000]"
   })
 }
 
@@ -205,13 +206,13 @@ test "an agronomist can't cancel a spreading while its land is on their own farm
   with_neighbors((people, it) => {
     seen = people.field(it.hill).body
     expect people.transfer("ann", "bob", [it.hill]).status() == 201
-    coop.make_agronomist("bob")
-    expect coop.cancel(it.bob, it.manure).status() == 403
+    coop.appoint("bob", "agronomist")
+    expect coop.cancel(people.bob, it.manure).status() == 403
 
     expect people.transfer("bob", "ann", [it.hill]).status() == 201
     expect people.field(it.hill).body == seen
     his = people.history("bob").body
-    canceled = coop.cancel(it.bob, it.manure)
+    canceled = coop.cancel(people.bob, it.manure)
     expect canceled.status() == 201 and canceled.int_at("event.removed_g") == 35_000
     expect people.history("bob").body == his
   })
@@ -222,8 +223,8 @@ test "land whose share was rounded to nothing still bars its farmer, but gets no
     gram = people.ann.post(path(it.hill, "other-fertilizer"), `{"product":"npk","kg":0.01}`)
     corner = people.divide(it.hill, [1, 9_999]).text_at("event.parts.0.field")
     expect people.transfer("ann", "bob", [corner]).status() == 201
-    coop.make_agronomist("bob")
-    expect coop.cancel(it.bob, gram).status() == 403
+    coop.appoint("bob", "agronomist")
+    expect coop.cancel(people.bob, gram).status() == 403
     expect coop.cancel(people.agnes, gram).int_at("event.removed_g") == 1
     expect people.history("bob").int_at("entries.size") == 1
   })
@@ -241,6 +242,6 @@ test "a spreading that's canceled twice at once, as its land is passed on, comes
       ),
     )
     expect statuses is (201, 201, 409) | (409, 201, 201)
-    expect it.bob.get("/farmers/bob/fields/{it.hill}").int_at("recorded_g") == 70_000
+    expect people.bob.get("/farmers/bob/fields/{it.hill}").int_at("recorded_g") == 70_000
   })
 }

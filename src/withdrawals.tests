@@ -44,7 +44,7 @@ test "a field can leave again, from another farm, and still comes back as it was
       expect people.transfer(farmer, next, [it.hill]).status() == 201
     }
 
-    expect it.bob.get("/farmers/bob/fields/{it.hill}").body == seen
+    expect people.bob.get("/farmers/bob/fields/{it.hill}").body == seen
   })
 }
 
@@ -55,14 +55,14 @@ test "an agronomist's own land is refused before withdrawn land, which is nobody
     his = each(0, 1)
     expect people.transfer("ann", "bob", [parts[his]]).status() == 201
     expect people.withdraw("ann", parts[1 - his]).status() == 201
-    coop.make_agronomist("bob")
+    coop.appoint("bob", "agronomist")
     before = people.both_farms()
-    expect coop.cancel(it.bob, it.manure).status() == 403
+    expect coop.cancel(people.bob, it.manure).status() == 403
     expect refusal(coop.cancel(people.agnes, it.manure)) == "409 land_withdrawn"
     expect people.both_farms() == before
 
     expect people.withdraw("bob", parts[his]).status() == 201
-    expect refusal(coop.cancel(it.bob, it.manure)) == "409 land_withdrawn"
+    expect refusal(coop.cancel(people.bob, it.manure)) == "409 land_withdrawn"
   })
 }
 

@@ -99,6 +99,6 @@ fn main() {
     server = start()
   })
 
-  fill_history(staff, "bo", () => {})
+  fill_history(staff, "bob", () => {})
   _ = exec.stop(server, :kill, 0s)
 }
