@@ -59,23 +59,20 @@ fn status_of(caller: TestClient, method: Str, route: Str, body: Str) -> Int {
 }
 
 // Registers a field, and does every kind of work on it. Returns the reply to its division.
-fn work_a_farm(people: People, name: Str, farmer: TestClient) -> Reply {
-  registered = people.agnes.post("/farmers/{name}/fields", `{"name":"Hill","area_m2":10000}`)
-  hill = "/farmers/{name}/fields/{registered.text_at("event.field")}"
-  expect farmer.post("{hill}/plantings", `{"crop":"maize"}`).status() == 201
-  expect people.clem.post("/farmers/{name}/collections", order("urea", 1)).status() == 201
-  replies = spread_and_halve(farmer, hill, 5_000)
+fn work_a_farm(people: People, farmer: Str) -> Reply {
+  hill = people.plant(10_000, "maize", farmer)
+  expect people.collect("urea", 1, farmer).status() == 201
+  replies = spread_and_halve(people.client(farmer), hill, 5_000, farmer)
   expect replies.all(reply => reply.status() == 201)
   replies[3]
 }
 
-fn spread_and_halve(sender: TestClient, field_path: Str, half_m2: Int) -> List<Reply> {
-  half = json.object().put("name", "Half").put("area_m2", half_m2).finish()
+fn spread_and_halve(sender: TestClient, id: Str, half_m2: Int, farmer: Str) -> List<Reply> {
   [
-    sender.post("{field_path}/manure", load("cattle", 1)),
-    sender.post("{field_path}/other-fertilizer", load("npk", 1)),
-    sender.post("{field_path}/depot-fertilizer", load("urea", 1)),
-    sender.post("{field_path}/divide", "\{\"parts\":[{half},{half}]}"),
+    sender.post(path(id, "manure", farmer), load("cattle", 1)),
+    sender.post(path(id, "other-fertilizer", farmer), load("npk", 1)),
+    sender.post(path(id, "depot-fertilizer", farmer), load("urea", 1)),
+    sender.post(path(id, "divide", farmer), coop.division([half_m2, half_m2])),
   ]
 }
 
@@ -84,13 +81,13 @@ test "no reply to an outsider depends on Ann's farm" {
   two_worlds.run(coop.with_server, worlds => {
     people = coop.gather()
     outsiders = [people.bob, anonymous()]
-    divided = worlds.secretly(people.ann, outsiders, () => work_a_farm(people, "ann", people.ann))
+    divided = worlds.secretly(people.ann, outsiders, () => work_a_farm(people, "ann"))
 
     // The test can't make these requests up by itself.
-    _ = work_a_farm(people, "bob", people.bob)
-    hers = "/farmers/ann/fields/{divided.text_at("event.parts.0.field")}"
+    _ = work_a_farm(people, "bob")
+    hers = divided.text_at("event.parts.0.field")
     for outsider in outsiders {
-      _ = spread_and_halve(outsider, hers, 2_500)
+      _ = spread_and_halve(outsider, hers, 2_500, "ann")
       _ = outsider.post("/password", `{"password":"ann password","new_password":"a new password"}`)
     }
   })

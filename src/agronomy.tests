@@ -82,7 +82,8 @@ test "beans keep their residue when just their need is sent" {
     people.next_season()
     expect people.ann.post(coop.path(hill, "plantings"), `{"crop":"maize"}`).status() == 201
     expect people.field(hill).int_at("beans_g") == 30_000
-    expect people.figure("ann", "remaining_g") == 90_000 and people.figure("ann", "bags.urea") == 3
+    expect people.allowance().int_at("remaining_g") == 90_000
+      and people.allowance().int_at("bags.urea") == 3
 
     cleared = people.agnes.put("/crops/beans", `{"need_kg_per_ha":25,"residue_kg_per_ha":[]}`)
     expect cleared.status() == 200 and cleared.json_at("residue_kg_per_ha") == "[]"

@@ -35,7 +35,7 @@ test "a field's history has its own entries, just as the farm's has them" {
     page = history(people.ann, it.hill)
     expect types(page) == "spread_from_shed spread planted registered"
     expect page.json_at("next") == "null"
-    whole = people.history("ann")
+    whole = people.history()
     for i, at in [0, 4, 5, 6] {
       expect page.json_at("entries.{i}") == whole.json_at("entries.{at}")
     }
@@ -103,9 +103,8 @@ test "a collection isn't listed, and nor is its cancel" {
 
 test "a withdrawn field has no history until it's back, and a late record is still the newest" {
   with_two_fields((people, it, _) => {
-    plot = `{"name":"Hill","area_m2":9000}`
-    expect people.agnes.put("/farmers/ann/fields/{it.hill}", plot).status() == 201
-    withdrawn = people.withdraw("ann", it.hill)
+    expect people.agnes.put("/farmers/ann/fields/{it.hill}", coop.plot(9_000)).status() == 201
+    withdrawn = people.withdraw(it.hill)
     expect history(people.ann, it.hill).status() == 404
 
     people.next_season()
@@ -187,7 +186,7 @@ test "land that comes back has its farmer's earlier entries, without those in be
   with_neighbors((people, it) => {
     expect people.transfer("ann", "bob", [it.hill]).status() == 201
     expect people.bob.post(path(it.hill, "manure", "bob"), load("cattle", 1)).status() == 201
-    divided = people.bob.post(path(it.hill, "divide", "bob"), coop.division([4_000, 6_000]))
+    divided = people.divide(it.hill, [4_000, 6_000], "bob")
     parts = List.filled_by(2, i => divided.text_at("event.parts.{i}.field"))
     expect people.transfer("bob", "ann", parts).status() == 201
     whole = people.combine(parts).text_at("event.into.field")

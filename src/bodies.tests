@@ -9,12 +9,12 @@ test "a collection can't be canceled in part" {
   with_people(people => {
     _ = people.plant(10_000, "maize")
     route = "/farmers/ann/history/{people.collect("urea", 5).text_at("id")}/cancel"
-    entries = people.history("ann").body
+    entries = people.history().body
     refused = people.clem.post(route, `{"bags":1}`)
     expect refused.status() == 400 and refused.text_at("error") == "unknown_name"
     expect people.clem.post(route, "bags=1", :form).status() == 400
     expect people.clem.post(route, "[1]").status() == 400
-    expect people.figure("ann", "unspread_g") == 115_000 and people.history("ann").body == entries
+    expect people.allowance().int_at("unspread_g") == 115_000 and people.history().body == entries
 
     canceled = people.clem.post(route, "\{}")
     expect canceled.status() == 201 and canceled.int_at("event.removed_g") == 115_000
@@ -32,7 +32,7 @@ test "a load can't be canceled in part, nor a field withdrawn in part" {
     }
 
     expect people.field(it.hill).int_at("manure_g") == 20_000
-    withdrawn = people.withdraw("ann", it.hill)
+    withdrawn = people.withdraw(it.hill)
     expect withdrawn.status() == 201 and withdrawn.int_at("event.nitrogen_g") == 35_000
   })
 }
@@ -45,10 +45,10 @@ test "no change to a farm goes ahead with a field that it doesn't know" (value: 
       var extended = json.parse(if body == "" { "\{}" } else { body }).root().tree()
       expect extended.put("only", value.tree())
 
-      entries = people.history("ann").body
+      entries = people.history().body
       refused = sender.call(method, "/farmers/ann/{route}", json.encode_deep(extended))
       expect refused.status() == 400 and refused.text_at("error") == "unknown_name"
-      expect people.history("ann").body == entries
+      expect people.history().body == entries
       expect sender.call(method, "/farmers/ann/{route}", body).status() == 201
     }
   })
@@ -66,13 +66,13 @@ test "a change that takes no fields goes ahead only if its body asks for nothing
     for (names, _, route, usual_body) in people.every_change() {
       if usual_body != "" { continue }
       sender = coop.log_in(names).with_header("content-type", body_type.content_type)
-      entries = people.history("ann").body
+      entries = people.history().body
       for other in others {
         if other == "" or other.trim() == "\{}" { continue }
         expect sender.post("/farmers/ann/{route}", other).status() == 400
       }
 
-      expect people.history("ann").body == entries
+      expect people.history().body == entries
       expect sender.post("/farmers/ann/{route}", nothing).status() == 201
     }
   })

@@ -1,4 +1,5 @@
-// Helpers for the scenes, which run the real server on a simulated network, disk and clock.
+// Helpers for the scenes, which run the real server on a simulated network, disk and clock. One
+// that works on a farm uses Ann's, unless it's given another `farmer`.
 import json
 import server/scenarios { Reply, TestClient, anonymous, as_user }
 import ./main as service
@@ -45,7 +46,18 @@ pub fn open_cooperative(agronomist: TestClient) {
   }
 }
 
-pub data People { agnes: TestClient, clem: TestClient, ann: TestClient, bob: TestClient }
+pub data People {
+  agnes: TestClient,
+  clem: TestClient,
+  ann: TestClient,
+  bob: TestClient,
+  others: List<TestClient> = [],
+}
+
+pub fn People.client(self, name: Str) -> TestClient {
+  everyone = @others + [@agnes, @clem, @ann, @bob]
+  everyone.first_where(it => it.name == name) else panic("{name} isn't one of the people")
+}
 
 // Opens the cooperative, with Agnes as its agronomist, Clem as its clerk, and Ann and Bob as
 // farmers.
@@ -66,68 +78,6 @@ pub fn with_plain_beans(scene: fn(People)) {
   })
 }
 
-// Registers a field for Ann, and returns its id.
-pub fn People.register(self, area_m2: Int) -> Text {
-  body = json.object().put("name", "Hill").put("area_m2", area_m2).finish()
-  @agnes.post("/farmers/ann/fields", body).text_at("event.field")
-}
-
-// Registers a field for Ann, who plants it, and returns its id.
-pub fn People.plant(self, area_m2: Int, crop: Str) -> Text {
-  id = @register(area_m2)
-  expect @ann.post(path(id, "plantings"), json.object().put("crop", crop).finish()).status() == 201
-  id
-}
-
-pub fn People.field(self, id: Str) -> Reply { @ann.get("/farmers/ann/fields/{id}") }
-
-pub fn People.next_season(self) {
-  season = @agnes.get("/catalog").int_at("season") + 1
-  expect @agnes.put("/season", json.object().put("season", season).finish()).status() == 200
-}
-
-// The path of something that's done to a field.
-pub fn path(id: Str, action: Str, farmer: Str = "ann") -> Text {
-  "/farmers/{farmer}/fields/{id}/{action}"
-}
-
-// The body of a request to spread something.
-pub fn load(product: Str, kg: Int, over_allowance: Bool = false) -> Text {
-  json.object().put("product", product).put("kg", kg).put("over_allowance", over_allowance).finish()
-}
-
-pub fn People.allowance(self) -> Reply { @clem.get("/farmers/ann/allowance") }
-
-pub fn People.collect(self, product: Str, bags: Int) -> Reply {
-  @clem.post("/farmers/ann/collections", order(product, bags))
-}
-
-pub fn order(product: Str, bags: Int) -> Text {
-  json.object().put("product", product).put("bags", bags).finish()
-}
-
-pub fn People.divide(self, id: Str, areas: [Int]) -> Reply {
-  @ann.post(path(id, "divide"), division(areas))
-}
-
-pub fn division(areas: [Int]) -> Text {
-  parts = areas.map(area => json.object().put("name", "Part").put("area_m2", area).finish())
-  "\{\"parts\":[{parts.join(",")}]}"
-}
-
-pub fn People.combine(self, ids: List<Text>) -> Reply {
-  @ann.post("/farmers/ann/fields/combine", combination(ids))
-}
-
-pub fn combination(ids: List<Text>) -> Text {
-  json.object().put("fields", ids).put("name", "All").finish()
-}
-
-// Cancels the entry that was the reply to an earlier request.
-pub fn cancel(caller: TestClient, entry: Reply, farmer: Str = "ann") -> Reply {
-  caller.post("/farmers/{farmer}/history/{entry.text_at("id")}/cancel", "")
-}
-
 // Ann has Hill, a hectare of maize with 10 tonnes of cattle manure on it. Bob has no land.
 pub data Neighbors { hill: Text, manure: Reply }
 
@@ -139,18 +89,68 @@ pub fn with_neighbors(scene: fn(People, Neighbors)) {
   })
 }
 
-// Gives a farmer a hectare of maize, and returns its id.
-pub fn People.add_maize(self, farmer: Str) -> Text {
-  id = @agnes.post("/farmers/{farmer}/fields", `{"name":"Low","area_m2":10000}`)
-    .text_at("event.field")
-  expect @agnes.post("/farmers/{farmer}/fields/{id}/plantings", `{"crop":"maize"}`).status() == 201
-  id
+// The path of something that's done to a field.
+pub fn path(id: Str, action: Str, farmer: Str = "ann") -> Text {
+  "/farmers/{farmer}/fields/{id}/{action}"
 }
 
-// The body of a request to transfer land.
+// The bodies of requests.
+
+pub fn plot(area_m2: Int, name: Str = "Hill") -> Text {
+  json.object().put("name", name).put("area_m2", area_m2).finish()
+}
+
+pub fn load(product: Str, kg: Int, over_allowance: Bool = false) -> Text {
+  json.object().put("product", product).put("kg", kg).put("over_allowance", over_allowance).finish()
+}
+
+pub fn order(product: Str, bags: Int) -> Text {
+  json.object().put("product", product).put("bags", bags).finish()
+}
+
+pub fn division(areas: [Int]) -> Text {
+  "\{\"parts\":[{areas.map(area => plot(area, "Part")).join(",")}]}"
+}
+
+pub fn combination(ids: List<Text>) -> Text {
+  json.object().put("fields", ids).put("name", "All").finish()
+}
+
 pub fn deed(to: Str, ids: List<Text>, with_shed: Bool = false) -> Text {
   body = json.object().put("to", to).put("fields", ids)
   if with_shed { body.put("with_shed", true).finish() } else { body.finish() }
+}
+
+// Changes, each sent by whoever would usually make it.
+
+pub fn People.next_season(self) {
+  season = @agnes.get("/catalog").int_at("season") + 1
+  expect @agnes.put("/season", json.object().put("season", season).finish()).status() == 200
+}
+
+// Registers a field, and returns its id.
+pub fn People.register(self, area_m2: Int, farmer: Str = "ann") -> Text {
+  @agnes.post("/farmers/{farmer}/fields", plot(area_m2)).text_at("event.field")
+}
+
+// Registers a field, has its farmer plant it, and returns its id.
+pub fn People.plant(self, area_m2: Int, crop: Str, farmer: Str = "ann") -> Text {
+  id = @register(area_m2, farmer)
+  planting = json.object().put("crop", crop).finish()
+  expect @client(farmer).post(path(id, "plantings", farmer), planting).status() == 201
+  id
+}
+
+pub fn People.collect(self, product: Str, bags: Int, farmer: Str = "ann") -> Reply {
+  @clem.post("/farmers/{farmer}/collections", order(product, bags))
+}
+
+pub fn People.divide(self, id: Str, areas: [Int], farmer: Str = "ann") -> Reply {
+  @client(farmer).post(path(id, "divide", farmer), division(areas))
+}
+
+pub fn People.combine(self, ids: List<Text>, farmer: Str = "ann") -> Reply {
+  @client(farmer).post("/farmers/{farmer}/fields/combine", combination(ids))
 }
 
 pub fn People.transfer(
@@ -163,16 +163,36 @@ pub fn People.transfer(
   @agnes.post("/farmers/{from}/transfers", deed(to, ids, with_shed))
 }
 
-pub fn People.withdraw(self, farmer: Str, id: Str) -> Reply {
-  @agnes.post("/farmers/{farmer}/fields/{id}/withdraw", "")
+pub fn People.withdraw(self, id: Str, farmer: Str = "ann") -> Reply {
+  @agnes.post(path(id, "withdraw", farmer), "")
 }
 
-// Returns one of the numbers in a farmer's allowance.
-pub fn People.figure(self, farmer: Str, name: Str) -> Int {
-  @clem.get("/farmers/{farmer}/allowance").int_at(name)
+// Cancels the entry that was the reply to an earlier request.
+pub fn cancel(caller: TestClient, entry: Reply, farmer: Str = "ann") -> Reply {
+  caller.post("/farmers/{farmer}/history/{entry.text_at("id")}/cancel", "")
 }
 
-pub fn People.history(self, farmer: Str) -> Reply { @clem.get("/farmers/{farmer}/history") }
+// Gives a farmer who has no land the 500 fields that a farm may have, and returns their ids.
+pub fn People.fill_farm(self, farmer: Str) -> List<Text> {
+  for _ in 0..5 {
+    expect @divide(@plant(10_000, "maize", farmer), [100; 100], farmer).status() == 201
+  }
+
+  listed = json.parse(@agnes.get("/farmers/{farmer}/fields").body)
+  listed.at("fields").items().map(it => it.at("id").text())
+}
+
+// What can be read of a farm.
+
+pub fn People.field(self, id: Str, farmer: Str = "ann") -> Reply {
+  @client(farmer).get("/farmers/{farmer}/fields/{id}")
+}
+
+pub fn People.allowance(self, farmer: Str = "ann") -> Reply {
+  @clem.get("/farmers/{farmer}/allowance")
+}
+
+pub fn People.history(self, farmer: Str = "ann") -> Reply { @clem.get("/farmers/{farmer}/history") }
 
 // Returns all that can be seen of Ann's farm and Bob's.
 pub fn People.both_farms(self) -> List<Text> {
@@ -181,24 +201,13 @@ pub fn People.both_farms(self) -> List<Text> {
   })
 }
 
-// Gives a farmer who has no land the 500 fields that a farm may have, and returns their ids.
-pub fn People.fill_farm(self, farmer: Str) -> List<Text> {
-  strips = division([100; 100])
-  for _ in 0..5 {
-    expect @agnes.post(path(@add_maize(farmer), "divide", farmer), strips).status() == 201
-  }
-
-  listed = json.parse(@agnes.get("/farmers/{farmer}/fields").body)
-  listed.at("fields").items().map(it => it.at("id").text())
-}
-
 // Sets up Ann's farm, and returns a request for every kind of change to it, which all work if
 // they're sent in order. Each is who may send it, its method, its path in the farm, and its body.
 pub fn People.every_change(self) -> List<(Text, Text, Text, Text)> {
   ids = List.filled_by(4, _ => @register(10_000))
   hill = @plant(10_000, "maize")
   spread = @ann.post(path(hill, "manure"), load("cattle", 1)).text_at("id")
-  withdrawn = @withdraw("ann", @register(1)).text_at("id")
+  withdrawn = @withdraw(@register(1)).text_at("id")
   collected = @collect("npk", 1).text_at("id")
   half = `{"name":"Half","area_m2":5000}`
   pair = combination(copy ids[2..])

@@ -57,7 +57,7 @@ test "only a clerk hands over bags, and never to themselves" {
     }
 
     expect people.clem.post("/farmers/clem/collections", order("urea", 1)).status() == 403
-    expect coop.log_in("admin").put("/members/clem/role", `{"role":"farmer"}`).status() == 200
+    coop.appoint("clem", "farmer")
     expect people.collect("urea", 1).status() == 404
   })
 }

@@ -136,7 +136,7 @@ test "work can be recorded for 20 seasons back and no further, and canceled at a
     hill = people.plant(10_000, "maize")
     people.next_season()
     expect people.ann.post(path(hill, "plantings"), `{"crop":"maize"}`).status() == 201
-    (manure, entries) = (path(hill, "manure"), people.history("ann").body)
+    (manure, entries) = (path(hill, "manure"), people.history().body)
     mistakes: List<(Text, Text)> = [
       ("manure", late_manure(27)),
       ("manure", late_manure(2007)),
@@ -153,7 +153,7 @@ test "work can be recorded for 20 seasons back and no further, and canceled at a
     }
 
     expect refusal(people.agnes.post(manure, late_manure(2029))) == "409 future_season"
-    expect people.history("ann").body == entries
+    expect people.history().body == entries
 
     oldest = people.agnes.post(manure, late_manure(2008))
     expect oldest.status() == 201 and people.field(hill).int_at("manure_g") == 0

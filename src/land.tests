@@ -59,8 +59,7 @@ test "the parts have to cover the field exactly" {
 
 test "only a farmer's own, different fields are combined" {
   with_people(people => {
-    (mine, theirs) =
-      (people.register(100), people.agnes.post("/farmers/bob/fields", hill).text_at("event.field"))
+    (mine, theirs) = (people.register(100), people.register(10_000, "bob"))
     expect people.combine([mine, mine]).status() == 400
     expect people.combine([mine, theirs]).status() == 404
     expect refusal(people.combine([mine, people.register(1_000_000_000)])) == "409 too_large"
@@ -117,7 +116,7 @@ test "a farmer's divisions leave the last 1,000 parts for the staff" {
 
     halves = people.divide(id, [4_900, 4_900])
     (first, second) = (halves.text_at("event.parts.0.field"), halves.text_at("event.parts.1.field"))
-    in_two = `{"parts":[{"name":"Top","area_m2":900},{"name":"Foot","area_m2":4000}]}`
+    in_two = coop.division([900, 4_000])
     expect people.ann.post(path(first, "divide"), in_two).status() == 409
     expect people.agnes.post(path(first, "divide"), in_two).status() == 201
     expect people.ann.post(path(second, "plantings"), `{"crop":"maize"}`).status() == 201

@@ -133,8 +133,8 @@ test "whatever fails, a transfer changes both farms or neither" {
     if people.field(it.hill).status() == 200 {
       expect reply.end is not :status(201) and people.both_farms() == before
     } else {
-      expect people.figure("bob", "remaining_g") == 31_000
-      expect people.figure("ann", "unspread_g") == 0
+      expect people.allowance("bob").int_at("remaining_g") == 31_000
+      expect people.allowance().int_at("unspread_g") == 0
       for farmer in ["ann", "bob"] {
         expect people.history(farmer).int_at("entries.0.event.nitrogen_g") == 104_000
       }

@@ -56,7 +56,6 @@ data Spreading { farmer: Text, reply: Reply, sacks: List<Sack> }
 // The lists have what can still be canceled, each with the farmer whose entry it is.
 data Trial {
   people: People,
-  farmers: Map<Text, TestClient>,
   model: Model = Model {},
   spreadings: List<Spreading> = [],
   collections: List<(Text, Reply, Sack)> = [],
@@ -153,7 +152,7 @@ fn Trial.is_distant(self, work: Work, reply: Reply) -> Bool {
 fn Trial.plant(edit self, work: Work, by_agronomist: Bool) {
   (id, season, crop) = (@field_id(work.field), @season_of(work), crop_names[work.product % 2])
   (patch, farmer) = (@model.patches()[id], @farmer_of(work.field))
-  sender = if by_agronomist { @people.agnes } else { @farmers[farmer] }
+  sender = if by_agronomist { @people.agnes } else { @people.client(farmer) }
   reply = sender.post(
     path(id, "plantings", farmer),
     json.object().put("crop", crop).put("season", season).put("replace", work.insists).finish(),
@@ -179,7 +178,7 @@ fn Trial.plant(edit self, work: Work, by_agronomist: Bool) {
 
 fn Trial.send(self, work: Work, action: Str, product: Str, weight: Int) -> Reply {
   farmer = @farmer_of(work.field)
-  sender = if work.is_late { @people.agnes } else { @farmers[farmer] }
+  sender = if work.is_late { @people.agnes } else { @people.client(farmer) }
   options = "\"season\":{@season_of(work)},\"over_allowance\":{work.insists}"
   sender.post(
     path(@field_id(work.field), action, farmer),
@@ -230,7 +229,7 @@ fn Trial.collect(edit self, farmer: Str, product: Str, amount: Pick) {
   per_bag = fertilizer.grams_in(fertilizer.bag)
   most = max(@model.remaining(farmer) / per_bag, 1)
   bags = [1, 1, 2, 3, most, most + 1][amount]
-  reply = @people.clem.post("/farmers/{farmer}/collections", coop.order(product, bags))
+  reply = @people.collect(product, bags, farmer)
   if bags * per_bag > @model.remaining(farmer) {
     expect refusal(reply) == "409 over_allowance"
     return
@@ -255,7 +254,7 @@ fn Trial.divide(edit self, field: Pick, shape: Pick) {
   var sizes: List<Int> = [[area / 2, area / 3, 1][shape % 3]]
   if shape >= 3 { sizes.push(area / 7) }
   sizes.push(area - sizes.sum())
-  reply = @farmers[farmer].post(path(id, "divide", farmer), coop.division(sizes))
+  reply = @people.divide(id, sizes, farmer)
   parts = List.filled_by(sizes.size, i => (reply.text_at("event.parts.{i}.field"), sizes[i]))
   @model.deeds.push(:divided(id, parts))
 }
@@ -264,7 +263,7 @@ fn Trial.combine(edit self, first: Pick, count: Size) {
   (patches, farmer) = (@model.patches(), @farmer_of(first))
   ids = copy @farm_from(first).first_items(count)
   if ids.size < count { return }
-  reply = @farmers[farmer].post("/farmers/{farmer}/fields/combine", coop.combination(ids))
+  reply = @people.combine(ids, farmer)
   crop = patches[ids[0]].crops.get(@model.season)
   if ids.any(id => patches[id].crops.get(@model.season) != crop) {
     expect refusal(reply) == "409 different_crops"
@@ -306,7 +305,7 @@ fn Trial.withdraw(edit self, field: Pick) {
   (id, farmer) = (@field_id(field), @farmer_of(field))
   var proposed = copy @model
   proposed.deeds.push(:moved(id, none))
-  reply = @people.withdraw(farmer, id)
+  reply = @people.withdraw(id, farmer)
   if @move_land(proposed, reply) { @withdrawals.push((farmer, reply)) }
 }
 
@@ -323,7 +322,7 @@ fn Trial.cancel(self, farmer: Str, mistake: Reply, before: Model) {
   expect coop.cancel(@people.agnes, mistake, farmer).status() == 201
   for name in farmer_names {
     lost = before.nitrogen(name) - @model.nitrogen(name)
-    history = json.parse(@farmers[name].get("/farmers/{name}/history?limit=1").body)
+    history = json.parse(@people.client(name).get("/farmers/{name}/history?limit=1").body)
     event = history.at("entries").item(0).at("event")
     is_recorded = event.at("entry").as_text() == mistake.text_at("id")
     expect is_recorded == (name == farmer or lost != 0)
@@ -390,7 +389,7 @@ fn Trial.take_step(edit self, step: Step) {
     :combine(field, count) => @combine(field, 2 + count / 4)
     :amend(field, area) => {
       id = @field_id(field)
-      plot = json.object().put("name", "Hill").put("area_m2", areas[area]).finish()
+      plot = coop.plot(areas[area])
       expect @people.agnes.put("/farmers/{@farmer_of(field)}/fields/{id}", plot).status() == 201
       @model.deeds.push(:measured(id, areas[area]))
     }
@@ -417,7 +416,7 @@ fn Trial.compare(self) {
 }
 
 fn Trial.compare_farm(self, farmer: Str) {
-  allowance = @people.clem.get("/farmers/{farmer}/allowance")
+  allowance = @people.allowance(farmer)
   (remaining, season) = (@model.remaining(farmer), @model.season)
   expect allowance.int_at("remaining_g") == max(remaining, 0)
   expect allowance.int_at("overdrawn_g") == max(-remaining, 0)
@@ -426,7 +425,7 @@ fn Trial.compare_farm(self, farmer: Str) {
     expect allowance.int_at("bags.{name}") == max(remaining, 0) / it.grams_in(it.bag)
   }
 
-  listed = json.parse(@farmers[farmer].get("/farmers/{farmer}/fields").body)
+  listed = json.parse(@people.client(farmer).get("/farmers/{farmer}/fields").body)
   patches = @model.patches_of(farmer)
   expect listed.at("fields").items().map(it => it.at("id").text()) == patches.keys().sorted()
   for shown in listed.at("fields").items() {
@@ -477,16 +476,14 @@ fn Trial.compare_histories(self) {
     farmer = patches[id].farmer else panic("the field is farmed")
     (route, listed) = (path(id, "history", farmer), @model.history_of(id, lines))
     expect read_pages(@people.clem, route, 2 + 3 * i) == listed.map(it => it.json)
-    expect read_pages(@farmers[farmer], route, 1 + i)
+    expect read_pages(@people.client(farmer), route, 1 + i)
       == listed.filter(it => it.farmer == farmer).map(it => it.json)
   }
 }
 
 fn run(steps: [Step]) {
   with_people(people => {
-    farmers: Map<Text, TestClient> =
-      Map.of_pairs([("ann", people.ann), ("bob", people.bob), ("cy", coop.sign_up("cy"))])
-    var trial = Trial { people, farmers }
+    var trial = Trial { people: People { ..people, others: [coop.sign_up("cy")] } }
     for name in farmer_names { trial.model.sheds[name] = [] }
     trial.revise_catalog(0)
     for area in areas[..3] {

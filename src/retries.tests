@@ -30,9 +30,9 @@ test "a retry on the next day, or after 29 days and a restart, isn't recorded tw
     kill()
     start([])
     expect collect_and_spread(hill) == ids
-    expect people.figure("ann", "unspread_g") == 23_000
+    expect people.allowance().int_at("unspread_g") == 23_000
     expect people.field(hill).int_at("manure_g") == 20_000
-    expect people.history("ann").int_at("entries.size") == 4
+    expect people.history().int_at("entries.size") == 4
   })
 }
 
@@ -106,6 +106,6 @@ test "a retry that can't have its first reply is refused, and not recorded" {
     expect refusal(again) == "409 already_done"
     other = send("clem", "bag", "POST", "/farmers/ann/collections", order("urea", 2))
     expect refusal(other) == "409 key_reused"
-    expect people.history("ann").int_at("entries.size") == 4
+    expect people.history().int_at("entries.size") == 4
   })
 }

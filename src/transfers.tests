@@ -18,15 +18,16 @@ test "a field passes on with its crop and all of its nitrogen" {
     )
     expect sent.status() == 201
     expect sent.json_at("event") == `{"type":"transferred_out","to":"bob",` + moved
-    expect people.history("ann").json_at("entries.0") == sent.body
+    expect people.history().json_at("entries.0") == sent.body
     expect people.history("bob").json_at("entries.0.event")
       == `{"type":"transferred_in","from":"ann",` + moved
 
-    his = "/farmers/bob/fields/{it.hill}"
-    expect people.bob.get(his).body == seen
-    expect people.figure("bob", "remaining_g") == 31_000 and people.figure("bob", "bags.urea") == 1
-    expect people.figure("ann", "remaining_g") == 0
-    expect people.field(it.hill).status() == 404 and people.ann.get(his).status() == 404
+    expect people.field(it.hill, "bob").body == seen
+    expect people.allowance("bob").int_at("remaining_g") == 31_000
+      and people.allowance("bob").int_at("bags.urea") == 1
+    expect people.allowance().int_at("remaining_g") == 0
+    expect people.field(it.hill).status() == 404
+    expect people.ann.get("/farmers/bob/fields/{it.hill}").status() == 404
     for farmer in ["ann", "bob"] {
       id = people.history(farmer).text_at("entries.0.id")
       expect refusal(people.agnes.post("/farmers/{farmer}/history/{id}/cancel", ""))
@@ -36,9 +37,9 @@ test "a field passes on with its crop and all of its nitrogen" {
     kill()
     start([])
     people.next_season()
-    expect people.bob.post("{his}/plantings", `{"crop":"maize"}`).status() == 201
-    expect people.bob.get(his).int_at("manure_g") == 10_000
-    expect people.figure("bob", "bags.urea") == 4
+    expect people.bob.post(path(it.hill, "plantings", "bob"), `{"crop":"maize"}`).status() == 201
+    expect people.field(it.hill, "bob").int_at("manure_g") == 10_000
+    expect people.allowance("bob").int_at("bags.urea") == 4
   })
 }
 
@@ -49,13 +50,14 @@ test "land can't leave its unspread bags behind, but can take the shed along" {
 
     sent = people.transfer("ann", "bob", [it.hill], with_shed: true)
     expect sent.status() == 201 and sent.int_at("event.nitrogen_g") == 104_000
-    expect people.figure("bob", "unspread_g") == 69_000
-    expect people.figure("bob", "remaining_g") == 31_000
-    expect people.figure("ann", "unspread_g") == 0 and people.figure("ann", "remaining_g") == 0
+    expect people.allowance("bob").int_at("unspread_g") == 69_000
+    expect people.allowance("bob").int_at("remaining_g") == 31_000
+    expect people.allowance().int_at("unspread_g") == 0
+      and people.allowance().int_at("remaining_g") == 0
     expect refusal(coop.cancel(people.clem, collected)) == "409 already_spread"
 
-    spread = people.bob.post("/farmers/bob/fields/{it.hill}/depot-fertilizer", load("urea", 150))
-    expect spread.status() == 201 and people.figure("bob", "remaining_g") == 31_000
+    spread = people.bob.post(path(it.hill, "depot-fertilizer", "bob"), load("urea", 150))
+    expect spread.status() == 201 and people.allowance("bob").int_at("remaining_g") == 31_000
   })
 }
 
@@ -65,10 +67,10 @@ test "last season's bags don't hold back a field with no crop, and still count a
     people.next_season()
     expect people.transfer("ann", "bob", [it.hill]).status() == 201
     expect people.bob.post(path(it.hill, "plantings", "bob"), `{"crop":"maize"}`).status() == 201
-    expect people.figure("bob", "remaining_g") == 110_000
+    expect people.allowance("bob").int_at("remaining_g") == 110_000
 
-    _ = people.add_maize("ann")
-    expect people.figure("ann", "remaining_g") == 120_000 - 69_000
+    _ = people.plant(10_000, "maize")
+    expect people.allowance().int_at("remaining_g") == 120_000 - 69_000
   })
 }
 
@@ -76,11 +78,11 @@ test "bags that are passed on keep their collection and season, and the oldest a
   with_neighbors((people, it) => {
     hers = people.collect("urea", 1)
     people.next_season()
-    low = people.add_maize("bob")
-    expect people.clem.post("/farmers/bob/collections", coop.order("urea", 1)).status() == 201
+    low = people.plant(10_000, "maize", "bob")
+    expect people.collect("urea", 1, "bob").status() == 201
     expect people.transfer("ann", "bob", [it.hill], with_shed: true).status() == 201
 
-    spread = people.bob.post("/farmers/bob/fields/{low}/depot-fertilizer", load("urea", 50))
+    spread = people.bob.post(path(low, "depot-fertilizer", "bob"), load("urea", 50))
     expect spread.text_at("event.lots.0.collection") == hers.text_at("id")
     expect spread.int_at("event.lots.0.season") == 2027
   })
@@ -98,17 +100,17 @@ test "a collection can be canceled once it's back in its collector's shed" {
 
 test "a field's surplus fertilizer has to count against its new farmer" {
   with_neighbors((people, it) => {
-    _ = people.add_maize("ann")
+    _ = people.plant(10_000, "maize")
     surplus = load("urea", 300, over_allowance: true)
     expect people.ann.post(path(it.hill, "other-fertilizer"), surplus).status() == 201
-    expect people.figure("ann", "remaining_g") == 82_000
-    expect refusal(people.withdraw("ann", it.hill)) == "409 extra_allowance"
+    expect people.allowance().int_at("remaining_g") == 82_000
+    expect refusal(people.withdraw(it.hill)) == "409 extra_allowance"
     expect refusal(people.transfer("ann", "bob", [it.hill])) == "409 extra_allowance"
 
-    _ = people.add_maize("bob")
+    _ = people.plant(10_000, "maize", "bob")
     expect people.transfer("ann", "bob", [it.hill]).status() == 201
-    expect people.figure("ann", "remaining_g") == 120_000
-    expect people.figure("bob", "remaining_g") == 82_000
+    expect people.allowance().int_at("remaining_g") == 120_000
+    expect people.allowance("bob").int_at("remaining_g") == 82_000
   })
 }
 
@@ -136,7 +138,7 @@ test "a transfer or a withdrawal that's refused changes no farm and no history" 
     expect people.transfer("bob", "clem", his + [it.hill]).status() == 400
     expect people.transfer("ann", "bob", [it.hill, "unknown"]).status() == 404
     expect people.transfer("ann", "bob", [his[0]]).status() == 404
-    expect people.withdraw("ann", his[0]).status() == 404
+    expect people.withdraw(his[0]).status() == 404
 
     full = people.transfer("ann", "bob", [it.hill])
     expect full.status() == 409 and full.contains("500 fields")
@@ -157,7 +159,8 @@ test "a field that's passed to two farmers as its bags are collected is counted 
     )
     expect statuses is (201, 404, 409) | (404, 201, 409) | (409, 409, 201)
     offered = ["ann", "bob", "clem"].map(
-      farmer => people.figure(farmer, "remaining_g") + people.figure(farmer, "unspread_g")
+      farmer => people.allowance(farmer).int_at("remaining_g")
+        + people.allowance(farmer).int_at("unspread_g")
     )
     expect offered.sum() == 100_000
   })
@@ -171,11 +174,11 @@ test "a canceled spreading comes off the new farm, and its bags go back to the o
 
     canceled = coop.cancel(people.agnes, urea)
     expect canceled.status() == 201 and canceled.int_at("event.removed_g") == -69_000
-    expect people.figure("ann", "unspread_g") == 69_000
-    expect people.figure("ann", "overdrawn_g") == 69_000
+    expect people.allowance().int_at("unspread_g") == 69_000
+    expect people.allowance().int_at("overdrawn_g") == 69_000
     expect people.history("bob").json_at("entries.0.event")
       == `{"type":"canceled","entry":"ID","removed_g":69000}`.replace("ID", urea.text_at("id"))
-    expect people.figure("bob", "remaining_g") == 100_000
+    expect people.allowance("bob").int_at("remaining_g") == 100_000
     expect refusal(coop.cancel(people.agnes, urea)) == "409 already_canceled"
     expect coop.cancel(people.agnes, urea, "bob").status() == 404
   })
@@ -187,18 +190,16 @@ test "a canceled load comes off each farm that has some of its land" {
     (east, west) = (divided.text_at("event.parts.0.field"), divided.text_at("event.parts.1.field"))
     expect people.transfer("ann", "bob", [east]).status() == 201
 
-    low = people.add_maize("bob")
-    expect people.bob.post("/farmers/bob/fields/{low}/manure", load("cattle", 2_000)).status()
-      == 201
-    combined = people.bob.post("/farmers/bob/fields/combine", coop.combination([east, low]))
-    his = "/farmers/bob/fields/{combined.text_at("event.into.field")}"
-    expect people.bob.get(his).int_at("manure_g") == 12_000
+    low = people.plant(10_000, "maize", "bob")
+    expect people.bob.post(path(low, "manure", "bob"), load("cattle", 2_000)).status() == 201
+    his = people.combine([east, low], "bob").text_at("event.into.field")
+    expect people.field(his, "bob").int_at("manure_g") == 12_000
 
     expect coop.cancel(people.agnes, it.manure).int_at("event.removed_g") == 21_000
     expect people.history("bob").int_at("entries.0.event.removed_g") == 14_000
     expect people.field(west).int_at("recorded_g") == 0
-    expect people.bob.get(his).int_at("manure_g") == 4_000
-    expect people.bob.get(his).json_at("later_seasons_g") == "[2000,1000]"
+    expect people.field(his, "bob").int_at("manure_g") == 4_000
+    expect people.field(his, "bob").json_at("later_seasons_g") == "[2000,1000]"
   })
 }
 
@@ -242,6 +243,6 @@ test "a spreading that's canceled twice at once, as its land is passed on, comes
       ),
     )
     expect statuses is (201, 201, 409) | (409, 201, 201)
-    expect people.bob.get("/farmers/bob/fields/{it.hill}").int_at("recorded_g") == 70_000
+    expect people.field(it.hill, "bob").int_at("recorded_g") == 70_000
   })
 }

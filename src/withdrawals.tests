@@ -7,14 +7,14 @@ with scenarios
 
 test "a withdrawn field counts toward nothing, and comes back with its releases still due" {
   with_neighbors((people, it) => {
-    withdrawn = people.withdraw("ann", it.hill)
+    withdrawn = people.withdraw(it.hill)
     expect withdrawn.status() == 201
     expect withdrawn.json_at("event").replace(it.hill, "ID")
       == `{"type":"withdrawn","field":"ID","name":"Hill","area_m2":10000,"nitrogen_g":35000}`
     expect people.ann.get("/farmers/ann/fields").int_at("fields.size") == 0
-    expect people.figure("ann", "remaining_g") == 0
+    expect people.allowance().int_at("remaining_g") == 0
     expect people.field(it.hill).status() == 404
-    expect people.withdraw("ann", it.hill).status() == 404
+    expect people.withdraw(it.hill).status() == 404
     expect people.transfer("ann", "bob", [it.hill]).status() == 404
     expect refusal(coop.cancel(people.agnes, it.manure)) == "409 land_withdrawn"
 
@@ -38,13 +38,13 @@ test "a field can leave again, from another farm, and still comes back as it was
   with_neighbors((people, it) => {
     seen = people.field(it.hill).body
     for (farmer, next) in [("ann", "bob"), ("bob", "ann"), ("ann", "bob")] {
-      withdrawn = people.withdraw(farmer, it.hill)
+      withdrawn = people.withdraw(it.hill, farmer)
       expect refusal(coop.cancel(people.agnes, it.manure)) == "409 land_withdrawn"
       expect coop.cancel(people.agnes, withdrawn, farmer).status() == 201
       expect people.transfer(farmer, next, [it.hill]).status() == 201
     }
 
-    expect people.bob.get("/farmers/bob/fields/{it.hill}").body == seen
+    expect people.field(it.hill, "bob").body == seen
   })
 }
 
@@ -54,14 +54,14 @@ test "an agronomist's own land is refused before withdrawn land, which is nobody
     parts = List.filled_by(2, i => divided.text_at("event.parts.{i}.field"))
     his = each(0, 1)
     expect people.transfer("ann", "bob", [parts[his]]).status() == 201
-    expect people.withdraw("ann", parts[1 - his]).status() == 201
+    expect people.withdraw(parts[1 - his]).status() == 201
     coop.appoint("bob", "agronomist")
     before = people.both_farms()
     expect coop.cancel(people.bob, it.manure).status() == 403
     expect refusal(coop.cancel(people.agnes, it.manure)) == "409 land_withdrawn"
     expect people.both_farms() == before
 
-    expect people.withdraw("bob", parts[his]).status() == 201
+    expect people.withdraw(parts[his], "bob").status() == 201
     expect refusal(coop.cancel(people.bob, it.manure)) == "409 land_withdrawn"
   })
 }
@@ -71,14 +71,14 @@ test "a withdrawn field doesn't stop the cancel of a spreading on other land" {
     divided = people.divide(it.hill, [4_000, 6_000])
     mistake =
       people.ann.post(path(divided.text_at("event.parts.0.field"), "manure"), load("cattle", 1_000))
-    expect people.withdraw("ann", divided.text_at("event.parts.1.field")).status() == 201
+    expect people.withdraw(divided.text_at("event.parts.1.field")).status() == 201
     expect coop.cancel(people.agnes, mistake).int_at("event.removed_g") == 3_500
   })
 }
 
 test "a withdrawn field makes room for another, and needs room to come back" {
   with_neighbors((people, it) => {
-    withdrawn = people.withdraw("bob", people.fill_farm("bob")[0])
+    withdrawn = people.withdraw(people.fill_farm("bob")[0], "bob")
     expect people.transfer("ann", "bob", [it.hill]).status() == 201
     full = coop.cancel(people.agnes, withdrawn, "bob")
     expect full.status() == 409 and full.contains("500 fields")
@@ -91,10 +91,7 @@ test "a load that's canceled as its field is withdrawn doesn't come back with it
   with_neighbors((people, it) => {
     (withdrawn, canceled) = simulate(
       only: [],
-      () => tasks.all(
-        () => people.withdraw("ann", it.hill),
-        () => coop.cancel(people.agnes, it.manure),
-      ),
+      () => tasks.all(() => people.withdraw(it.hill), () => coop.cancel(people.agnes, it.manure)),
     )
     statuses = tasks.map_index(2, _ => coop.cancel(people.agnes, withdrawn).status())
     expect statuses.sorted() == [201, 409]
