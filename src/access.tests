@@ -1,7 +1,7 @@
 import json
 import server/scenarios { Reply, TestClient, anonymous }
 import server/two_worlds
-import ./coop { People, load, order, path, sign_up, with_people }
+import ./coop { People, load, order, part_ids, path, sign_up, with_people }
 
 with scenarios
 
@@ -85,7 +85,7 @@ test "no reply to an outsider depends on Ann's farm" {
 
     // The test can't make these requests up by itself.
     _ = work_a_farm(people, "bob")
-    hers = divided.text_at("event.parts.0.field")
+    hers = part_ids(divided)[0]
     for outsider in outsiders {
       _ = spread_and_halve(outsider, hers, 2_500, "ann")
       _ = outsider.post("/password", `{"password":"ann password","new_password":"a new password"}`)

@@ -1,7 +1,7 @@
 // Scenes in which someone reads one field's history.
 import tasks
 import server/scenarios { Reply, TestClient, anonymous, kill, start }
-import ./coop { Neighbors, People, cancel, load, path, with_neighbors }
+import ./coop { Neighbors, People, both_parts, cancel, load, part_ids, path, with_neighbors }
 
 with scenarios
 
@@ -20,12 +20,6 @@ fn column(page: Reply, name: Str) -> List<Text> {
 }
 
 fn types(page: Reply) -> Text { column(page, "event.type").join(" ") }
-
-// Returns the ids of the two parts.
-fn divide_hill(people: People, hill: Str) -> (Text, Text) {
-  divided = people.divide(hill, [4_000, 6_000])
-  (divided.text_at("event.parts.0.field"), divided.text_at("event.parts.1.field"))
-}
 
 test "a field's history has its own entries, just as the farm's has them" {
   with_two_fields((people, it, low) => {
@@ -50,7 +44,7 @@ test "a field's history has its own entries, just as the farm's has them" {
 
 test "a part has the whole field's entries, unscaled, and no other part's" {
   with_two_fields((people, it, _) => {
-    (east, west) = divide_hill(people, it.hill)
+    (east, west) = both_parts(people.divide(it.hill, [4_000, 6_000]))
     own = people.ann.post(path(west, "manure"), load("cattle", 1_000))
 
     page = history(people.ann, east)
@@ -64,7 +58,7 @@ test "a part has the whole field's entries, unscaled, and no other part's" {
 
 test "parts that are combined again have each entry once, in pages" {
   with_two_fields((people, it, _) => {
-    (east, west) = divide_hill(people, it.hill)
+    (east, west) = both_parts(people.divide(it.hill, [4_000, 6_000]))
     expect people.ann.post(path(west, "manure"), load("cattle", 1_000)).status() == 201
     whole = people.combine([east, west]).text_at("event.into.field")
     expect types(history(people.ann, whole)) == "combined spread divided spread planted registered"
@@ -79,7 +73,7 @@ test "parts that are combined again have each entry once, in pages" {
 
 test "a cancel is listed wherever its spreading is, even once that field is gone" {
   with_two_fields((people, it, low) => {
-    (east, west) = divide_hill(people, it.hill)
+    (east, west) = both_parts(people.divide(it.hill, [4_000, 6_000]))
     on_west = people.ann.post(path(west, "manure"), load("cattle", 1_000))
     joined = people.combine([east, low]).text_at("event.into.field")
     had = column(history(people.ann, west), "id")
@@ -186,8 +180,7 @@ test "land that comes back has its farmer's earlier entries, without those in be
   with_neighbors((people, it) => {
     expect people.transfer("ann", "bob", [it.hill]).status() == 201
     expect people.bob.post(path(it.hill, "manure", "bob"), load("cattle", 1)).status() == 201
-    divided = people.divide(it.hill, [4_000, 6_000], "bob")
-    parts = List.filled_by(2, i => divided.text_at("event.parts.{i}.field"))
+    parts = part_ids(people.divide(it.hill, [4_000, 6_000], "bob"))
     expect people.transfer("bob", "ann", parts).status() == 201
     whole = people.combine(parts).text_at("event.into.field")
 
@@ -200,7 +193,7 @@ test "land that comes back has its farmer's earlier entries, without those in be
 
 test "each farmer sees their own farm's entry for a cancel, and the staff see them all" {
   with_neighbors((people, it) => {
-    (east, west) = divide_hill(people, it.hill)
+    (east, west) = both_parts(people.divide(it.hill, [4_000, 6_000]))
     expect people.transfer("ann", "bob", [east]).status() == 201
     canceled = cancel(people.agnes, it.manure)
 

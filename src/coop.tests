@@ -149,6 +149,15 @@ pub fn People.divide(self, id: Str, areas: [Int], farmer: Str = "ann") -> Reply 
   @client(farmer).post(path(id, "divide", farmer), division(areas))
 }
 
+pub fn part_ids(divided: Reply) -> List<Text> {
+  List.filled_by(divided.int_at("event.parts.size"), i => divided.text_at("event.parts.{i}.field"))
+}
+
+pub fn both_parts(divided: Reply) -> (Text, Text) {
+  [first, second] = part_ids(divided) else panic("the division has more than two parts")
+  (first, second)
+}
+
 pub fn People.combine(self, ids: List<Text>, farmer: Str = "ann") -> Reply {
   @client(farmer).post("/farmers/{farmer}/fields/combine", combination(ids))
 }

@@ -1,6 +1,6 @@
 import tasks
 import server/scenarios
-import ./coop { load, path, refusal, with_people }
+import ./coop { both_parts, load, part_ids, path, refusal, with_people }
 
 with scenarios
 
@@ -25,11 +25,11 @@ test "a spreading is taken off the land that it went on, however that's been rea
     (first, second) = (people.plant(10_000, "maize"), people.plant(10_000, "maize"))
     mistake = people.ann.post(path(first, "manure"), load("cattle", 10_000))
     expect people.ann.post(path(second, "manure"), load("cattle", 1_000)).status() == 201
-    divided = people.divide(first, [2_500, 7_500])
-    combined = people.combine([divided.text_at("event.parts.0.field"), second])
+    (east, west) = both_parts(people.divide(first, [2_500, 7_500]))
+    combined = people.combine([east, second])
 
     expect coop.cancel(people.agnes, mistake).status() == 201
-    expect people.field(divided.text_at("event.parts.1.field")).int_at("recorded_g") == 0
+    expect people.field(west).int_at("recorded_g") == 0
     expect people.field(combined.text_at("event.into.field")).int_at("recorded_g") == 3_500
   })
 }
@@ -51,14 +51,12 @@ test "canceling loads that were rounded together leaves another field alone" {
     expect people.ann.post(path(first, "manure"), load("cattle", 1_000)).status() == 201
     mistakes =
       List.filled_by(2, _ => people.ann.post(path(second, "manure"), load("cattle", 1_000)))
-    divided = people.divide(second, [3_000, 6_000])
+    parts = part_ids(people.divide(second, [3_000, 6_000]))
     for mistake in mistakes { expect coop.cancel(people.agnes, mistake).status() == 201 }
 
     expect people.field(first).int_at("manure_g") == 2_000
     expect people.field(first).int_at("recorded_g") == 3_500
-    for i in 0..2 {
-      expect people.field(divided.text_at("event.parts.{i}.field")).int_at("recorded_g") == 0
-    }
+    expect parts.map(part => people.field(part).int_at("recorded_g")) == [0, 0]
   })
 }
 
@@ -67,8 +65,7 @@ test "a cancel takes nothing from what was spread on a part later" {
     id = people.plant(10_000, "maize")
     one_gram = `{"product":"npk","kg":0.01}`
     mistakes = List.filled_by(2, _ => people.ann.post(path(id, "other-fertilizer"), one_gram))
-    divided = people.divide(id, [5_000, 5_000])
-    parts = List.filled_by(2, i => divided.text_at("event.parts.{i}.field"))
+    parts = part_ids(people.divide(id, [5_000, 5_000]))
     expect people.ann.post(path(parts[1], "other-fertilizer"), one_gram).status() == 201
     for mistake in mistakes { expect coop.cancel(people.agnes, mistake).status() == 201 }
     expect parts.map(part => people.field(part).int_at("fertilizer_g")) == [0, 1]
@@ -108,7 +105,6 @@ test "a spreading that's canceled twice at once, as its field is divided, comes 
       ),
     )
     expect [first, second].sorted() == [201, 409]
-    parts = List.filled_by(2, i => people.field(divided.text_at("event.parts.{i}.field")))
-    expect parts.map(part => part.int_at("manure_g")) == [666, 1_334]
+    expect part_ids(divided).map(part => people.field(part).int_at("manure_g")) == [666, 1_334]
   })
 }

@@ -1,6 +1,6 @@
 import tasks
 import server/scenarios
-import ./coop { load, path, refusal, sign_up, with_people }
+import ./coop { both_parts, load, part_ids, path, refusal, sign_up, with_people }
 
 with scenarios
 
@@ -33,8 +33,7 @@ test "nitrogen goes with the land, to the gram, and comes back together" {
   with_people(people => {
     id = people.plant(3_000, "beans")
     expect people.ann.post(path(id, "manure"), load("cattle", 1_000)).status() == 201
-    divided = people.divide(id, [1_000, 1_000, 1_000])
-    parts = List.filled_by(3, i => divided.text_at("event.parts.{i}.field"))
+    parts = part_ids(people.divide(id, [1_000, 1_000, 1_000]))
     expect people.field(id).status() == 404
     expect parts.map(part => people.field(part).int_at("manure_g")) == [666, 667, 667]
     expect parts.map(part => people.field(part).json_at("later_seasons_g"))
@@ -106,16 +105,14 @@ test "a farmer's divisions leave the last 1,000 parts for the staff" {
   with_people(people => {
     var id = people.register(9_800)
     for count in List.filled(89, 100) + [98] {
-      divided = people.divide(id, List.filled(count, 9_800 / count))
-      parts = List.filled_by(count, i => divided.text_at("event.parts.{i}.field"))
+      parts = part_ids(people.divide(id, List.filled(count, 9_800 / count)))
       id = people.combine(parts).text_at("event.into.field")
     }
 
     refused = people.divide(id, [3_000, 3_000, 3_800])
     expect refused.status() == 409 and refused.text_at("message").contains("ask the staff")
 
-    halves = people.divide(id, [4_900, 4_900])
-    (first, second) = (halves.text_at("event.parts.0.field"), halves.text_at("event.parts.1.field"))
+    (first, second) = both_parts(people.divide(id, [4_900, 4_900]))
     in_two = coop.division([900, 4_000])
     expect people.ann.post(path(first, "divide"), in_two).status() == 409
     expect people.agnes.post(path(first, "divide"), in_two).status() == 201

@@ -3,7 +3,9 @@ import tasks
 import server/access_test { Customer }
 import server/request_search
 import server/scenarios { Reply }
-import ./coop { People, appoint, load, log_in, open_cooperative, order, sign_up, with_people }
+import ./coop {
+  People, appoint, load, log_in, open_cooperative, order, part_ids, sign_up, with_people,
+}
 
 with scenarios
 
@@ -51,7 +53,7 @@ fn set_up_farmer(name: Str) -> Customer {
   wide = agnes.post("{farm}/fields", plot.replace("10000", "15000")).text_at("event.field")
   in_three = "\{\"parts\":[{half},{half},{half}]}"
   divided = farmer.post("{farm}/fields/{wide}/divide", in_three)
-  thirds = List.filled_by(2, i => divided.text_at("event.parts.{i}.field"))
+  thirds = part_ids(divided)
 
   // The land goes to the clerk and back, so that this farmer's name is on no other customer's farm.
   expect agnes.post("{farm}/transfers", coop.deed("clem", thirds)).status() == 201
@@ -144,7 +146,7 @@ test "whatever fails, a transfer changes both farms or neither" {
 
 test "whatever fails, a cancel changes all of its farms or none" {
   coop.with_neighbors((people, it) => {
-    east = people.divide(it.hill, [4_000, 6_000]).text_at("event.parts.0.field")
+    east = part_ids(people.divide(it.hill, [4_000, 6_000]))[0]
     expect people.transfer("ann", "bob", [east]).status() == 201
     before = people.both_farms()
     reply = simulate(() => coop.cancel(people.agnes, it.manure))

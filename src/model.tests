@@ -3,7 +3,7 @@
 import json
 import random
 import server/scenarios { Reply, TestClient, kill, start }
-import ./coop { People, path, refusal, with_people }
+import ./coop { People, part_ids, path, refusal, with_people }
 import ./plain_farm { Crop, Dose, Fertilizer, Line, Manure, Model, Sack }
 
 with scenarios
@@ -254,8 +254,8 @@ fn Trial.divide(edit self, field: Pick, shape: Pick) {
   var sizes: List<Int> = [[area / 2, area / 3, 1][shape % 3]]
   if shape >= 3 { sizes.push(area / 7) }
   sizes.push(area - sizes.sum())
-  reply = @people.divide(id, sizes, farmer)
-  parts = List.filled_by(sizes.size, i => (reply.text_at("event.parts.{i}.field"), sizes[i]))
+  ids = part_ids(@people.divide(id, sizes, farmer))
+  parts = List.filled_by(sizes.size, i => (ids[i], sizes[i]))
   @model.deeds.push(:divided(id, parts))
 }
 

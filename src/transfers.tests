@@ -1,7 +1,7 @@
 // Scenes in which land passes from one farmer to another.
 import tasks
 import server/scenarios { kill, start }
-import ./coop { deed, load, path, refusal, with_neighbors }
+import ./coop { both_parts, deed, load, part_ids, path, refusal, with_neighbors }
 
 with scenarios
 
@@ -186,8 +186,7 @@ test "a canceled spreading comes off the new farm, and its bags go back to the o
 
 test "a canceled load comes off each farm that has some of its land" {
   with_neighbors((people, it) => {
-    divided = people.divide(it.hill, [4_000, 6_000])
-    (east, west) = (divided.text_at("event.parts.0.field"), divided.text_at("event.parts.1.field"))
+    (east, west) = both_parts(people.divide(it.hill, [4_000, 6_000]))
     expect people.transfer("ann", "bob", [east]).status() == 201
 
     low = people.plant(10_000, "maize", "bob")
@@ -222,7 +221,7 @@ test "an agronomist can't cancel a spreading while its land is on their own farm
 test "land whose share was rounded to nothing still bars its farmer, but gets no entry" {
   with_neighbors((people, it) => {
     gram = people.ann.post(path(it.hill, "other-fertilizer"), `{"product":"npk","kg":0.01}`)
-    corner = people.divide(it.hill, [1, 9_999]).text_at("event.parts.0.field")
+    corner = part_ids(people.divide(it.hill, [1, 9_999]))[0]
     expect people.transfer("ann", "bob", [corner]).status() == 201
     coop.appoint("bob", "agronomist")
     expect coop.cancel(people.bob, gram).status() == 403

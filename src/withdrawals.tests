@@ -1,7 +1,7 @@
 // Scenes in which land leaves the cooperative, and is brought back.
 import tasks
 import server/scenarios { kill, start }
-import ./coop { load, path, refusal, with_neighbors }
+import ./coop { both_parts, load, part_ids, path, refusal, with_neighbors }
 
 with scenarios
 
@@ -50,8 +50,7 @@ test "a field can leave again, from another farm, and still comes back as it was
 
 test "an agronomist's own land is refused before withdrawn land, which is nobody's" {
   with_neighbors((people, it) => {
-    divided = people.divide(it.hill, [4_000, 6_000])
-    parts = List.filled_by(2, i => divided.text_at("event.parts.{i}.field"))
+    parts = part_ids(people.divide(it.hill, [4_000, 6_000]))
     his = each(0, 1)
     expect people.transfer("ann", "bob", [parts[his]]).status() == 201
     expect people.withdraw(parts[1 - his]).status() == 201
@@ -68,10 +67,9 @@ test "an agronomist's own land is refused before withdrawn land, which is nobody
 
 test "a withdrawn field doesn't stop the cancel of a spreading on other land" {
   with_neighbors((people, it) => {
-    divided = people.divide(it.hill, [4_000, 6_000])
-    mistake =
-      people.ann.post(path(divided.text_at("event.parts.0.field"), "manure"), load("cattle", 1_000))
-    expect people.withdraw(divided.text_at("event.parts.1.field")).status() == 201
+    (east, west) = both_parts(people.divide(it.hill, [4_000, 6_000]))
+    mistake = people.ann.post(path(east, "manure"), load("cattle", 1_000))
+    expect people.withdraw(west).status() == 201
     expect coop.cancel(people.agnes, mistake).int_at("event.removed_g") == 3_500
   })
 }
