@@ -1,35 +1,17 @@
-import json
 import server/scenarios { Reply, TestClient, anonymous }
 import server/two_worlds
-import ./coop { People, load, order, part_ids, path, sign_up, with_people }
+import ./coop { Change, People, load, part_ids, path, with_people }
 
 with scenarios
 
 test "a request that works for the right person tells another farmer nothing" {
   with_people(people => {
-    ids = List.filled_by(4, _ => people.register(10_000))
-    mistake = people.ann.post(path(ids[0], "manure"), load("cattle", 1, over_allowance: true))
-    half = `{"name":"Half","area_m2":5000}`
-    pair = json.object().put("fields", copy ids[2..]).put("name", "All").finish()
-    requests: List<(TestClient, Text, Text)> = [
-      (people.agnes, "fields", half),
-      (people.ann, "fields/{ids[0]}/plantings", `{"crop":"maize"}`),
-      (people.ann, "fields/{ids[0]}/manure", load("cattle", 1)),
-      (people.ann, "fields/{ids[0]}/other-fertilizer", load("npk", 1)),
-      (people.clem, "collections", order("urea", 1)),
-      (people.ann, "fields/{ids[0]}/depot-fertilizer", load("urea", 1)),
-      (people.ann, "fields/{ids[1]}/divide", "\{\"parts\":[{half},{half}]}"),
-      (people.ann, "fields/combine", pair),
-      (people.agnes, "history/{mistake.text_at("id")}/cancel", ""),
-      (people.agnes, "fields/{people.register(1)}/withdraw", ""),
-      (people.agnes, "transfers", coop.deed("bob", [ids[0]], with_shed: true)),
-    ]
-
-    for (sender, route, body) in requests {
-      refused = people.bob.post("/farmers/ann/{route}", body)
+    for change in people.every_change() {
+      Change { senders, method, path: hers, body } = change
+      refused = people.bob.call(method, hers, body)
       expect refused.status() == 404
-      expect refused.body == people.bob.post("/farmers/nobody/{route}", body).body
-      expect sender.post("/farmers/ann/{route}", body).status() == 201
+      expect refused.body == people.bob.call(method, hers.replace("/ann/", "/nobody/"), body).body
+      expect status_of(people.client(senders[0]), change) == 201
     }
   })
 }
@@ -40,22 +22,20 @@ test "each change to a farm is open to just its roles, even if the farmer is on 
   with_people(people => {
     coop.appoint("ann", own_role)
     admin = coop.log_in("admin")
-    callers = [("ann", people.ann), ("agnes", people.agnes), ("clem", people.clem)]
-    for (names, method, route, body) in people.every_change() {
-      allowed = names.words().list()
-      expect status_of(admin, method, route, body) == 404
-      for (name, caller) in callers {
-        if not allowed.has(name) { expect status_of(caller, method, route, body) == 403 }
+    for change in people.every_change() {
+      expect status_of(admin, change) == 404
+      for caller in [people.ann, people.agnes, people.clem] {
+        if not change.senders.has(caller.name) { expect status_of(caller, change) == 403 }
       }
 
-      sender = if allowed.has(worker) { worker } else { allowed[0] }
-      expect status_of(coop.log_in(sender), method, route, body) == 201
+      sender = if change.senders.has(worker) { worker } else { change.senders[0] }
+      expect status_of(people.client(sender), change) == 201
     }
   })
 }
 
-fn status_of(caller: TestClient, method: Str, route: Str, body: Str) -> Int {
-  caller.call(method, "/farmers/ann/{route}", body).status()
+fn status_of(caller: TestClient, change: Change) -> Int {
+  caller.call(change.method, change.path, change.body).status()
 }
 
 // Registers a field, and does every kind of work on it. Returns the reply to its division.

@@ -40,16 +40,16 @@ test "a load can't be canceled in part, nor a field withdrawn in part" {
 test "no change to a farm goes ahead with a field that it doesn't know" (value: json.Sample) {
   set_time_limit(5m)
   with_people(people => {
-    for (names, method, route, body) in people.every_change() {
-      sender = coop.log_in(names.cut(' ').0)
-      var extended = json.parse(if body == "" { "\{}" } else { body }).root().tree()
+    for change in people.every_change() {
+      sender = people.client(change.senders[0])
+      var extended = json.parse(if change.body == "" { "\{}" } else { change.body }).root().tree()
       expect extended.put("only", value.tree())
 
       entries = people.history().body
-      refused = sender.call(method, "/farmers/ann/{route}", json.encode_deep(extended))
+      refused = sender.call(change.method, change.path, json.encode_deep(extended))
       expect refused.status() == 400 and refused.text_at("error") == "unknown_name"
       expect people.history().body == entries
-      expect sender.call(method, "/farmers/ann/{route}", body).status() == 201
+      expect sender.call(change.method, change.path, change.body).status() == 201
     }
   })
 }
@@ -63,17 +63,17 @@ test "a change that takes no fields goes ahead only if its body asks for nothing
   nothing = each("", "\{}", " \{ }\n")
   others: List<Text> = [json.encode_deep(value.tree()), text, " ", "null", "[]", "\{}\{}"]
   with_people(people => {
-    for (names, _, route, usual_body) in people.every_change() {
-      if usual_body != "" { continue }
-      sender = coop.log_in(names).with_header("content-type", body_type.content_type)
+    for change in people.every_change() {
+      if change.body != "" { continue }
+      sender = people.client(change.senders[0]).with_header("content-type", body_type.content_type)
       entries = people.history().body
       for other in others {
         if other == "" or other.trim() == "\{}" { continue }
-        expect sender.post("/farmers/ann/{route}", other).status() == 400
+        expect sender.post(change.path, other).status() == 400
       }
 
       expect people.history().body == entries
-      expect sender.post("/farmers/ann/{route}", nothing).status() == 201
+      expect sender.post(change.path, nothing).status() == 201
     }
   })
 }

@@ -210,34 +210,40 @@ pub fn People.both_farms(self) -> List<Text> {
   })
 }
 
+// A request that changes something. `senders` names those who may send it, the usual one first.
+pub data Change { senders: List<Text>, method: Text = "POST", path: Text, body: Text }
+
 // Sets up Ann's farm, and returns a request for every kind of change to it, which all work if
-// they're sent in order. Each is who may send it, its method, its path in the farm, and its body.
-pub fn People.every_change(self) -> List<(Text, Text, Text, Text)> {
-  ids = List.filled_by(4, _ => @register(10_000))
+// they're sent in order.
+pub fn People.every_change(self) -> List<Change> {
+  (low, whole) = (@register(10_000), @register(10_000))
+  pair = List.filled_by(2, _ => @register(10_000))
   hill = @plant(10_000, "maize")
   spread = @ann.post(path(hill, "manure"), load("cattle", 1)).text_at("id")
   withdrawn = @withdraw(@register(1)).text_at("id")
   collected = @collect("npk", 1).text_at("id")
-  half = `{"name":"Half","area_m2":5000}`
-  pair = combination(copy ids[2..])
   [
-    ("agnes", "POST", "fields", half),
-    ("agnes", "PUT", "fields/{ids[0]}", half),
-    ("ann agnes", "POST", "fields/{ids[0]}/plantings", `{"crop":"maize"}`),
-    ("agnes", "POST", "fields/{ids[0]}/plantings", `{"crop":"beans"}`),
-    ("agnes", "POST", "fields/{hill}/plantings", `{"crop":"beans","season":2026}`),
-    ("ann agnes", "POST", "fields/{hill}/manure", load("cattle", 1)),
-    ("agnes", "POST", "fields/{hill}/manure", `{"product":"cattle","kg":1,"season":2026}`),
-    ("ann agnes", "POST", "fields/{hill}/other-fertilizer", load("npk", 1)),
-    ("agnes", "POST", "fields/{hill}/other-fertilizer", `{"product":"npk","kg":1,"season":2026}`),
-    ("clem", "POST", "collections", order("urea", 1)),
-    ("ann agnes", "POST", "fields/{hill}/depot-fertilizer", load("urea", 1)),
-    ("ann agnes", "POST", "fields/{ids[1]}/divide", "\{\"parts\":[{half},{half}]}"),
-    ("ann agnes", "POST", "fields/combine", pair),
-    ("agnes", "POST", "history/{spread}/cancel", ""),
-    ("clem", "POST", "history/{collected}/cancel", ""),
-    ("agnes", "POST", "fields/{ids[0]}/withdraw", ""),
-    ("agnes", "POST", "history/{withdrawn}/cancel", ""),
-    ("agnes", "POST", "transfers", deed("admin", [hill], with_shed: true)),
+    post(["agnes"], "fields", plot(5_000, "Half")),
+    Change { ..post(["agnes"], "fields/{low}", plot(5_000, "Half")), method: "PUT" },
+    post(["ann", "agnes"], "fields/{low}/plantings", `{"crop":"maize"}`),
+    post(["agnes"], "fields/{low}/plantings", `{"crop":"beans"}`),
+    post(["agnes"], "fields/{hill}/plantings", `{"crop":"beans","season":2026}`),
+    post(["ann", "agnes"], "fields/{hill}/manure", load("cattle", 1)),
+    post(["agnes"], "fields/{hill}/manure", `{"product":"cattle","kg":1,"season":2026}`),
+    post(["ann", "agnes"], "fields/{hill}/other-fertilizer", load("npk", 1)),
+    post(["agnes"], "fields/{hill}/other-fertilizer", `{"product":"npk","kg":1,"season":2026}`),
+    post(["clem"], "collections", order("urea", 1)),
+    post(["ann", "agnes"], "fields/{hill}/depot-fertilizer", load("urea", 1)),
+    post(["ann", "agnes"], "fields/{whole}/divide", division([5_000, 5_000])),
+    post(["ann", "agnes"], "fields/combine", combination(pair)),
+    post(["agnes"], "history/{spread}/cancel"),
+    post(["clem"], "history/{collected}/cancel"),
+    post(["agnes"], "fields/{low}/withdraw"),
+    post(["agnes"], "history/{withdrawn}/cancel"),
+    post(["agnes"], "transfers", deed("bob", [hill], with_shed: true)),
   ]
+}
+
+fn post(senders: List<Text>, route: Str, body: Str = "") -> Change {
+  Change { senders, path: "/farmers/ann/{route}", body }
 }

@@ -2,21 +2,27 @@
 import json
 import tasks
 import server/scenarios { Reply, day, kill, power_loss, start, wait }
-import ./coop { load, log_in, order, path, refusal, with_people }
+import ./coop { Change, load, log_in, order, path, refusal, with_people }
 
 with scenarios
 
 // Logs in afresh each time.
-fn send(name: Str, key: Str, method: Str, route: Str, body: Str) -> Reply {
-  log_in(name).with_header("idempotency-key", key).call(method, route, body)
+fn send(change: Change, key: Str) -> Reply {
+  sender = log_in(change.senders[0]).with_header("idempotency-key", key)
+  sender.call(change.method, change.path, change.body)
+}
+
+fn collection(bags: Int) -> Change {
+  Change { senders: ["clem"], path: "/farmers/ann/collections", body: order("urea", bags) }
+}
+
+fn spreading(id: Str) -> Change {
+  Change { senders: ["ann"], path: path(id, "manure"), body: load("cattle", 10_000) }
 }
 
 // Returns the ids of the two entries.
 fn collect_and_spread(hill: Str) -> List<Text> {
-  [
-    send("clem", "bag", "POST", "/farmers/ann/collections", order("urea", 1)).text_at("id"),
-    send("ann", "load", "POST", path(hill, "manure"), load("cattle", 10_000)).text_at("id"),
-  ]
+  [send(collection(1), "bag").text_at("id"), send(spreading(hill), "load").text_at("id")]
 }
 
 test "a retry on the next day, or after 29 days and a restart, isn't recorded twice" {
@@ -47,16 +53,10 @@ test "every kind of change gets its first reply again at any time in 30 days" (
 ) {
   set_time_limit(5m)
   with_people(people => {
-    var changes = people.every_change().map(((names, method, route, body)) => {
-      (copy names.cut(' ').0, method, "/farmers/ann/{route}", body)
-    })
-
-    changes.push(("agnes", "PUT", "/crops/maize", `{"need_kg_per_ha":130}`))
-    var replies = List<Reply>()
-    for i, (name, method, route, body) in changes {
-      replies.push(send(name, "key-{i}", method, route, body))
-    }
-
+    need = `{"need_kg_per_ha":130}`
+    changes = people.every_change()
+      + [Change { senders: ["agnes"], method: "PUT", path: "/crops/maize", body: need }]
+    replies = List.filled_by(changes.size, i => send(changes[i], "key-{i}"))
     expect replies.all(reply => reply.status() is 200 | 201)
     expect people.agnes.put("/crops/maize", `{"need_kg_per_ha":140}`).status() == 200
     match upset {
@@ -75,9 +75,7 @@ test "every kind of change gets its first reply again at any time in 30 days" (
     pages = ["/catalog", "/farmers/ann/history"]
     seen = pages.map(page => log_in("clem").get(page).body)
     wait(Duration.from_seconds(later))
-    for i, (name, method, route, body) in changes {
-      expect send(name, "key-{i}", method, route, body).body == replies[i].body
-    }
+    for i, change in changes { expect send(change, "key-{i}").body == replies[i].body }
 
     expect pages.map(page => log_in("clem").get(page).body) == seen
   })
@@ -102,9 +100,9 @@ test "a retry that can't have its first reply is refused, and not recorded" {
     _ = collect_and_spread(hill)
     coop.appoint("ann", "agronomist")
     wait(29 * day)
-    again = send("ann", "load", "POST", path(hill, "manure"), load("cattle", 10_000))
+    again = send(spreading(hill), "load")
     expect refusal(again) == "409 already_done"
-    other = send("clem", "bag", "POST", "/farmers/ann/collections", order("urea", 2))
+    other = send(collection(2), "bag")
     expect refusal(other) == "409 key_reused"
     expect people.history().int_at("entries.size") == 4
   })
