@@ -1,37 +1,25 @@
 // Ann divides Hill into halves and combines them again, 4,000 times. Its history has to list each
 // entry once, though there are 2^4000 ways back to the first.
 import exec
-import json
-import web
-import ./service { field_page, field_pages, plot, send, sign_in, start }
+import ./service { field_page, field_pages, recut, register, send, sign_up, start }
 
-fn register(agnes: web.Client) -> Text {
-  send(agnes, "POST", "/farmers/ann/fields", plot(10_000)).at("event").at("field").text()
-}
-
-// Returns the new field's id.
-fn recut(ann: web.Client, id: Str) -> Text {
-  halves = "\{\"parts\":[{plot(5_000)},{plot(5_000)}]}"
-  divided = send(ann, "POST", "/farmers/ann/fields/{id}/divide", halves)
-  ids = divided.at("event").at("parts").items().map(part => part.at("field").text())
-  all = json.object().put("fields", ids).put("name", "Hill").finish()
-  send(ann, "POST", "/farmers/ann/fields/combine", all).at("event").at("into").at("field").text()
-}
+const area = 10_000
 
 fn main() {
   server = start()
-  (agnes, ann) = (sign_in("/join", "agnes"), sign_in("/join", "ann"))
-  _ = send(sign_in("/login", "admin"), "PUT", "/members/agnes/role", `{"role":"agronomist"}`)
+  (agnes, ann) = (sign_up("agnes", "agronomist"), sign_up("ann"))
   _ = send(agnes, "PUT", "/season", `{"season":2027}`)
   _ = send(agnes, "PUT", "/crops/maize", `{"need_kg_per_ha":120}`)
   _ = send(agnes, "PUT", "/manures/cattle", `{"nitrogen_percent":0.5,"release_percent":[40,20,10]}`)
 
-  var hill = register(agnes)
+  var hill = register(agnes, "ann", area)
   _ = send(ann, "POST", "/farmers/ann/fields/{hill}/plantings", `{"crop":"maize"}`)
   _ = send(ann, "POST", "/farmers/ann/fields/{hill}/manure", `{"product":"cattle","kg":10000}`)
-  low = register(agnes)
+  low = register(agnes, "ann", area)
   _ = send(ann, "POST", "/farmers/ann/fields/{low}/plantings", `{"crop":"maize"}`)
-  for _ in 0..4_000 { hill = recut(ann, hill) }
+  for _ in 0..4_000 {
+    hill = recut(ann, "ann", hill, area, 2) else panic("a division was refused")
+  }
 
   pages = field_pages(ann, "ann", hill)
   ids = pages.flat_map(page => page)

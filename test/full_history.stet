@@ -4,12 +4,12 @@ import exec
 import json
 import tasks
 import web
-import ./service { attempt, field_page, plot, send, sign_in, start, transfer }
+import ./service { appoint, attempt, field_page, register, send, sign_up, start, transfer }
 
 const tiny_load: Str = `{"product":"cattle","kg":0.001}`
 
 // Sends loads from several tasks at once, and returns how many were accepted.
-fn flood(sender: web.Client, path: Url, count: Size) -> Int {
+fn send_loads(sender: web.Client, path: Url, count: Size) -> Int {
   tasks
     .map_index(16, first => {
       var accepted = 0
@@ -28,27 +28,22 @@ fn expect_refusal(sender: web.Client, path: Url, words: Str, body: Str = tiny_lo
   if not reply.at("message").text().contains(words) { panic("the refusal gives the wrong reason") }
 }
 
-data Staff { admin: web.Client, agnes: web.Client, clem: web.Client }
-
-// Gives Clem a hectare, and returns its id.
-fn register(agnes: web.Client) -> Text {
-  send(agnes, "POST", "/farmers/clem/fields", plot(10_000)).at("event").at("field").text()
-}
+data Staff { agnes: web.Client, clem: web.Client }
 
 fn fill_history<E>(staff: Staff, name: Str, between_steps: fn() fails E) {
-  farmer = sign_in("/join", name)
-  id = register(staff.agnes)
+  farmer = sign_up(name)
+  id = register(staff.agnes, "clem", 10_000)
   load = `{"product":"cattle","kg":1,"over_allowance":true}`
   earlier = send(staff.agnes, "POST", "/farmers/clem/fields/{id}/manure", load)
   transfer(staff.agnes, "clem", name, [id])
   _ = send(farmer, "POST", "/farmers/{name}/fields/{id}/plantings", `{"crop":"maize"}`)
   manure: Url = "/farmers/{name}/fields/{id}/manure"
   mistake = send(farmer, "POST", manure, tiny_load).at("id").text()
-  if flood(farmer, manure, 89_996) != 89_996 { panic("the farmer was refused too soon") }
+  if send_loads(farmer, manure, 89_996) != 89_996 { panic("the farmer was refused too soon") }
 
   // The history now has 89,999 entries.
   between_steps()
-  if flood(farmer, manure, 16) != 1 { panic("the farmer didn't get just one more entry") }
+  if send_loads(farmer, manure, 16) != 1 { panic("the farmer didn't get just one more entry") }
   between_steps()
   expect_refusal(farmer, manure, "ask the staff")
   between_steps()
@@ -57,12 +52,13 @@ fn fill_history<E>(staff: Staff, name: Str, between_steps: fn() fails E) {
   bags = `{"product":"urea","kg":250}`
   _ = send(staff.agnes, "POST", "/farmers/{name}/fields/{id}/depot-fertilizer", bags)
   between_steps()
-  _ = send(staff.admin, "PUT", "/members/{name}/role", `{"role":"agronomist"}`)
+  appoint(name, "agronomist")
   between_steps()
   expect_refusal(farmer, manure, "ask the staff")
 
   // The staff get all of the rest, even while the farmer keeps trying.
-  accepted = tasks.all(() => flood(farmer, manure, 1_000), () => flood(staff.agnes, manure, 9_997))
+  accepted =
+    tasks.all(() => send_loads(farmer, manure, 1_000), () => send_loads(staff.agnes, manure, 9_997))
   if accepted != (0, 9_997) { panic("the staff didn't get all of their room") }
   last = send(staff.agnes, "POST", "/farmers/{name}/history/{mistake}/cancel").at("id").text()
   expect_refusal(staff.agnes, manure, "100,000 entries")
@@ -72,7 +68,8 @@ fn fill_history<E>(staff: Staff, name: Str, between_steps: fn() fails E) {
   if page.ids.size != 200 or page.ids[0] != last { panic("the field's history is wrong") }
 
   // Nor can a request that's made of another farm add an entry to this one.
-  deed = json.object().put("to", name).put("fields", [register(staff.agnes)]).finish()
+  deed =
+    json.object().put("to", name).put("fields", [register(staff.agnes, "clem", 10_000)]).finish()
   expect_refusal(staff.agnes, "/farmers/clem/transfers", "100,000 entries", deed)
   cancel: Url = "/farmers/clem/history/{earlier.at("id").text()}/cancel"
   expect_refusal(staff.agnes, cancel, "100,000 entries", "")
@@ -80,14 +77,7 @@ fn fill_history<E>(staff: Staff, name: Str, between_steps: fn() fails E) {
 
 fn main() {
   var server = start()
-  staff = Staff {
-    admin: sign_in("/login", "admin"),
-    agnes: sign_in("/join", "agnes"),
-    clem: sign_in("/join", "clem"),
-  }
-
-  _ = send(staff.admin, "PUT", "/members/agnes/role", `{"role":"agronomist"}`)
-  _ = send(staff.admin, "PUT", "/members/clem/role", `{"role":"clerk"}`)
+  staff = Staff { agnes: sign_up("agnes", "agronomist"), clem: sign_up("clem", "clerk") }
   _ = send(staff.agnes, "PUT", "/season", `{"season":2027}`)
   _ = send(staff.agnes, "PUT", "/crops/maize", `{"need_kg_per_ha":120}`)
   _ = send(staff.agnes, "PUT", "/fertilizers/urea", `{"nitrogen_percent":46,"bag_kg":50}`)

@@ -3,7 +3,7 @@
 import exec
 import tasks
 import web
-import ./service { send, sign_in, start }
+import ./service { send, sign_up, start }
 
 fn set_need(agnes: web.Client, key: Str, need: Int) {
   _ = agnes.request("/crops/maize", web.Request {
@@ -15,8 +15,7 @@ fn set_need(agnes: web.Client, key: Str, need: Int) {
 
 fn main() {
   var server = start()
-  agnes = sign_in("/join", "agnes")
-  _ = send(sign_in("/login", "admin"), "PUT", "/members/agnes/role", `{"role":"agronomist"}`)
+  agnes = sign_up("agnes", "agronomist")
   set_need(agnes, "first", 1_200)
   _ = tasks.map_index(16, first => {
     for i in first..100_000 by 16 { set_need(agnes, "key-{i}", i % 1_000) }

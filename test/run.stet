@@ -1,23 +1,18 @@
 // Takes the built server through the largest farm: 500 fields, each with 40 seasons of manure and
 // beans under the longest tables. Its land then passes to other farmers.
 import exec
-import json
 import unix
 import web
-import ./service { plot, send, sign_in, start, transfer }
+import ./service { combine, divide, register, send, sign_up, start, transfer }
 
 const area = 1_000_000_000
 
-// Divides a field evenly, and returns the parts' ids.
-fn divide(sender: web.Client, farmer: Str, id: Str, area_m2: Int, count: Size) -> List<Text> {
-  parts = List.filled(count, plot(area_m2 / count)).join(",")
-  reply = send(sender, "POST", "/farmers/{farmer}/fields/{id}/divide", "\{\"parts\":[{parts}]}")
-  List.filled_by(count, i => reply.at("event").at("parts").item(i).at("field").text())
-}
-
+// Returns the parts' ids.
 fn divide_in_500(sender: web.Client, farmer: Str, id: Str, area_m2: Int) -> List<Text> {
-  divide(sender, farmer, id, area_m2, 5)
-    .flat_map(fifth => divide(sender, farmer, fifth, area_m2 / 5, 100))
+  fifths = divide(sender, farmer, id, area_m2, 5) else panic("a division was refused")
+  fifths.flat_map(fifth => {
+    divide(sender, farmer, fifth, area_m2 / 5, 100) else panic("a division was refused")
+  })
 }
 
 fn recorded(sender: web.Client, farmer: Str = "ann") -> Int {
@@ -32,13 +27,13 @@ fn recorded(sender: web.Client, farmer: Str = "ann") -> Int {
 fn pass_on(agnes: web.Client, mistake: Str) {
   before = recorded(agnes)
   ids = send(agnes, "GET", "/farmers/ann/fields").at("fields").items().map(it => it.at("id").text())
-  _ = sign_in("/join", "bob")
+  _ = sign_up("bob")
   transfer(agnes, "ann", "bob", ids, with_shed: true)
 
   heirs = List.filled_by(10, i => "heir{i}")
   var parts = List<Text>()
   for i, heir in heirs {
-    _ = sign_in("/join", heir)
+    _ = sign_up(heir)
     transfer(agnes, "bob", heir, [ids[i]])
     parts = divide_in_500(agnes, heir, ids[i], area / 500)
   }
@@ -53,11 +48,7 @@ fn pass_on(agnes: web.Client, mistake: Str) {
 
 fn main() {
   var server = start()
-  admin = sign_in("/login", "admin")
-  (agnes, clem, ann) =
-    (sign_in("/join", "agnes"), sign_in("/join", "clem"), sign_in("/join", "ann"))
-  _ = send(admin, "PUT", "/members/agnes/role", `{"role":"agronomist"}`)
-  _ = send(admin, "PUT", "/members/clem/role", `{"role":"clerk"}`)
+  (agnes, clem, ann) = (sign_up("agnes", "agronomist"), sign_up("clem", "clerk"), sign_up("ann"))
 
   fives = "[5{",5".repeat(19)}]"
   _ = send(
@@ -75,7 +66,7 @@ fn main() {
   _ = send(agnes, "PUT", "/fertilizers/urea", `{"nitrogen_percent":46,"bag_kg":50}`)
   _ = send(agnes, "PUT", "/season", `{"season":1}`)
 
-  whole = send(agnes, "POST", "/farmers/ann/fields", plot(area)).at("event").at("field").text()
+  whole = register(agnes, "ann", area)
   var loads = List<Text>()
   for season in 1..=40 {
     _ = send(agnes, "PUT", "/season", "\{\"season\":{season}}")
@@ -98,12 +89,7 @@ fn main() {
     `{"product":"urea","kg":50}`,
   )
   _ = send(agnes, "POST", "/farmers/ann/history/{loads[0]}/cancel")
-  _ = send(
-    ann,
-    "POST",
-    "/farmers/ann/fields/combine",
-    json.object().put("fields", copy ids[..100]).put("name", "All").finish(),
-  )
+  _ = combine(ann, "ann", copy ids[..100])
   _ = send(ann, "GET", "/farmers/ann/history?limit=200")
 
   // It's all really on the disk.

@@ -46,7 +46,7 @@ pub fn send(caller: web.Client, method: Str, path: Url, body: Str = "") -> json.
   json.parse(reply.body)
 }
 
-pub fn sign_in(path: Url, name: Str) -> web.Client {
+fn sign_in(path: Url, name: Str) -> web.Client {
   url = settings.url("URL") else panic("URL isn't set")
   guest = web.Client { site: web.site(url) }
   login = json.object().put("name", name).put("password", "a long password").finish()
@@ -54,8 +54,45 @@ pub fn sign_in(path: Url, name: Str) -> web.Client {
   web.Client { site: web.site(url), auth: web.bearer_from_secret(token, url) }
 }
 
-pub fn plot(area_m2: Int) -> Text {
+pub fn sign_up(name: Str, role: Str = "farmer") -> web.Client {
+  member = sign_in("/join", name)
+  if role != "farmer" { appoint(name, role) }
+  member
+}
+
+pub fn appoint(name: Str, role: Str) {
+  body = json.object().put("role", role).finish()
+  _ = send(sign_in("/login", "admin"), "PUT", "/members/{name}/role", body)
+}
+
+fn plot(area_m2: Int) -> Text {
   json.object().put("name", "x".repeat(120)).put("area_m2", area_m2).finish()
+}
+
+// Registers a field, and returns its id.
+pub fn register(agnes: web.Client, farmer: Str, area_m2: Int) -> Text {
+  send(agnes, "POST", "/farmers/{farmer}/fields", plot(area_m2)).at("event").at("field").text()
+}
+
+// Divides a field of `area_m2` evenly. Returns the parts' ids, or none if that gets 409.
+pub fn divide(sender: web.Client, farmer: Str, id: Str, area_m2: Int, count: Size) -> List<Text>? {
+  body = "\{\"parts\":[{List.filled(count, plot(area_m2 / count)).join(",")}]}"
+  (status, divided) = attempt(sender, "/farmers/{farmer}/fields/{id}/divide", body)
+  if status == 409 { return none }
+  divided.at("event").at("parts").items().map(part => part.at("field").text())
+}
+
+// Returns the new field's id.
+pub fn combine(sender: web.Client, farmer: Str, ids: List<Text>) -> Text {
+  body = json.object().put("fields", ids).put("name", "All").finish()
+  combined = send(sender, "POST", "/farmers/{farmer}/fields/combine", body)
+  combined.at("event").at("into").at("field").text()
+}
+
+// Divides a field and combines the parts again. Returns its new id, or none if the division
+// gets 409.
+pub fn recut(sender: web.Client, farmer: Str, id: Str, area_m2: Int, count: Size) -> Text? {
+  combine(sender, farmer, try divide(sender, farmer, id, area_m2, count))
 }
 
 pub fn transfer(agnes: web.Client, from: Str, to: Str, ids: List<Text>, with_shed: Bool = false) {

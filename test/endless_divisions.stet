@@ -1,32 +1,15 @@
 // On a small server, farmers and then the staff divide a field and combine it again until they're
 // refused. That mustn't stop a correction, the farmer's own work or anyone else's.
 import exec
-import json
 import web
-import ./service { attempt, field_page, field_pages, plot, send, sign_in, start, transfer }
+import ./service { field_page, field_pages, recut, register, send, sign_up, start, transfer }
 
 const area = 10_000
 const load: Str = `{"product":"slow","kg":1000,"over_allowance":true}`
 
-// Divides a field evenly and combines the parts. Returns its new id, or none if the division
-// gets 409.
-fn recut(sender: web.Client, name: Str, id: Str, count: Size) -> Text? {
-  body = "\{\"parts\":[{List.filled(count, plot(area / count)).join(",")}]}"
-  (status, divided) = attempt(sender, "/farmers/{name}/fields/{id}/divide", body)
-  if status == 409 { return none }
-
-  ids = divided.at("event").at("parts").items().map(part => part.at("field").text())
-  all = json.object().put("fields", ids).put("name", "All").finish()
-  send(sender, "POST", "/farmers/{name}/fields/combine", all)
-    .at("event")
-    .at("into")
-    .at("field")
-    .text()
-}
-
-fn flood(agnes: web.Client, name: Str, count: Size) {
-  farmer = sign_in("/join", name)
-  var id = send(agnes, "POST", "/farmers/{name}/fields", plot(area)).at("event").at("field").text()
+fn use_up_parts(agnes: web.Client, name: Str, count: Size) {
+  farmer = sign_up(name)
+  var id = register(agnes, name, area)
 
   // A cancel does the most work when another load was divided along with its own.
   _ = send(farmer, "POST", "/farmers/{name}/fields/{id}/manure", load)
@@ -37,7 +20,7 @@ fn flood(agnes: web.Client, name: Str, count: Size) {
   for is_staff in [false, true] {
     sender = if is_staff { agnes } else { farmer }
     loop {
-      id = recut(sender, name, id, count) else break
+      id = recut(sender, name, id, area, count) else break
       parts += count
     }
 
@@ -58,14 +41,14 @@ fn flood(agnes: web.Client, name: Str, count: Size) {
 }
 
 // Each farmer in turn uses up their parts on the same land, so its cancel follows 30 farms' worth.
-fn flood_in_turn(agnes: web.Client) {
+fn use_up_parts_in_turn(agnes: web.Client) {
   names = List.filled_by(31, i => "tenant{i}")
-  farmers = names.map(name => sign_in("/join", name))
-  var id = send(agnes, "POST", "/farmers/tenant0/fields", plot(area)).at("event").at("field").text()
+  farmers = names.map(name => sign_up(name))
+  var id = register(agnes, "tenant0", area)
   _ = send(agnes, "POST", "/farmers/tenant0/fields/{id}/manure", load)
   mistake = send(agnes, "POST", "/farmers/tenant0/fields/{id}/manure", load).at("id").text()
   for i in 0..30 {
-    loop { id = recut(farmers[i], names[i], id, 100) else break }
+    loop { id = recut(farmers[i], names[i], id, area, 100) else break }
     transfer(agnes, names[i], names[i + 1], [id])
   }
 
@@ -84,8 +67,7 @@ fn flood_in_turn(agnes: web.Client) {
 
 fn main() {
   server = start(memory: "256M")
-  agnes = sign_in("/join", "agnes")
-  _ = send(sign_in("/login", "admin"), "PUT", "/members/agnes/role", `{"role":"agronomist"}`)
+  agnes = sign_up("agnes", "agronomist")
   _ = send(agnes, "PUT", "/season", `{"season":1}`)
   _ = send(
     agnes,
@@ -94,10 +76,10 @@ fn main() {
     "\{\"nitrogen_percent\":1,\"release_percent\":[5{",5".repeat(19)}]}",
   )
 
-  for count in [100, 10, 2] { flood(agnes, "farmer{count}", count) }
+  for count in [100, 10, 2] { use_up_parts(agnes, "farmer{count}", count) }
   _ = exec.stop(server, :kill, 0s)
 
   larger = start()
-  flood_in_turn(agnes)
+  use_up_parts_in_turn(agnes)
   _ = exec.stop(larger, :kill, 0s)
 }
