@@ -26,6 +26,23 @@ test "a new password replaces the old one, and survives a crash" {
   })
 }
 
+test "a token that's logged out stays dead after a restart, and its member can log in again" {
+  coop.with_people(people => {
+    _ = people.plant(10_000, "maize")
+    expect people.ann.post("/logout", "").status() == 204
+    expect people.ann.get("/farmers/ann/allowance").status() == 401
+
+    kill()
+    start([])
+    expect people.ann.get("/farmers/ann/allowance").status() == 401
+    expect coop.log_in("ann").get("/farmers/ann/allowance").int_at("remaining_g") == 120_000
+  })
+}
+
+test "the health check needs no token" {
+  with_server(() => { expect anonymous().get("/healthz").status() == 200 })
+}
+
 fn reset(caller: TestClient, name: Str, password: Str = "another password") -> Reply {
   caller.put("/members/{name}/password", json.object().put("new_password", password).finish())
 }

@@ -35,6 +35,23 @@ test "too much manure on one field doesn't starve another" {
   })
 }
 
+test "bags in the shed don't stop manure, and a fed field takes manure that releases nothing yet" {
+  with_people(people => {
+    hill = people.plant(10_000, "maize")
+    expect people.collect("urea", 5).status() == 201
+    expect people.ann.post(path(hill, "manure"), load("cattle", 60_000)).status() == 201
+    allowance = people.allowance()
+    expect allowance.int_at("remaining_g") == 0 and allowance.int_at("overdrawn_g") == 115_000
+    expect allowance.json_at("bags") == `{"npk":0,"urea":0}`
+
+    slow = `{"nitrogen_percent":1,"release_percent":[0,100]}`
+    expect people.agnes.put("/manures/slow", slow).status() == 200
+    expect people.ann.post(path(hill, "manure"), `{"product":"slow","kg":1000}`).status() == 201
+    expect people.field(hill).int_at("manure_g") == 120_000
+    expect people.field(hill).json_at("later_seasons_g") == "[70000,30000]"
+  })
+}
+
 test "unspread bags still count next season, at the strength that they were collected with" {
   with_people(people => {
     id = people.plant(10_000, "maize")

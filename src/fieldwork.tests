@@ -102,6 +102,37 @@ test "a planting needs a farmer, a field and a known crop" {
   })
 }
 
+test "a product has to be of the kind that its route takes" {
+  with_people(people => {
+    hill = people.plant(10_000, "maize")
+    for refused in [
+      people.ann.post(path(hill, "manure"), load("urea", 1)),
+      people.ann.post(path(hill, "other-fertilizer"), load("cattle", 1)),
+      people.collect("cattle", 1),
+    ] {
+      expect refused.status() == 400 and refused.text_at("field") == "product"
+    }
+
+    expect refusal(people.ann.post(path(hill, "depot-fertilizer"), load("cattle", 1)))
+      == "409 not_collected"
+    expect people.history().int_at("entries.size") == 2
+  })
+}
+
+test "a missing field is refused after a wrong product or season, and before an unknown crop" {
+  with_people(people => {
+    _ = people.plant(10_000, "maize")
+    refused = people.ann.post(path("nowhere", "manure"), load("urea", 1))
+    expect refused.status() == 400 and refused.text_at("field") == "product"
+
+    plantings = path("nowhere", "plantings")
+    expect people.ann.post(plantings, `{"crop":"rice"}`).status() == 404
+    expect refusal(people.agnes.post(plantings, `{"crop":"rice","season":27}`))
+      == "409 distant_season"
+    expect people.history().int_at("entries.size") == 2
+  })
+}
+
 test "manure is released by the table that it was spread under" {
   with_people(people => {
     id = people.plant(10_000, "maize")

@@ -74,6 +74,20 @@ test "fields with different crops are combined once their season is over" {
   })
 }
 
+test "combining evens out the beans' nitrogen, so dividing again shares it by area" {
+  coop.with_plain_beans(people => {
+    (beans, bare) = (people.plant(10_000, "beans"), people.register(90_000))
+    people.next_season()
+    whole = people.combine([beans, bare]).text_at("event.into.field")
+    parts = part_ids(people.divide(whole, [10_000, 90_000]))
+    expect parts.map(part => people.field(part).int_at("beans_g")) == [3_000, 27_000]
+
+    expect people.ann.post(path(parts[0], "plantings"), `{"crop":"maize"}`).status() == 201
+    expect people.allowance().int_at("remaining_g") == 117_000
+    expect people.allowance().int_at("bags.urea") == 5
+  })
+}
+
 test "manure that's spread while its field is divided is either refused or kept" {
   with_people(people => {
     id = people.plant(10_000, "maize")
@@ -127,5 +141,19 @@ test "an agronomist corrects an area, which changes the need and not the nitroge
     expect people.ann.put("/farmers/ann/fields/{id}", hill).status() == 403
     expect people.agnes.put("/farmers/ann/fields/{id}", hill).int_at("event.was_area_m2") == 100_000
     expect people.field(id).int_at("allowance_g") == 118_000
+  })
+}
+
+test "beans on a corrected area keep their nitrogen until they're recorded again" {
+  coop.with_plain_beans(people => {
+    id = people.plant(100_000, "beans")
+    expect people.agnes.put("/farmers/ann/fields/{id}", hill).status() == 201
+    people.next_season()
+    expect people.field(id).int_at("beans_g") == 300_000
+
+    again = `{"crop":"beans","season":2027,"replace":true}`
+    replaced = people.agnes.post(path(id, "plantings"), again)
+    expect replaced.status() == 201 and replaced.int_at("event.replaced_g") == 300_000
+    expect people.field(id).int_at("beans_g") == 30_000
   })
 }

@@ -107,3 +107,16 @@ test "a retry that can't have its first reply is refused, and not recorded" {
     expect people.history().int_at("entries.size") == 4
   })
 }
+
+test "a refused request doesn't use up its key" {
+  with_people(people => {
+    _ = people.plant(10_000, "maize")
+    expect refusal(send(collection(6), "bags")) == "409 over_allowance"
+
+    issued = send(collection(5), "bags")
+    expect issued.status() == 201
+    expect send(collection(5), "bags").text_at("id") == issued.text_at("id")
+    expect people.allowance().int_at("unspread_g") == 115_000
+    expect people.history().int_at("entries.size") == 3
+  })
+}
