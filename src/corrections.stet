@@ -9,6 +9,7 @@ import ./access
 import ./bodies { NoFields }
 import ./events { Canceled, Entry }
 import ./history { Change }
+import ./indexes
 import ./ledger { Ledger }
 import ./lineage
 import ./state { database, State }
@@ -34,7 +35,7 @@ fn cancel(
     var change = history.begin(state, edit tx, farmer, :cancel)
     entry = change.entry(state, id)
     change.permit(if entry.event is :collected(_) { :issue_bags } else { :correct })
-    if state.is_canceled((change.farmer_id(), id)) {
+    if indexes.is_canceled(state, (change.farmer_id(), id)) {
       fail error.conflict("that entry has already been canceled", code: "already_canceled")
     }
 
@@ -92,7 +93,7 @@ fn take_off_land(
     access.writer_for(state, tx, tx.members.get(farmer_id)).permit(:correct)
   }
 
-  if traced.any((field, _) => state.is_withdrawn(field)) {
+  if traced.any((field, _) => indexes.is_withdrawn(state, field)) {
     fail error.conflict("some of that land has been withdrawn", code: "land_withdrawn")
   }
 
@@ -151,8 +152,8 @@ fn total(shares: Map<Text, Ledger>) -> Grams { shares.values().sum(share => shar
 fn by_farmer(state: State, shares: Map<Text, Ledger>) -> Map<Text, Map<Text, Ledger>> {
   var groups = Map<Text, Map<Text, Ledger>>()
   for field, share in shares {
-    if state.is_withdrawn(field) { continue }
-    groups.get_or_insert(state.farmer_of(field), Map()).put(field, share)
+    if indexes.is_withdrawn(state, field) { continue }
+    groups.get_or_insert(indexes.farmer_of(state, field), Map()).put(field, share)
   }
 
   groups

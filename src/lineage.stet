@@ -4,6 +4,7 @@ import server/private_rows { Private }
 import server/saved_state { Tx }
 import ./access { Viewer }
 import ./events { Application, Entry }
+import ./indexes
 import ./ledger { Batch }
 import ./state { State }
 import ./tracing { Move }
@@ -40,7 +41,7 @@ data Search {
 fn Search.go_forward(edit self, state: State, tx: Tx, first: Str) -> List<Text> {
   var waiting: List<Text> = [first], ended = List<Text>()
   while waiting.pop() is some(field) {
-    key = state.ending_of(field) else continue
+    key = indexes.ending_of(state, field) else continue
     entry = @open_once(state, tx, key) else continue
     ended.append(entry.event.fields_ended())
     waiting.append(entry.event.fields_added())
@@ -56,10 +57,10 @@ fn Search.go_back(edit self, state: State, tx: Tx, take fields: List<Text>) {
   while fields.pop() is some(field) {
     for row in state.history.all_with_key(it => it.spreadings, (field, @batch.season)) {
       key = row.key()
-      if not state.is_canceled(key) { @add_move(key.1, @open(state, tx, row.value())) }
+      if not indexes.is_canceled(state, key) { @add_move(key.1, @open(state, tx, row.value())) }
     }
 
-    key = state.origin_of(field)
+    key = indexes.origin_of(state, field)
     entry = @open_once(state, tx, key) else continue
 
     // Nothing can be spread for a season before it's opened.

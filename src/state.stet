@@ -7,6 +7,7 @@ import ./catalog { Crop, Fertilizer, Manure }
 import ./events { Entry, Event }
 import ./farm { Farm }
 import ./field { Needs }
+import ./indexes { HistoryIndexes }
 import ./units { Season }
 
 // Everyone who joins is a farmer until the admin gives them another role.
@@ -15,40 +16,6 @@ pub type Role = farmer | clerk | agronomist
 // The admin's rank in server/members. Clerks and agronomists aren't ranks, as neither may do all
 // that the other may.
 pub const admin_rank = 1
-
-pub data HistoryIndexes {
-  cancels: store.Index<(Text, Text)>,    // by the id of the entry that's canceled, and farmer id
-  spreadings: store.Index<(Text, Int)>,  // by field id and season
-  endings: store.Index<Text>,            // by the id of each field that was divided or combined
-  parts: store.Index<Text>,              // by farmer id, with the number of parts in each division
-  // By the id of each field that an entry gave its farm. The entry's id puts them in order.
-  arrivals: store.Index<(Text, Text)>,
-  withdrawals: store.Index<(Text, Text)>,  // by field id and entry id
-  mentions: store.Index<Text>,             // by the id of each field that an entry names
-  // By the id of a field that a division or a combination made, and of each that it was made from.
-  parents: store.Index<(Text, Text)>,
-}
-
-pub HistoryIndexes is store.Indexes<(Text, Text), Private<Entry>> {
-  fn add_keys(edit self, key: (Text, Text), stored: Private<Entry>) {
-    entry = stored.read_for_index(@cancels)
-
-    // No entry can be canceled twice on one farm.
-    if entry.event is :canceled(it) { @cancels.add_unique((it.entry, key.0)) }
-    if entry.event is :spread(it) { @spreadings.add((it.field, entry.season)) }
-    if entry.event is :spread_from_shed(it) { @spreadings.add((it.field, entry.season)) }
-    if entry.event is :divided(it) { @parts.add_amount(key.0, it.parts.size) }
-    if entry.event is :withdrawn(it) { @withdrawals.add((it.field, key.1)) }
-    for id in entry.event.fields_named() { @mentions.add(id) }
-
-    (added, ended) = (entry.event.fields_added(), entry.event.fields_ended())
-    for id in added { @arrivals.add((id, key.1)) }
-    for parent in ended {
-      @endings.add(parent)
-      for id in added { @parents.add((id, parent)) }
-    }
-  }
-}
 
 pub type State {
   pub roles: store.Table<Text, Role> = store.Table(),  // by member id
@@ -74,45 +41,6 @@ pub fn State.role_on(self, farmer_id: Str, member_id: Str) -> Role? {
   if member_id == farmer_id { return :farmer }
   role = @role_of(member_id)
   if role is :farmer { none } else { role }
-}
-
-// Takes the entry's key in the history.
-pub fn State.is_canceled(self, key: (Text, Text)) -> Bool {
-  @history.count_by(it => it.cancels, (key.1, key.0)) > 0
-}
-
-// Returns the keys of the entries that cancel one, which may be on several farms.
-pub fn State.cancels_of(self, entry_id: Str) -> List<(Text, Text)> {
-  @history.all_by(it => it.cancels).under(entry_id).keys()
-}
-
-// Returns the key of the entry that made a field.
-pub fn State.origin_of(self, field_id: Str) -> (Text, Text) {
-  [key] = @history.all_by(it => it.arrivals).under(field_id).limit(1).keys()
-    else panic("every field is in the index")
-  key
-}
-
-// Returns the key of the entry that divided a field or combined it, if any has.
-pub fn State.ending_of(self, field_id: Str) -> (Text, Text)? {
-  @history.all_with_key(it => it.endings, field_id).keys().first()
-}
-
-// Returns the ids of the fields that were divided or combined to make this one.
-pub fn State.parents_of(self, field_id: Str) -> List<Text> {
-  @history.all_by(it => it.parents).under(field_id).map(row => row.walk_key().1)
-}
-
-// Returns the id of the last farmer to have had a field.
-pub fn State.farmer_of(self, field_id: Str) -> Text {
-  [key] = @history.all_by(it => it.arrivals).under(field_id).reversed().limit(1).keys()
-    else panic("every field is in the index")
-  key.0
-}
-
-pub fn State.is_withdrawn(self, field_id: Str) -> Bool {
-  latest = @history.all_by(it => it.withdrawals).under(field_id).reversed().limit(1).keys()
-  latest.any(key => not @is_canceled(key))
 }
 
 pub fn State.current_season(self) -> Season {
@@ -272,8 +200,8 @@ fn Quota.allows(self, before: State, after: State) -> Bool {
 
   // A farm that was saved with more parts can still do everything but divide.
   parts_fit = after.history.all_changes(before.history, ((farmer, _), _, _) => {
-    had = before.history.sum_by(it => it.parts, farmer)
-    after.history.sum_by(it => it.parts, farmer) <= max(had, @parts)
+    had = indexes.part_count(before, farmer)
+    indexes.part_count(after, farmer) <= max(had, @parts)
   })
 
   fields_fit and entries_fit and parts_fit
@@ -282,9 +210,9 @@ fn Quota.allows(self, before: State, after: State) -> Bool {
 // This looks only at the author's own farm, so their role makes no difference.
 fn Quota.leaves_room_for_staff(self, before: State, after: State, author: Text) -> Bool {
   had_entries = before.history.count_under(author)
-  had_parts = before.history.sum_by(it => it.parts, author)
+  had_parts = indexes.part_count(before, author)
   after.history.count_under(author) <= max(had_entries, @farmers_entries)
-    and after.history.sum_by(it => it.parts, author) <= max(had_parts, @farmers_parts)
+    and indexes.part_count(after, author) <= max(had_parts, @farmers_parts)
 }
 
 fn contents<T>(row: Private<T>, reader: private_rows.Reader) -> read T {
