@@ -91,20 +91,20 @@ pub fn Withdrawn.restored(self) -> Field {
 // A batch of manure or fertilizer, and the field that it went on.
 pub data Application { field: Text, batch: Batch }
 
+pub fn Spread.application(self, season: Season) -> Application {
+  Application { field: @field, batch: Batch { source: @kind, season, releases: @releases_g } }
+}
+
+pub fn SpreadFromShed.application(self, season: Season) -> Application {
+  grams = @lots.sum(lot => lot.nitrogen_g)
+  Application { field: @field, batch: Batch { source: :fertilizer, season, releases: [grams] } }
+}
+
 // Returns none unless the entry is a spreading.
 pub fn Entry.application(self) -> Application? {
   match @event {
-    :spread(it) => Application {
-      field: it.field,
-      batch: Batch { source: it.kind, season: @season, releases: it.releases_g },
-    }
-    :spread_from_shed(it) => {
-      grams = it.lots.sum(lot => lot.nitrogen_g)
-      Application {
-        field: it.field,
-        batch: Batch { source: :fertilizer, season: @season, releases: [grams] },
-      }
-    }
+    :spread(it) => it.application(@season)
+    :spread_from_shed(it) => it.application(@season)
     :registered(_)
       | :amended(_)
       | :planted(_)

@@ -2,7 +2,7 @@
 import error
 import json { Json }
 import server/http { Request, Response, SignedIn }
-import server/members { Members }
+import server/members { Member, Members }
 import server/private_rows { Private }
 import server/saved_state { Tx }
 import server/verbs { Verbs }
@@ -44,8 +44,18 @@ pub fn begin(
   action: Action,
   named: Season? = none,
 ) -> Change {
-  member = tx.members.by_name(farmer)
-  viewer = access.writer_for(state, tx, member)
+  begin_for(state, edit tx, tx.members.by_name(farmer), action, named)
+}
+
+// The same, for a member who has been looked up already.
+pub fn begin_for(
+  state: State,
+  edit tx: Tx,
+  farmer: Member?,
+  action: Action,
+  named: Season? = none,
+) -> Change {
+  viewer = access.writer_for(state, tx, farmer)
   viewer.permit(action)
 
   current = state.current_season()
@@ -65,7 +75,7 @@ pub fn begin(
   Change {
     id: tx.new_id(),
     season,
-    farmer_name: error.found(member).name,
+    farmer_name: error.found(farmer).name,
     farm: viewer.farm(state).into_owned(),
     viewer,
   }

@@ -94,14 +94,14 @@ fn transfer(caller: SignedIn<Text>, request: Request, farmer: Str, new: Transfer
     var giver = history.begin(state, edit tx, farmer, :move_land)
     member = tx.members.by_name(new.to)
     other = if member?.id == giver.farmer_id() { none } else { member }
-    to = error.check_field("to", other, "has to be another member's name").name
-    var receiver = history.begin(state, edit tx, to, :move_land)
+    to = error.check_field("to", other, "has to be another member's name")
+    var receiver = history.begin_for(state, edit tx, to, :move_land)
 
     fields = new.fields.map(id => giver.farm.field(id).plot(id))
     nitrogen_g = giver.farm.transfer(edit receiver.farm, new.fields, new.with_shed, state.needs())
     arrival = TransferredIn { from: giver.farmer_name, fields, nitrogen_g }
     _ = receiver.save(edit state, tx, :transferred_in(arrival))
-    giver.save(edit state, tx, :transferred_out(TransferredOut { to, fields, nitrogen_g }))
+    giver.save(edit state, tx, :transferred_out(TransferredOut { to: to.name, fields, nitrogen_g }))
   })
 }
 
