@@ -10,7 +10,7 @@ import ./events { Application, Canceled }
 import ./history { Change }
 import ./indexes
 import ./ledger { Ledger }
-import ./lineage
+import ./cancel_search
 import ./state { database, State }
 import ./tracing
 import ./units { Grams }
@@ -96,7 +96,7 @@ fn take_off_land(
   id: Str,
   mistake: Application,
 ) -> Grams {
-  (earlier, later) = lineage.moves_around(state, tx, id, mistake)
+  (earlier, later) = cancel_search.moves_around(state, tx, id, mistake)
   var land = locate(state, tracing.trace_batch(mistake, earlier, later))
 
   // This comes first, so that an agronomist who farms some of the land always gets 403.

@@ -7,7 +7,7 @@ import server/private_rows { Private }
 import server/saved_state { Tx }
 import server/verbs { Verbs }
 import ./access { Action, Viewer }
-import ./ancestry
+import ./field_history
 import ./events { Entry, Event }
 import ./farm { Farm }
 import ./state { database, State }
@@ -138,7 +138,7 @@ fn list_for_field(
     viewer = access.viewer_for(state, caller, all.by_name(farmer))
     _ = viewer.farm(state).field(id)  // This fails unless the farm has the field now.
 
-    rows = ancestry.entries_about(state, id).all().under(id).reversed()
+    rows = field_history.entries_about(state, id).all().under(id).reversed()
     page = rows.page<EntryView>(wanted.from, wanted.limit, ((_, entry_id), farmer_id) => {
       owner = all.get(farmer_id) else panic("members are never removed")
       stored = state.history.get((farmer_id, entry_id)) else panic("the key is from an index")

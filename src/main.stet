@@ -23,8 +23,8 @@
 //   records it.
 // - Work on one field changes another. Farm's methods have claims against that. A cancel changes
 //   only the fields that tracing.stet gives a share, and model.tests checks the shares' sizes.
-// - A canceled spreading stays on land that was passed on, or comes off it twice. lineage.stet
-//   follows the land to any farm, and a unique index refuses a second cancel.
+// - A canceled spreading stays on land that was passed on, or comes off it twice.
+//   cancel_search.stet follows the land to any farm, and a unique index refuses a second cancel.
 // - A cancel or a withdrawal goes ahead when its body asks for something else. Both begin with
 //   `bodies.require_no_fields`, and bodies.tests sends every kind of change a field too many.
 // - A change that's sent again with its key within 30 days is recorded twice. `database.write`
@@ -38,7 +38,7 @@
 // - A field's history shows its farmer an earlier farmer's entries. `access.entry_for` has claims
 //   against that.
 // - A field's history lists an entry twice or other land's work, or depends on the page size.
-//   ancestry.stet keys the entries by their ids, and the store's own `page` walks them.
+//   field_history.stet keys the entries by their ids, and the store's own `page` walks them.
 
 import cores
 import settings

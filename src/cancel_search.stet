@@ -1,5 +1,5 @@
-// Finds the entries that tracing.stet needs. It goes from field to field, and not through one
-// farm's history, so it makes no difference whose land each field was.
+// Finds the entries that tracing.stet needs to cancel a spreading. It goes from field to field, and
+// not through one farm's history, so it makes no difference whose land each field was.
 import server/private_rows { Private }
 import server/saved_state { Tx }
 import ./access { Viewer }
