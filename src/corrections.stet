@@ -115,7 +115,7 @@ fn take_off_land(
     take_off_other_farm(edit state, edit tx, farmer_id, id, shares)
   }
 
-  home.farm.remove(at_home)
+  home.farm.take_off_shares(at_home)
   total(at_home)
 }
 
@@ -151,7 +151,7 @@ fn take_off_other_farm(
   if removed_g == 0 { return }
 
   var change = history.begin_for(state, edit tx, tx.members.get(farmer_id), :correct)
-  change.farm.remove(shares)
+  change.farm.take_off_shares(shares)
   _ = change.save(edit state, tx, :canceled(Canceled { entry: id, removed_g }))
 }
 

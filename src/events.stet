@@ -71,7 +71,7 @@ pub Withdrawn is Json {
 pub fn Withdrawn.new(id: Str, gone: Field) -> Withdrawn {
   // **A field comes back as it left.**
   claim result.restored() == gone
-  claim result.field == id and result.nitrogen_g == gone.nitrogen.all_grams()
+  claim result.field == id and result.nitrogen_g == gone.nitrogen.total_spec()
 
   Field { name, area, planting, nitrogen } = gone
   Withdrawn {

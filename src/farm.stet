@@ -16,38 +16,38 @@ pub type Farm {
 
 pub Farm is store.Row, Equal
 
-pub spec fn Farm.all_grams(self) -> Int {
-  @fields.values().sum(it => it.nitrogen.all_grams()) + @shed.all_grams()
-}
-
-pub spec fn Farm.all_land(self) -> Int { @fields.values().sum(it => it.area) }
-
-// **Bags in the shed count against the allowance.**
-pub spec fn Farm.grams_left(self, needs: Needs) -> Int {
-  @fields.values().sum(it => it.grams_to_supply(needs)) - @shed.all_grams()
-}
-
 pub fn Farm.new() -> Farm { Farm {} }
 
+pub spec fn Farm.total_nitrogen_spec(self) -> Int {
+  @fields.values().sum(it => it.nitrogen.total_spec()) + @shed.nitrogen_spec()
+}
+
 pub fn Farm.total_nitrogen(self) -> Grams {
-  claim result == @all_grams()
+  claim result == @total_nitrogen_spec()
 
   var total = 0
   for _, it in @fields { total += it.nitrogen.total() }
   total + @shed.nitrogen()
 }
 
+pub spec fn Farm.total_area_spec(self) -> Int { @fields.values().sum(it => it.area) }
+
 pub fn Farm.total_area(self) -> Int {
-  claim result == @all_land()
+  claim result == @total_area_spec()
 
   var total = 0
   for _, it in @fields { total += it.area }
   total
 }
 
+// **Bags in the shed count against the allowance.**
+pub spec fn Farm.remaining_spec(self, needs: Needs) -> Int {
+  @fields.values().sum(it => it.left_to_supply_spec(needs)) - @shed.nitrogen_spec()
+}
+
 // Returns the nitrogen that the farmer may still collect. It's negative if they've had too much.
 pub fn Farm.remaining(self, needs: Needs) -> Int {
-  claim result == @grams_left(needs)
+  claim result == @remaining_spec(needs)
 
   var total = 0
   for _, it in @fields { total += it.left_to_supply(needs) }
@@ -112,10 +112,10 @@ pub fn Farm.plant(
   }
 
   claim if succeeds {
-    @all_grams() == (old self).all_grams() + releases.sum() - result
+    @total_nitrogen_spec() == (old self).total_nitrogen_spec() + releases.sum() - result
   }
 
-  claim @all_land() == (old self).all_land()
+  claim @total_area_spec() == (old self).total_area_spec()
 
   // It's the field's crop now, unless a later season has one, and that's never lost.
   claim if succeeds {
@@ -162,20 +162,20 @@ spec fn Farm.accepts(
   may_exceed: Bool,
 ) -> Bool {
   @fields.get(id) is some(it)
-    and (may_exceed or season != needs.season or dose <= max(it.grams_usable(needs), 0))
+    and (may_exceed or season != needs.season or dose <= max(it.room_spec(needs), 0))
 }
 
 // No field has gone beyond its crop's need, or further beyond it than it was.
 spec fn overfeeds_no_field(before: Farm, after: Farm, needs: Needs) -> Bool {
   every id, it in after.fields {
-    before.fields.get(id) is some(was) and it.grams_usable(needs) >= min(was.grams_usable(needs), 0)
+    before.fields.get(id) is some(was) and it.room_spec(needs) >= min(was.room_spec(needs), 0)
   }
 }
 
 // Records manure, or fertilizer that didn't come from the depot.
 pub fn Farm.spread(edit self, id: Str, batch: Batch, needs: Needs, may_exceed: Bool) {
   claim if succeeds {
-    @all_grams() == (old self).all_grams() + batch.releases.sum()
+    @total_nitrogen_spec() == (old self).total_nitrogen_spec() + batch.releases.sum()
   }
 
   // **It's refused exactly when it's more than the crop can use,** or there's no such field.
@@ -202,12 +202,14 @@ pub fn Farm.collect(edit self, order: Order, needs: Needs) -> Lot {
   spec grams = order.bags * order.fertilizer.nitrogen_in(order.fertilizer.bag_kg)
 
   // **Bags are handed over exactly when they fit in the allowance,** and then they use it up.
-  claim fails == (grams > (old self).grams_left(needs))
-  claim if succeeds { @grams_left(needs) == (old self).grams_left(needs) - grams }
+  claim fails == (grams > (old self).remaining_spec(needs))
+  claim if succeeds {
+    @remaining_spec(needs) == (old self).remaining_spec(needs) - grams
+  }
 
   // The shed is never filled with more than the crops can still use.
   claim if succeeds {
-    @shed.all_grams() <= @fields.values().sum(it => max(it.grams_usable(needs), 0))
+    @shed.nitrogen_spec() <= @fields.values().sum(it => max(it.room_spec(needs), 0))
   }
 
   // The bags go in the shed, behind those that are there, and no field changes.
@@ -251,12 +253,12 @@ pub fn Farm.spread_from_shed(
 ) -> List<Lot> {
   // **Bags aren't counted again when they're spread,** and spreading them earns no more.
   claim if succeeds and wanted.season == needs.season {
-    @grams_left(needs) == (old self).grams_left(needs)
+    @remaining_spec(needs) == (old self).remaining_spec(needs)
   }
 
-  claim if succeeds { @all_grams() == (old self).all_grams() }
+  claim if succeeds { @total_nitrogen_spec() == (old self).total_nitrogen_spec() }
   claim if succeeds {
-    @shed.all_grams() == (old self).shed.all_grams() - result.sum(lot => lot.nitrogen_g)
+    @shed.nitrogen_spec() == (old self).shed.nitrogen_spec() - result.sum(lot => lot.nitrogen_g)
   }
 
   claim if succeeds { is_drawn((old @shed).lots, @shed.lots, wanted, result) }
@@ -306,16 +308,16 @@ spec fn Farm.grams_on(self, id: Str, release: Release) -> Int {
 // **Dividing or combining never creates or loses a gram,** in all, or of what one source releases
 // in one season. Nor does it change the shed, or how much land there is.
 spec fn is_conserved(before: Farm, after: Farm) -> Bool {
-  after.all_grams() == before.all_grams()
+  after.total_nitrogen_spec() == before.total_nitrogen_spec()
     and after.shed == before.shed
-    and after.all_land() == before.all_land()
+    and after.total_area_spec() == before.total_area_spec()
     and every release: Release { after.at(release) == before.at(release) }
 }
 
 // The same partway through, while some land and its nitrogen aren't in any field.
 spec fn is_conserved_with(before: Farm, after: Farm, loose: Ledger, loose_area: Int) -> Bool {
-  after.all_grams() + loose.all_grams() == before.all_grams()
-    and after.all_land() + loose_area == before.all_land()
+  after.total_nitrogen_spec() + loose.total_spec() == before.total_nitrogen_spec()
+    and after.total_area_spec() + loose_area == before.total_area_spec()
     and every release: Release { after.at(release) + loose.at(release) == before.at(release) }
 }
 
@@ -368,8 +370,9 @@ pub fn Farm.divide(edit self, id: Str, parts: [Plot]) {
   @fields.swap_remove(id)
   shares = whole.nitrogen.split(parts.map(part => part.area_m2))
   for at, part in parts {
-    invariant @all_grams() + shares[at..].sum(it => it.all_grams()) == (old self).all_grams()
-    invariant @all_land() + parts[at..].sum(it => it.area_m2) == (old self).all_land()
+    invariant @total_nitrogen_spec() + shares[at..].sum(it => it.total_spec())
+      == (old self).total_nitrogen_spec()
+    invariant @total_area_spec() + parts[at..].sum(it => it.area_m2) == (old self).total_area_spec()
     invariant every release: Release {
       @at(release) + shares[at..].sum(it => it.at(release)) == (old self).at(release)
     }
@@ -398,7 +401,7 @@ spec fn Farm.can_combine(self, ids: [Text], season: Season) -> Bool {
   first_id = ids.first() else return false
   first = @fields.get(first_id) else return false
   @land_of(ids) <= 1_000_000_000 and every id in ids {
-    @fields.get(id) is some(it) and it.crop_of(season) == first.crop_of(season)
+    @fields.get(id) is some(it) and it.crop_in_spec(season) == first.crop_in_spec(season)
   }
 }
 
@@ -412,7 +415,7 @@ pub fn Farm.combine(edit self, ids: [Text], new_id: Str, name: Name, season: Sea
       and it.name == name
       and result == Plot { field: new_id, name, area_m2: it.area }
       and it.area == (old self).land_of(ids)
-      and it.crop_of(season) == (old @fields)[ids[0]].crop_of(season)
+      and it.crop_in_spec(season) == (old @fields)[ids[0]].crop_in_spec(season)
       and every release: Release { it.nitrogen.at(release) == (old self).grams_of(ids, release) }
   }
 
@@ -427,7 +430,9 @@ pub fn Farm.combine(edit self, ids: [Text], new_id: Str, name: Name, season: Sea
     )
   }
 
-  prove every id in ids { @fields.get(id) is some(it) and it.crop_of(season) == crop }
+  prove every id in ids {
+    @fields.get(id) is some(it) and it.crop_in_spec(season) == crop
+  }
 
   var nitrogen = Ledger.new(), total_area = 0
   for at, id in ids {
@@ -457,9 +462,13 @@ pub fn Farm.combine(edit self, ids: [Text], new_id: Str, name: Name, season: Sea
 }
 
 // What the depot would still hand over.
-spec fn Farm.grams_collectable(self, needs: Needs) -> Int { max(@grams_left(needs), 0) }
+spec fn Farm.collectable_spec(self, needs: Needs) -> Int { max(@remaining_spec(needs), 0) }
 
-fn Farm.collectable(self, needs: Needs) -> Grams { max(@remaining(needs), 0) }
+fn Farm.collectable(self, needs: Needs) -> Grams {
+  claim result == @collectable_spec(needs)
+
+  max(@remaining(needs), 0)
+}
 
 fn refuse_extra_allowance(before: Grams, after: Grams) {
   if after > before {
@@ -481,23 +490,24 @@ pub fn Farm.transfer(
 ) -> Grams {
   // **Passing land on never creates or loses a gram or a square meter.**
   claim if succeeds {
-    @all_grams() == (old self).all_grams() - result
-      and to.all_grams() == (old to).all_grams() + result
-      and @all_land() + to.all_land() == (old self).all_land() + (old to).all_land()
+    @total_nitrogen_spec() == (old self).total_nitrogen_spec() - result
+      and to.total_nitrogen_spec() == (old to).total_nitrogen_spec() + result
+      and @total_area_spec() + to.total_area_spec()
+        == (old self).total_area_spec() + (old to).total_area_spec()
   }
 
   // **It never adds to what the two farmers may collect between them.**
   claim if succeeds {
-    @grams_collectable(needs) + to.grams_collectable(needs)
-      <= (old self).grams_collectable(needs) + (old to).grams_collectable(needs)
+    @collectable_spec(needs) + to.collectable_spec(needs)
+      <= (old self).collectable_spec(needs) + (old to).collectable_spec(needs)
   }
 
   // Nothing else is refused, unless a field is missing.
   spec has_fields = every id in ids { (old @fields).has(id) }
   claim succeeds
     == (has_fields
-      and @grams_collectable(needs) + to.grams_collectable(needs)
-        <= (old self).grams_collectable(needs) + (old to).grams_collectable(needs))
+      and @collectable_spec(needs) + to.collectable_spec(needs)
+        <= (old self).collectable_spec(needs) + (old to).collectable_spec(needs))
 
   // Each field arrives just as it left, no other field changes, and bags move only if asked.
   claim if has_fields {
@@ -545,7 +555,7 @@ pub fn Farm.withdraw(edit self, id: Str, needs: Needs) -> Field {
   // such field.
   spec had = (old @fields).get(id)
   claim succeeds
-    == (had is not none and @grams_collectable(needs) <= (old self).grams_collectable(needs))
+    == (had is not none and @collectable_spec(needs) <= (old self).collectable_spec(needs))
 
   // **The field leaves whole,** and nothing else does.
   claim if succeeds { had is some(it) and identical(result, it) }
@@ -563,7 +573,9 @@ pub fn Farm.withdraw(edit self, id: Str, needs: Needs) -> Field {
 
 // Each share's field exists, and has all of that share.
 spec fn Farm.holds(self, shares: Map<Text, Ledger>) -> Bool {
-  every id, share in shares { @fields.get(id) is some(it) and it.nitrogen.holds(share) }
+  every id, share in shares {
+    @fields.get(id) is some(it) and it.nitrogen.has_all_spec(share)
+  }
 }
 
 // The fields have the same ids, names, areas and crops, and the shed is the same.
@@ -576,7 +588,7 @@ spec fn differs_only_in_ledgers(before: Farm, after: Farm) -> Bool {
 }
 
 // Takes a canceled spreading off the fields, given each one's share of it by id.
-pub fn Farm.remove(edit self, shares: Map<Text, Ledger>) {
+pub fn Farm.take_off_shares(edit self, shares: Map<Text, Ledger>) {
   // **A share that its field doesn't hold is refused,** and then nothing changes.
   claim succeeds == (old self).holds(shares)
   claim if fails { identical(self, old self) }
@@ -623,7 +635,7 @@ pub fn Farm.remove(edit self, shares: Map<Text, Ledger>) {
         or identical(@fields.get(other), (old @fields).get(other))
     }
 
-    prove (old @fields).get(id) is some(it) and it.nitrogen.holds(share)
+    prove (old @fields).get(id) is some(it) and it.nitrogen.has_all_spec(share)
     @fields[id].nitrogen.subtract(share)
     spec done += 1
   }

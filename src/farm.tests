@@ -10,6 +10,10 @@ test "a share that's more than its field holds is refused, and comes off no othe
     farm.register(id, Field { name: "Hill", area: 1, nitrogen: manure(10) })
   }
 
-  expect farm.remove(Map.of_pairs([("first", manure(11))])) fails error.Error { status: 500, .. }
+  expect farm.take_off_shares(Map.of_pairs([("first", manure(11))])) fails error.Error {
+    status: 500,
+    ..,
+  }
+
   expect farm.fields.values().map(it => it.nitrogen.total()) == [10, 10]
 }

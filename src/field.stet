@@ -22,54 +22,54 @@ pub fn Field.plot(self, id: Str) -> Plot { Plot { field: id, name: @name, area_m
 // The current season, and what each crop in the catalog needs.
 pub data Needs { season: Season, by_crop: Map<Text, KgPerHectare> }
 
-pub spec fn Field.crop_of(self, season: Season) -> Text? {
+pub spec fn Field.crop_in_spec(self, season: Season) -> Text? {
   if @planting?.season == season { @planting?.crop } else { none }
 }
 
 pub fn Field.crop_in(self, season: Season) -> Text? {
-  claim result == @crop_of(season)
+  claim result == @crop_in_spec(season)
 
   if @planting is some(planting) and planting.season == season { planting.crop } else { none }
 }
 
 // A field with no crop this season needs nothing.
-pub spec fn Field.grams_needed(self, needs: Needs) -> Int {
+pub spec fn Field.need_spec(self, needs: Needs) -> Int {
   planting = @planting else return 0
   rate = needs.by_crop.get(planting.crop) else return 0
   if planting.season == needs.season { @area * rate.units / 10_000 } else { 0 }
 }
 
-// What the crop can still use. It's negative if the field has had too much.
-pub spec fn Field.grams_usable(self, needs: Needs) -> Int {
-  @grams_needed(needs)
-    - @nitrogen.grams_due(:manure, needs.season)
-    - @nitrogen.grams_due(:beans, needs.season)
-    - @nitrogen.grams_due(:fertilizer, needs.season)
-}
-
-// What the field adds to its farmer's allowance at the depot. Too much manure only brings that to
-// 0, since it doesn't feed the other fields. Too much fertilizer takes it below 0, or a farmer
-// could empty the shed on one field and collect again for the others.
-pub spec fn Field.grams_to_supply(self, needs: Needs) -> Int {
-  fertilizer = @nitrogen.grams_due(:fertilizer, needs.season)
-  max(@grams_usable(needs), -fertilizer)
-}
-
 pub fn Field.need(self, needs: Needs) -> Grams {
-  claim result == @grams_needed(needs)
+  claim result == @need_spec(needs)
 
   crop = @crop_in(needs.season) else return 0
   catalog.grams_on(@area, needs.by_crop.get(crop) else panic("crops are never removed"))
 }
 
+// What the crop can still use. It's negative if the field has had too much.
+pub spec fn Field.room_spec(self, needs: Needs) -> Int {
+  @need_spec(needs)
+    - @nitrogen.due_spec(:manure, needs.season)
+    - @nitrogen.due_spec(:beans, needs.season)
+    - @nitrogen.due_spec(:fertilizer, needs.season)
+}
+
 pub fn Field.room(self, needs: Needs) -> Int {
-  claim result == @grams_usable(needs)
+  claim result == @room_spec(needs)
 
   @shortfall(needs) - @nitrogen.due(:fertilizer, needs.season)
 }
 
+// What the field adds to its farmer's allowance at the depot. Too much manure only brings that to
+// 0, since it doesn't feed the other fields. Too much fertilizer takes it below 0, or a farmer
+// could empty the shed on one field and collect again for the others.
+pub spec fn Field.left_to_supply_spec(self, needs: Needs) -> Int {
+  fertilizer = @nitrogen.due_spec(:fertilizer, needs.season)
+  max(@room_spec(needs), -fertilizer)
+}
+
 pub fn Field.left_to_supply(self, needs: Needs) -> Int {
-  claim result == @grams_to_supply(needs)
+  claim result == @left_to_supply_spec(needs)
 
   max(@shortfall(needs), 0) - @nitrogen.due(:fertilizer, needs.season)
 }
@@ -96,13 +96,11 @@ pub fn Field.spread(edit self, batch: Batch, needs: Needs, may_exceed: Bool) {
   claim fails
     == (not may_exceed
       and batch.season == needs.season
-      and dose > max((old self).grams_usable(needs), 0))
-  claim if succeeds {
-    @grams_usable(needs) == (old self).grams_usable(needs) - dose
-  }
+      and dose > max((old self).room_spec(needs), 0))
+  claim if succeeds { @room_spec(needs) == (old self).room_spec(needs) - dose }
 
   claim if succeeds {
-    @nitrogen.all_grams() == (old self).nitrogen.all_grams() + batch.releases.sum()
+    @nitrogen.total_spec() == (old self).nitrogen.total_spec() + batch.releases.sum()
   }
 
   claim if succeeds { @has_gained(old self, batch) }

@@ -27,19 +27,8 @@ pub fn Ledger.amounts(self) -> List<(Release, Grams)> {
 
 pub spec fn Ledger.at(self, release: Release) -> Int { @grams.get(release) else 0 }
 
-pub spec fn Ledger.all_grams(self) -> Int { @grams.values().sum() }
-
-pub spec fn Ledger.grams_due(self, source: Source, season: Int) -> Int {
-  @grams.entry_list()
-    .sum(it => if it.key.source == source and it.key.due == season { it.value } else { 0 })
-}
-
 spec fn Ledger.all_due(self, season: Int) -> Int {
   @grams.entry_list().sum(it => if it.key.due == season { it.value } else { 0 })
-}
-
-pub spec fn Ledger.holds(self, part: Ledger) -> Bool {
-  every release: Release { part.at(release) <= @at(release) }
 }
 
 pub spec fn Ledger.has_residue(self, season: Season) -> Bool {
@@ -70,18 +59,25 @@ pub spec fn grams_in_all(held: Map<Text, Ledger>, release: Release) -> Int {
   held.values().sum(it => it.at(release))
 }
 
+pub spec fn Ledger.total_spec(self) -> Int { @grams.values().sum() }
+
 // Returns all of the nitrogen, whether it's been released or is still to come.
 pub fn Ledger.total(self) -> Grams {
-  claim result == @all_grams()
+  claim result == @total_spec()
 
   var total = 0
   for _, grams in @grams { total += grams }
   total
 }
 
+pub spec fn Ledger.due_spec(self, source: Source, season: Int) -> Int {
+  @grams.entry_list()
+    .sum(it => if it.key.source == source and it.key.due == season { it.value } else { 0 })
+}
+
 // Returns what one source releases in a season, whenever it was applied.
 pub fn Ledger.due(self, source: Source, season: Season) -> Grams {
-  claim result == @grams_due(source, season)
+  claim result == @due_spec(source, season)
 
   var total = 0
   for release, grams in @grams {
@@ -107,17 +103,17 @@ pub fn Ledger.due_after(self, season: Season) -> List<Grams> {
 }
 
 pub fn Ledger.add(edit self, batch: Batch) {
-  claim @all_grams() == (old self).all_grams() + batch.releases.sum()
+  claim @total_spec() == (old self).total_spec() + batch.releases.sum()
   claim every release: Release { @at(release) == (old self).at(release) + batch.at(release) }
   claim every source: Source, season: Int {
-    @grams_due(source, season)
-      == (old self).grams_due(source, season) + batch.grams_due(source, season)
+    @due_spec(source, season)
+      == (old self).due_spec(source, season) + batch.grams_due(source, season)
   }
 
   for age, grams in batch.releases {
     invariant every source: Source, season: Int {
-      @grams_due(source, season)
-        == (old self).grams_due(source, season)
+      @due_spec(source, season)
+        == (old self).due_spec(source, season)
           + if season < batch.season + age { batch.grams_due(source, season) } else { 0 }
     }
 
@@ -137,7 +133,7 @@ fn Batch.release(self, age: Size) -> Release {
 
 // Removes what the crop of one season would have left behind, and returns how much that was.
 pub fn Ledger.remove_residue(edit self, season: Season) -> Grams {
-  claim result == (old self).all_grams() - @all_grams()
+  claim result == (old self).total_spec() - @total_spec()
   claim (result > 0) == (old self).has_residue(season)
   claim every release: Release {
     is_residue = release.source is :beans and release.applied == season
@@ -152,10 +148,10 @@ pub fn Ledger.remove_residue(edit self, season: Season) -> Grams {
 // Takes out the share that goes with `part` of an area of `whole`. What rounding leaves stays here.
 fn Ledger.split_off(edit self, part: SquareMeters, whole: SquareMeters) -> Ledger {
   require part <= whole
-  claim result.all_grams() + @all_grams() == (old self).all_grams()
+  claim result.total_spec() + @total_spec() == (old self).total_spec()
   claim every release: Release { result.at(release) + @at(release) == (old self).at(release) }
   claim every release: Release { result.at(release) == (old self).at(release) * part / whole }
-  claim if part == whole { @all_grams() == 0 }
+  claim if part == whole { @total_spec() == 0 }
 
   var taken = Map<Release, Grams>()
   for release, grams in copy @grams {
@@ -171,7 +167,7 @@ fn Ledger.split_off(edit self, part: SquareMeters, whole: SquareMeters) -> Ledge
 pub fn Ledger.split(self, areas: [SquareMeters]) -> List<Ledger> {
   require not areas.is_empty()
   claim result.size == areas.size
-  claim result.sum(it => it.all_grams()) == @all_grams()
+  claim result.sum(it => it.total_spec()) == @total_spec()
   claim every release: Release { result.sum(it => it.at(release)) == @at(release) }
   claim every i in 0..areas.size {
     every release: Release { result[i].at(release) == share_of(@at(release), areas, i) }
@@ -181,10 +177,10 @@ pub fn Ledger.split(self, areas: [SquareMeters]) -> List<Ledger> {
   for at, area in areas {
     invariant shares.size == at and area_left == areas[at..].sum()
     invariant if area_left == 0 {
-      rest.all_grams() == 0 and every release: Release { rest.at(release) == 0 }
+      rest.total_spec() == 0 and every release: Release { rest.at(release) == 0 }
     }
 
-    invariant shares.sum(it => it.all_grams()) + rest.all_grams() == @all_grams()
+    invariant shares.sum(it => it.total_spec()) + rest.total_spec() == @total_spec()
     invariant every release: Release {
       shares.sum(it => it.at(release)) + rest.at(release) == @at(release)
     }
@@ -239,20 +235,24 @@ pub fn Ledger.split_beside(self, others: Ledger, areas: [SquareMeters]) -> List<
 }
 
 pub fn Ledger.absorb(edit self, other: Ledger) {
-  claim @all_grams() == (old self).all_grams() + other.all_grams()
+  claim @total_spec() == (old self).total_spec() + other.total_spec()
   claim every release: Release { @at(release) == (old self).at(release) + other.at(release) }
 
   for release, grams in other.grams { @grams.get_or_insert(release, 0) += grams }
 }
 
+pub spec fn Ledger.has_all_spec(self, part: Ledger) -> Bool {
+  every release: Release { part.at(release) <= @at(release) }
+}
+
 pub fn Ledger.has_all(self, part: Ledger) -> Bool {
-  claim result == @holds(part)
+  claim result == @has_all_spec(part)
 
   part.grams.all((release, grams) => grams <= (@grams.get(release) else 0))
 }
 
 pub fn Ledger.subtract(edit self, part: Ledger) {
-  proved require @holds(part)
+  proved require @has_all_spec(part)
   claim every release: Release { @at(release) == (old self).at(release) - part.at(release) }
 
   for release, grams in part.grams {

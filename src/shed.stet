@@ -21,10 +21,10 @@ pub Shed is store.Row, Equal
 
 pub fn Shed.new() -> Shed { Shed {} }
 
-pub spec fn Shed.all_grams(self) -> Int { @lots.sum(lot => lot.nitrogen_g) }
+pub spec fn Shed.nitrogen_spec(self) -> Int { @lots.sum(lot => lot.nitrogen_g) }
 
 pub fn Shed.nitrogen(self) -> Grams {
-  claim result == @all_grams()
+  claim result == @nitrogen_spec()
 
   @lots.sum(lot => lot.nitrogen_g)
 }
@@ -73,7 +73,7 @@ pub spec fn is_drawn(before: [Lot], after: [Lot], wanted: Draw, drawn: [Lot]) ->
 pub fn Shed.draw(edit self, wanted: Draw) -> List<Lot> {
   claim fails == (usable_weight(old @lots, wanted) < wanted.weight_g)
   claim if succeeds {
-    result.sum(lot => lot.nitrogen_g) + @all_grams() == (old self).all_grams()
+    result.sum(lot => lot.nitrogen_g) + @nitrogen_spec() == (old self).nitrogen_spec()
   }
 
   claim if succeeds {
