@@ -1,5 +1,4 @@
 // The depot clerk's routes: how many bags a farmer may still collect, and handing them over.
-import error
 import json { Json }
 import server/http { Request, Response, SignedIn }
 import server/verbs { Verbs }
@@ -49,8 +48,7 @@ data NewCollection is Json { product: Name, bags: Bags }
 fn collect(caller: SignedIn<Text>, request: Request, farmer: Str, new: NewCollection) -> Response {
   database.write(request, caller, (state, tx) => {
     var change = history.begin(state, edit tx, farmer, :issue_bags)
-    fertilizer =
-      error.check_field("product", state.fertilizers.get(new.product), "isn't in the catalog")
+    fertilizer = state.fertilizer(new.product)
     order = Order { id: change.id, product: new.product, fertilizer, bags: new.bags }
     lot = change.farm.collect(order, state.needs())
     collected = Collected {

@@ -137,7 +137,6 @@ test "only last season's bags can be recorded as spread last season" {
   })
 }
 
-// NOTES.md asks whether this should be easier.
 test "last season's bag is freed for a late record by canceling the spreading that took it" {
   with_people(people => {
     id = people.plant(10_000, "maize")

@@ -1,5 +1,4 @@
 // The routes on which farmers record what they've planted and spread.
-import error
 import json { Json }
 import server/http { Request, Response, SignedIn }
 import server/verbs { Verbs }
@@ -33,7 +32,7 @@ fn plant(
     // Otherwise a farmer could erase a bean crop's nitrogen at the end of its season.
     if change.farm.field(id).crop_in(change.season) is not none { change.permit(:correct) }
 
-    crop = error.check_field("crop", state.crops.get(new.crop), "isn't in the catalog")
+    crop = state.crop(new.crop)
     releases_g = crop.releases(change.farm.field(id).area)
     replaced_g = change.farm.plant(
       id,
@@ -64,7 +63,7 @@ fn spread_manure(
 ) -> Response {
   database.write(request, caller, (state, tx) => {
     var change = history.begin(state, edit tx, farmer, :record_work, new.season)
-    manure = error.check_field("product", state.manures.get(new.product), "isn't in the catalog")
+    manure = state.manure(new.product)
     batch = Batch { source: :manure, season: change.season, releases: manure.releases(new.kg) }
     change.farm.spread(id, batch, state.needs(), new.over_allowance)
     change.save(edit state, tx, :spread(new.record(id, batch)))
@@ -97,8 +96,7 @@ fn spread_other_fertilizer(
 ) -> Response {
   database.write(request, caller, (state, tx) => {
     var change = history.begin(state, edit tx, farmer, :record_work, new.season)
-    fertilizer =
-      error.check_field("product", state.fertilizers.get(new.product), "isn't in the catalog")
+    fertilizer = state.fertilizer(new.product)
     batch = Batch {
       source: :fertilizer,
       season: change.season,

@@ -509,7 +509,7 @@ fn run(steps: [Step]) {
   })
 }
 
-test "the server agrees with a plain model of a farm" (steps: Steps) {
+test "the server agrees with a plain model of three farms" (steps: Steps) {
   set_time_limit(5m)
   run(steps)
 }

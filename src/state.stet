@@ -45,6 +45,19 @@ pub fn State.role_on(self, farmer_id: Str, member_id: Str) -> Role? {
   if role is :farmer { none } else { role }
 }
 
+// These three take a name from a request's body, and fail with 400 if the catalog doesn't have it.
+pub fn State.crop(self, name: Str) -> Crop { in_catalog("crop", @crops.get(name)) }
+
+pub fn State.fertilizer(self, name: Str) -> Fertilizer {
+  in_catalog("product", @fertilizers.get(name))
+}
+
+pub fn State.manure(self, name: Str) -> Manure { in_catalog("product", @manures.get(name)) }
+
+fn in_catalog<T>(body_field: Str, take found: T?) -> T {
+  error.check_field(body_field, found, "isn't in the catalog")
+}
+
 pub fn State.current_season(self) -> Season {
   @season else fail error.conflict("an agronomist has to open a season first", code: "no_season")
 }
