@@ -1,44 +1,51 @@
 // A service that meters fertilizer and manure against each field's nitrogen allowance.
 //
-// What must never happen, and what stops it:
-// - Anyone but the admin gives out a role. `State.rules` proves that no route lets them.
-// - Anyone but a member or the admin changes that member's password. server/members refuses that,
-//   and the claims below keep every route to the calls that it checks.
-// - Someone who has land changes a crop or a product. `State.rules` proves that no route lets them.
-// - Dividing or combining makes or loses a gram. `Farm.divide` and `Farm.combine` have claims
-//   against that.
-// - Passing land on makes or loses a gram or a square meter, or adds to what its farmers may
-//   collect. `Farm.transfer` has claims against both, and `State.rules` refuses the first.
-// - A withdrawal adds to what its farmer may collect, or the field doesn't come back as it left.
-//   `Farm.withdraw`, `Withdrawn.new` and `Farm.register` have claims against that.
-// - Manure releases more than it contained. `Manure.releases` has a claim against that.
-// - A farmer gets a bag beyond their allowance. `Farm.collect` has claims against that.
-// - A bag is counted twice. `Farm.spread_from_shed` has a claim against that.
-// - A field gets more than its crop can use, and nobody said so. `Farm.spread` and
-//   `Farm.spread_from_shed` have claims against that.
-// - What beans leave is lost or counted twice. `Farm.plant` has a claim against that.
-// - A late record removes nitrogen, and nobody said to replace it. `Farm.plant`, `Farm.spread` and
-//   `Farm.spread_from_shed` have claims against that.
-// - Work is lost to a mistyped season, more than 20 back. `State.rules` proves that no route
-//   records it.
-// - Work on one field changes another. Farm's methods have claims against that. A cancel changes
-//   only the fields that tracing.stet gives a share, and model.tests checks the shares' sizes.
-// - A canceled spreading stays on land that was passed on, or comes off it twice.
-//   cancel_search.stet follows the land to any farm, and a unique index refuses a second cancel.
-// - A cancel or a withdrawal goes ahead when its body asks for something else. Both begin with
+// Here is what must never happen, and what stops it. A "rule" is a function in rules.stet or
+// quota.stet, which every change has to pass. README.md says which of those are proved.
+//
+// Nitrogen and land
+// - Recutting or moving land makes or loses a gram or a square meter: the claims of `Farm.divide`,
+//   `Farm.combine`, `Farm.transfer` and `Farm.withdraw`, and the rule `transfers_balance`.
+// - A withdrawn field doesn't come back as it left: the claims of `Withdrawn.new` and
+//   `Farm.register`.
+// - Manure releases more than it contained: the claims of `Manure.releases`.
+// - What beans leave is lost or counted twice: the claims of `Farm.plant`.
+// - Work on one field changes another: the claims of Farm's methods.
+//
+// Allowances
+// - A farmer gets a bag beyond their allowance: the claims of `Farm.collect`.
+// - A bag is counted twice: the claims of `Farm.spread_from_shed`.
+// - A field gets more than its crop can use, and nobody said so: the claims in farm/spreading.stet.
+// - Moving land adds to what its farmers may collect: the claims in farm/moving.stet.
+//
+// Late records and cancels
+// - A late record removes nitrogen, and nobody said to replace it: the claims in farm/planting.stet
+//   and farm/spreading.stet.
+// - Work is lost to a mistyped season, more than 20 back: the rule `new_entries_are_recent`.
+// - A cancel changes other land: the claims in tracing.stet. model.tests checks each field's share.
+// - A canceled spreading stays on land that was passed on, or comes off twice: cancel_search.stet
+//   follows the land to any farm, and a unique index refuses a second cancel.
+//
+// Requests
+// - A cancel or a withdrawal goes ahead when its body asks for something else: both begin with
 //   `bodies.require_no_fields`, and bodies.tests sends every kind of change a field too many.
-// - A change that's sent again with its key within 30 days is recorded twice. `database.write`
+// - A change that's sent again with its key within 30 days is recorded twice: `database.write`
 //   saves the key with the change, and `main` has the store keep it that long.
-// - Nitrogen or land appears or vanishes with no entry in the history. `State.rules` refuses that.
-// - One farmer's history fills the server, or is too long for a cancel to follow. The `Quota` in
-//   `State.rules` refuses that.
-// - A farmer uses up the part of that quota that's kept for the staff. `State.rules` refuses that.
-// - A farmer sees another's farm, or is staff on their own farm. access.stet has claims against
-//   that.
-// - A field's history shows its farmer an earlier farmer's entries. `access.entry_for` has claims
-//   against that.
-// - A field's history lists an entry twice or other land's work, or depends on the page size.
+//
+// Histories
+// - Nitrogen or land comes or goes with no entry: the rules `nitrogen_adds_up` and `land_adds_up`.
+// - A history fills the server, or is too long for a cancel to follow: the rule `Quota.allows`.
+// - A farmer uses up the staff's part of that quota: the rule `Quota.leaves_room_for_staff`.
+// - A field's history lists an entry twice or other land's work, or depends on the page size:
 //   field_history.stet keys the entries by their ids, and the store's own `page` walks them.
+//
+// Who may do what
+// - Anyone but the admin gives out a role: the rule `admin_gives_roles`.
+// - Someone who has land changes a crop or a product: the rule `landless_member_sets_catalog`.
+// - A farmer sees another's farm, or is staff on their own: the claims in access.stet.
+// - A field's history shows a farmer an earlier farmer's entries: the claims of `access.entry_for`.
+// - Anyone but a member or the admin changes that member's password: server/members refuses that,
+//   and the claims below keep every route to the calls that it checks.
 
 import cores
 import settings
