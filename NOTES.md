@@ -77,7 +77,7 @@ These are the ones that neither SPEC.md nor README.md gives.
 ### Dividing, combining and moving land
 - Dividing and combining make fields with new ids, and the old ids get 404. So does a field that's been
   passed on or withdrawn, on its old farm.
-- Each part of a division keeps the crop. Fields that all have no crop this season can be combined.
+- Each part of a division keeps the crop.
 - A combined field's nitrogen is even across it, so dividing it again shares that by area, whichever land had
   it before.
 - A transfer's `to` is matched whatever its case, and its entries show each name as that member wrote it.

@@ -1,22 +1,24 @@
 # Field Nitrogen Allowance
 
-An HTTP service for a farming cooperative. It meters fertilizer and manure against each field's
-nitrogen allowance, counts what earlier seasons' manure and bean crops still release, and tells the
-depot clerk how many whole bags a farmer may still collect.
+This is an HTTP service for a farming cooperative that supplies subsidized fertilizer, and wants no field to
+get more nitrogen than its crop can use. Agronomists enter what each crop needs and what each product
+contains. Farmers record what they plant and spread. The service counts that, along with what earlier
+seasons' manure and bean crops still release, and tells the depot's clerk how many whole bags a farmer may
+still collect.
 
-- A **field's allowance** is its crop's need, less what manure, beans and fertilizer give it this season.
-- A **farmer's allowance** is what their crops need beyond manure and beans, less the fertilizer that
-  they've spread this season, less the bags that they've collected and not yet spread.
-
-NOTES.md has the rules, and the choices made where the spec is silent.
-
-## Running it
+## Start the server
 
     stet build
     ADMIN_NAME=admin ADMIN_PASSWORD='a long password' tmp/main
 
-It listens on `HOST` and `PORT` (127.0.0.1:8080), and keeps its data in `DATA` (data/). Set `HOSTS`
-to its public names when you deploy it. In another shell:
+The server makes the admin's account from those two settings. It listens on `HOST` and `PORT`
+(127.0.0.1:8080), and keeps its data in `DATA` (data/). When you deploy it, set `HOSTS` to its public names.
+`GET /healthz` needs no token, and answers 200 while the server is up.
+
+## Try its main job
+
+Run this in another shell. The admin makes Agnes an agronomist and Clem a clerk. Agnes opens a season, fills
+the catalog, and registers a hectare called Hill for Ann.
 
 ```sh
 call() { curl -s -X "$2" "127.0.0.1:8080$3" -H "Authorization: Bearer $1" ${4:+--json "$4"}; echo; }
@@ -32,29 +34,91 @@ call "$agnes" PUT /crops/maize '{"need_kg_per_ha":120}'
 call "$agnes" PUT /fertilizers/urea '{"nitrogen_percent":46,"bag_kg":50}'
 call "$agnes" PUT /manures/cattle '{"nitrogen_percent":0.5,"release_percent":[40,20,10]}'
 hill=$(call "$agnes" POST /farmers/ann/fields '{"name":"Hill","area_m2":10000}' | pick field)
-
-call "$ann" POST "/farmers/ann/fields/$hill/plantings" '{"crop":"maize"}'
-call "$ann" POST "/farmers/ann/fields/$hill/manure" '{"product":"cattle","kg":10000}'
-call "$clem" GET /farmers/ann/allowance    # 100 kg of nitrogen, which is 4 bags
-call "$clem" POST /farmers/ann/collections '{"product":"urea","bags":3}'
-call "$ann" POST "/farmers/ann/fields/$hill/depot-fertilizer" '{"product":"urea","kg":150}'
-call "$clem" GET /farmers/ann/allowance    # 1 bag, as it was before she spread them
-call "$ann" GET "/farmers/ann/fields/$hill/history"    # the urea, the manure, the maize, and Hill itself
-
-bob=$(token /join bob)
-call "$agnes" POST /farmers/ann/transfers '{"to":"bob","fields":["'"$hill"'"]}'
-call "$bob" GET /farmers/bob/allowance     # Hill's 1 bag is now his
-call "$ann" GET /farmers/ann/allowance     # and she has none
 ```
 
-## Routes
+Ann plants maize, which needs 120 kg of nitrogen, and spreads manure that gives it 20 kg this season. A bag
+of urea holds 23 kg, so she may collect 4. Clem hands her 3, and she spreads 2 of them.
+
+```sh
+call "$ann" POST "/farmers/ann/fields/$hill/plantings" '{"crop":"maize"}'
+call "$ann" POST "/farmers/ann/fields/$hill/manure" '{"product":"cattle","kg":10000}'
+call "$clem" GET /farmers/ann/allowance    # 4 bags
+call "$clem" POST /farmers/ann/collections '{"product":"urea","bags":3}'
+call "$ann" POST "/farmers/ann/fields/$hill/depot-fertilizer" '{"product":"urea","kg":100}'
+
+call "$ann" GET "/farmers/ann/fields/$hill"
+call "$clem" GET /farmers/ann/allowance
+```
+
+The last two replies are shown below, though your ids will differ. A name that ends in `_g` is a number of
+whole grams, and all but `weight_g` are grams of nitrogen.
+
+### What a field shows
+
+```json
+{
+  "id": "0667…a1", "name": "Hill", "area_m2": 10000, "season": 2027, "crop": "maize",
+  "need_g": 120000, "manure_g": 20000, "beans_g": 0, "fertilizer_g": 46000,
+  "allowance_g": 54000, "excess_g": 0, "later_seasons_g": [10000, 5000], "recorded_g": 81000
+}
+```
+
+- `season` is the current season, and `crop` is what's planted in it, or null.
+- `need_g` is what that crop needs on the field's `area_m2` square meters.
+- `manure_g` is what manure releases this season, whenever it was spread.
+- `beans_g` is what earlier seasons' bean crops release this season.
+- `fertilizer_g` is what has been spread as fertilizer this season, from the depot or elsewhere.
+- `allowance_g` is what the crop can still use, which is its need less those three. If they come to more than
+  the need, it's 0, and `excess_g` is the surplus.
+- `later_seasons_g` is what manure and beans will release in each season to come, starting with the next.
+- `recorded_g` is all that's recorded for this land, for past seasons, this one and later ones. It leaves out
+  the part of a manure that its table never releases.
+
+### What an allowance shows
+
+```json
+{
+  "season": 2027, "bags": {"urea": 1}, "remaining_g": 31000, "overdrawn_g": 0, "unspread_g": 23000,
+  "unspread": [
+    {"collection": "0667…f4", "season": 2027, "product": "urea", "weight_g": 50000, "nitrogen_g": 23000}
+  ]
+}
+```
+
+- `bags` has, for each fertilizer in the catalog, the most whole bags that fit in `remaining_g`. **The counts
+  are alternatives,** since each would use up the same allowance. So `{"npk": 12, "urea": 1}` would mean 12
+  bags of npk or 1 of urea, and not both.
+- `remaining_g` is what the farmer may still collect this `season`. It's what their crops need beyond manure
+  and beans, less the fertilizer that they've spread this season, less `unspread_g`. If that's below 0, it
+  shows as 0, and `overdrawn_g` says how far below.
+- `unspread_g` is the nitrogen in their *shed*, which means the bags that they've collected and not yet spread.
+- `unspread` lists those bags in lots, oldest first. Each has the id and the season of its collection, the
+  weight of the product that's left (`weight_g`), and the nitrogen in that (`nitrogen_g`).
+
+## Use the routes
+
+Send your token as `Authorization: Bearer …`, and a body as JSON. Kilograms and percentages take three decimal
+places. Each change to a farm replies 201 with its new entry in the farm's history. An error is
+`{"error": code, "message": …}`. The *staff* are the clerks and the agronomists.
+
+### Join and appoint staff
 
 | Route | Who | Body |
 |-|-|-|
-| `POST /join`, `/login` | anyone | `name` (not an email address), `password`. The reply has a bearer `token` |
-| `POST /logout`, `/password` | any member | for the second, `password` and `new_password` |
+| `POST /join`, `POST /login` | anyone | `name` (not an email address), `password` |
+| `POST /logout` | any member | |
+| `POST /password` | any member | `password`, `new_password` |
 | `PUT /members/:name/role` | admin | `role`: `farmer`, `clerk` or `agronomist` |
-| `PUT /members/:name/password` | admin, for anyone else | `new_password`. The old one and all of that member's tokens stop working |
+| `PUT /members/:name/password` | admin, for anyone else | `new_password` |
+| `GET /healthz` | anyone | |
+
+Joining or logging in replies with a `token`. When the admin resets a password, the old one and all of that
+member's tokens stop working.
+
+### Open a season and fill the catalog
+
+| Route | Who | Body |
+|-|-|-|
 | `GET /catalog` | any member | |
 | `PUT /season` | agronomist | `season` |
 | `PUT /crops/:name` | agronomist with no land | `need_kg_per_ha`, and for beans `residue_kg_per_ha`, a list for the seasons after their own |
@@ -68,28 +132,33 @@ doesn't count. They can still open a season, and work on other farms.
 If `residue_kg_per_ha` is left out, an existing crop keeps its residue, and a new one has none. A list
 replaces it, so `[]` clears it, and `null` gets 400. The reply shows the crop as it now stands.
 
-The rest are under `/farmers/:name`. Staff are clerks and agronomists.
+### Lay out the fields
+
+From here on, every route is under `/farmers/:name`.
 
 | Route | Who | Body |
 |-|-|-|
-| `GET /allowance`, `/fields`, `/fields/:id` | the farmer, staff | |
-| `GET /history?limit=&from=`, `/fields/:id/history?limit=&from=` | the farmer, staff | |
-| `POST /fields`, `PUT /fields/:id` | agronomist | `name`, `area_m2` |
-| `POST /fields/:id/plantings` | the farmer, agronomist | `crop`, and optionally `season` and `replace` |
-| `POST /fields/:id/manure`, `…/depot-fertilizer`, `…/other-fertilizer` | the farmer, agronomist | `product`, `kg`, and optionally `season` and `over_allowance` |
+| `GET /fields`, `GET /fields/:id` | the farmer, staff | |
+| `POST /fields` | agronomist | `name`, `area_m2` |
+| `PUT /fields/:id` | agronomist | the corrected `name` and `area_m2` |
 | `POST /fields/:id/divide` | the farmer, agronomist | `parts`, each with `name` and `area_m2` |
 | `POST /fields/combine` | the farmer, agronomist | `fields` (their ids), `name` |
-| `POST /transfers` | agronomist | `to` (a member's name), `fields` (1 to 500 ids), and optionally `with_shed` |
-| `POST /fields/:id/withdraw` | agronomist | empty, or `{}` |
-| `POST /collections` | clerk | `product`, `bags` |
-| `POST /history/:id/cancel` | clerk for a collection, agronomist for a spreading or a withdrawal | empty, or `{}` |
 
-Each change to a farm replies with its new history entry. Kilograms and percentages take three decimal
-places, and a name that ends in `_g` is whole grams. An error is `{"error": code, "message": …}`.
+The nitrogen goes with the land. A division's parts have to add up to the field, and share its nitrogen by
+area, with the odd grams going to the later parts. Fields can be combined only if they have the same crop
+this season, or all have none.
 
-**A cancel and a withdrawal are both all or nothing.** Any body but an empty one or `{}` gets 400 and changes
-nothing, and one with a field, such as `{"bags":1}`, gets `unknown_name`. To withdraw part of a field, divide
-it first.
+### Plant and spread
+
+| Route | Who | Body |
+|-|-|-|
+| `POST /fields/:id/plantings` | the farmer, agronomist | `crop`, and optionally `season` and `replace` |
+| `POST /fields/:id/manure`, `…/depot-fertilizer`, `…/other-fertilizer` | the farmer, agronomist | `product`, `kg`, and optionally `season` and `over_allowance` |
+
+The depot's fertilizer comes out of the farmer's shed, so no more can be spread than was collected. Other
+fertilizer is what they got elsewhere. A spreading that gives the crop more this season than it can use gets
+409 `over_allowance`. If it says `"over_allowance": true`, it's recorded anyway, since nitrogen that's on the
+land has to be counted.
 
 **A planting or a spreading can be recorded for up to 20 seasons before the current one,** even if that's
 before the cooperative's first. No table reaches further, so an earlier `season` gets 409 `distant_season`,
@@ -99,33 +168,21 @@ A crop that's recorded late, for an earlier season, covers the whole field as it
 was several fields then. It replaces what that season's crop left on all of it. If that would remove any
 nitrogen, it gets 409 `would_replace`, with the grams in the message, unless it says `"replace": true`.
 
-## Retrying a change
+### Hand out bags
 
-Send an `Idempotency-Key` header to make a change **safe to retry for 30 days** from when it was made. In
-that time, the same request from the same member gets the first reply and changes nothing, across restarts
-and new logins. **After the 30 days the key is forgotten, and the request is recorded as a new change,** so
-look in the history before sending one that old. A key saved by an older build may last only a day.
+| Route | Who | Body |
+|-|-|-|
+| `GET /allowance` | the farmer, staff | |
+| `POST /collections` | clerk | `product`, `bags` |
 
-- Another request with a key that's in use gets 409 `key_reused`. A refused request doesn't use up its key.
-- If the member's role has changed since, a retry gets 409 `already_done`, and changes nothing.
-- A member may have 3,000,000 keys in any 30 days. Past that, a request with a new key gets 429 `too_many`.
-- Keys are kept in memory with their replies. Once the server's memory is 70% full, a new key gets 507 if
-  its member has 1,000 already, unless that's the admin.
+A collection of more bags than the allowance shows gets 409 `over_allowance`.
 
-## A field's history
+### Pass land on or withdraw it
 
-`GET /farmers/:name/fields/:id/history` lists every entry that names the field, or one that it was made
-from, and the cancels of those entries. It leaves out collections, and work on a division's other parts
-unless they were later combined into this field. A field that the farm doesn't have now gets 404.
-
-Like the farm's history, it replies `{"entries": […], "next": …}` with the newest first. `limit` is 1 to
-200, or 50 if it's left out. Send `next` as `from` to get the following page, until it's null. Each entry
-reads just as it does there, so **its amounts aren't scaled to this field's share.**
-
-If the land has changed hands, the staff get its entries from every farm. **A farmer gets only those on
-their own farm,** so they have to ask the staff about a load that an earlier farmer spread.
-
-## When land changes hands
+| Route | Who | Body |
+|-|-|-|
+| `POST /transfers` | agronomist | `to` (a member's name), `fields` (1 to 500 ids), and optionally `with_shed` |
+| `POST /fields/:id/withdraw` | agronomist | empty, or `{}` |
 
 A **transfer** moves each field with its id, name, area, crop and all of its nitrogen, this season's
 fertilizer included. So **a field's surplus fertilizer counts against its new farmer.** Bags stay behind
@@ -138,13 +195,62 @@ season, brings the field back as it left, with each release still due in its ori
 Either gets 409 `extra_allowance` if it would raise the sum of its farmers' `remaining_g`, as when land
 goes and its bags stay. No agronomist may move land from or to their own farm.
 
+### Read a history
+
+| Route | Who |
+|-|-|
+| `GET /history?limit=&from=` | the farmer, staff |
+| `GET /fields/:id/history?limit=&from=` | the farmer, staff |
+
+A farm's history has an entry for every change to it. Both routes reply `{"entries": […], "next": …}`, with
+the newest first. `limit` is 1 to 200, or 50 if it's left out. Send `next` as `from` to get the following
+page, until it's null.
+
+A field's history lists every entry that names the field, or one that it was made from, and the cancels of
+those entries. It leaves out collections, and work on a division's other parts unless they were later
+combined into this field. Each entry reads just as it does in the farm's history, so **its amounts aren't
+scaled to this field's share.** A field that the farm doesn't have now gets 404.
+
+If the land has changed hands, the staff get its entries from every farm. **A farmer gets only those on
+their own farm,** so they have to ask the staff about a load that an earlier farmer spread.
+
+### Cancel a mistake
+
+| Route | Who | Body |
+|-|-|-|
+| `POST /history/:id/cancel` | clerk for a collection, agronomist for a spreading or a withdrawal | empty, or `{}` |
+
+The `:id` is the mistaken entry's. That stays in the history, and the cancel adds another. A **collection
+can be canceled** only while all of it is in its collector's shed.
+
 A **spreading is canceled** on the farm where it was recorded, and comes off its land wherever that is
 now. The depot's bags go back to the shed that they were spread from. Each other farm that loses nitrogen
 gets a `canceled` entry too, and every entry's `removed_g` is what that farm lost in all, which is
 negative if it gained. The cancel gets 403 if any of the land is on the agronomist's own farm, and
 otherwise 409 `land_withdrawn` while any of it is withdrawn.
 
-## What's proved
+**A cancel and a withdrawal are both all or nothing.** Any body but an empty one or `{}` gets 400 and changes
+nothing, and one with a field, such as `{"bags":1}`, gets `unknown_name`. To withdraw part of a field, divide
+it first.
+
+### Retry a change
+
+Send an `Idempotency-Key` header to make a change **safe to retry for 30 days** from when it was made. In
+that time, the same request from the same member gets the first reply and changes nothing, across restarts
+and new logins. **After the 30 days the key is forgotten, and the request is recorded as a new change,** so
+look in the history before sending one that old. A key saved by an older build may last only a day.
+
+- Another request with a key that's in use gets 409 `key_reused`. A refused request doesn't use up its key.
+- If the member's role has changed since, a retry gets 409 `already_done`, and changes nothing.
+- A member may have 3,000,000 keys in any 30 days. Past that, a request with a new key gets 429 `too_many`.
+- Keys are kept in memory with their replies. Once the server's memory is 70% full, a new key gets 507 if
+  its member has 1,000 already, unless that's the admin.
+
+## What's proved and what's only tested
+
+`stet prove` checks the proofs, which hold for every input. `stet test --scripts` runs the tests.
+
+### Proved of the calculations
 
 These are proved of the functions that work out each answer, whenever they finish without an internal
 error (a panic). That the routes give them the right values, and save and send what they return, is only
@@ -190,6 +296,8 @@ before, and that each farm stays within the limits in NOTES.md.
 - **A field's history** shows each entry that it finds to that entry's farmer and the staff, and to nobody
   else. Finding the entries, each once, and putting them in pages is only tested.
 
+### Proved or checked for the whole server
+
 **Proved for every route,** and also checked on every change: only the admin gives roles, only an
 agronomist changes the catalog or the season, nobody changes the catalog while they have a field, and no
 season is skipped or reopened. Only its farmer or the staff change a farm, each change adds to its history,
@@ -204,20 +312,50 @@ their farm, which are kept for the staff.
 **Checked by the compiler:** only `POST /password` and the admin's reset call the library's functions for
 changing and setting a password. Who may use those routes, and that old tokens stop working, is only tested.
 
-**Only tested:** that a cancel leaves each field as if the spreading had never been recorded, that a cancel
-or a withdrawal refuses a body that asks for something else, that a crop keeps a residue that's left out,
-that a retry within 30 days isn't recorded twice, that no reply to another farmer depends on a farm, that
-the staff can find whoever joins, that endless divisions neither fill the server nor stop a cancel,
-simultaneous requests, and surviving crashes and disk faults, in which a request changes all of its farms
-or none. The whole server is also compared, to the gram, with a plain model of three farms. That covers
-uneven divisions, work for an earlier season, changes to the catalog, corrected areas, transfers,
-withdrawals and every kind of cancel, and each field's history, as its farmer and the staff read it in
-pages of many sizes.
+### Only tested
 
-## Size and speed
+- A cancel leaves each field as if the spreading had never been recorded.
+- A cancel or a withdrawal refuses a body that asks for something else.
+- A crop keeps a residue that's left out of a change to it.
+- A retry within 30 days isn't recorded twice.
+- No reply to another farmer depends on a farm, and the staff can find whoever joins.
+- Endless divisions neither fill the server nor stop a cancel.
+- Requests that arrive at the same time keep to the same rules.
+- The data survives crashes and disk faults, in which a request changes all of its farms or none.
+
+The whole server is also compared, to the gram, with a plain model of three farms. That covers uneven
+divisions, work for an earlier season, changes to the catalog, corrected areas, transfers, withdrawals and
+every kind of cancel, and each field's history, as its farmer and the staff read it in pages of many sizes.
+
+## The fine print
+
+NOTES.md has the rules that must always hold, and the smaller ones that this page leaves out.
+
+### Accepted limits
+
+- **Leftover bags can't go back once any of their collection is spread.** They go on counting against the
+  farmer.
+- **Bags that were issued at a mistyped strength keep it** when the catalog is corrected. If their collection
+  is canceled, they can be issued again only as far as they fit in the allowance.
+- **Bags can't be recorded late on land that was passed on without them.** They go on counting against the
+  old farmer, unless the land or the shed is moved again.
+- **A corrected residue doesn't reach fields that are already planted.** Each one's crop has to be recorded
+  again.
+- **Manure that's recorded on a sliver with `over_allowance` costs almost no allowance.** A farmer who divides
+  off 1 m² and records a whole load there loses only what that square meter needed.
+- **Nothing records who changed the catalog.**
+- **Names that look alike are different,** such as `urea` and `Urea` in the catalog, or a member `ann` and
+  one whose first letter is Cyrillic. **A catalog name can't have a slash,** so `NPK 15/15/15` gets 400.
+- **A full farm takes no more changes.** At 100,000 entries its land can't even be passed on, and another
+  farm's spreading on that land can't be canceled.
+- **A huge farm can become too large to change, or take gigabytes of disk.** With 500 fields and 100 seasons
+  of the longest tables, its changes get 413. With 40 seasons, nonstop changes have taken over 14 GB in two
+  minutes. A restart frees that space.
+
+### Size and speed
 
 A farm is saved as one row, so a change takes longer as the farm grows. With 500 fields and the longest
-tables, that's about 0.2 s after 40 seasons and 0.5 s after 80. By 100 it's refused as too large.
+tables, that's about 0.2 s after 40 seasons and 0.5 s after 80.
 A cancel also reads its land's divisions, combinations and spreadings of that season. That takes about
 0.2 s for each full history that the land has been through, and up to 0.3 s more for each other such
 40-season farm that it changes. Other changes wait meanwhile. A transfer or a cancel is refused, and changes
