@@ -20,10 +20,9 @@ test "each change to a farm is open to just its roles, even if the farmer is on 
   own_role = each("farmer", "clerk", "agronomist")
   worker = each("ann", "agnes")
   with_people(people => {
-    coop.appoint("ann", own_role)
-    admin = coop.log_in("admin")
+    coop.appoint(people.admin, "ann", own_role)
     for change in people.every_change() {
-      expect status_of(admin, change) == 404
+      expect status_of(people.admin, change) == 404
       for caller in [people.ann, people.agnes, people.clem] {
         if not change.senders.has(caller.name) { expect status_of(caller, change) == 403 }
       }

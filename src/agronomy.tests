@@ -28,7 +28,7 @@ test "any member reads the catalog, and only an agronomist sets it" {
 test "an agronomist who farms can't change the catalog, and can do the rest of the job" {
   with_people(people => {
     _ = people.plant(10_000, "maize")
-    coop.appoint("ann", "agronomist")
+    coop.appoint(people.admin, "ann", "agronomist")
     catalog = people.ann.get("/catalog").body
     for (path, body) in [
       ("/crops/maize", `{"need_kg_per_ha":1200}`),
@@ -52,7 +52,7 @@ test "an agronomist who farms can't change the catalog, and can do the rest of t
 test "the catalog is open to an agronomist just while they have no land" {
   with_people(people => {
     hill = people.plant(10_000, "maize")
-    coop.appoint("ann", "agronomist")
+    coop.appoint(people.admin, "ann", "agronomist")
     expect people.transfer("ann", "bob", [hill]).status() == 201
     expect people.ann.put("/crops/maize", `{"need_kg_per_ha":130}`).status() == 200
 

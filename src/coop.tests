@@ -14,13 +14,13 @@ pub fn with_server(scene: fn()) {
 
 pub fn sign_up(name: Str, role: Str = "farmer") -> TestClient {
   joined = anonymous().post("/join", "name={name}&password={name}+password", :form)
-  if role != "farmer" { appoint(name, role) }
+  if role != "farmer" { appoint(log_in("admin"), name, role) }
   as_user(name).with_login(joined)
 }
 
-pub fn appoint(name: Str, role: Str) {
+pub fn appoint(admin: TestClient, name: Str, role: Str) {
   body = json.object().put("role", role).finish()
-  expect log_in("admin").put("/members/{name}/role", body).status() == 200
+  expect admin.put("/members/{name}/role", body).status() == 200
 }
 
 pub fn log_in(name: Str) -> TestClient {
@@ -47,6 +47,7 @@ pub fn open_cooperative(agronomist: TestClient) {
 }
 
 pub data People {
+  admin: TestClient,
   agnes: TestClient,
   clem: TestClient,
   ann: TestClient,
@@ -55,16 +56,18 @@ pub data People {
 }
 
 pub fn People.client(self, name: Str) -> TestClient {
-  everyone = @others + [@agnes, @clem, @ann, @bob]
+  everyone = @others + [@admin, @agnes, @clem, @ann, @bob]
   everyone.first_where(it => it.name == name) else panic("{name} isn't one of the people")
 }
 
 // Opens the cooperative, with Agnes as its agronomist, Clem as its clerk, and Ann and Bob as
 // farmers.
 pub fn gather() -> People {
-  agnes = sign_up("agnes", "agronomist")
+  (admin, agnes, clem) = (log_in("admin"), sign_up("agnes"), sign_up("clem"))
+  appoint(admin, "agnes", "agronomist")
+  appoint(admin, "clem", "clerk")
   open_cooperative(agnes)
-  People { agnes, clem: sign_up("clem", "clerk"), ann: sign_up("ann"), bob: sign_up("bob") }
+  People { admin, agnes, clem, ann: sign_up("ann"), bob: sign_up("bob") }
 }
 
 pub fn with_people(scene: fn(People)) { with_server(() => scene(gather())) }

@@ -74,7 +74,7 @@ test "only a clerk hands over bags, and never to themselves" {
     }
 
     expect people.clem.post("/farmers/clem/collections", order("urea", 1)).status() == 403
-    coop.appoint("clem", "farmer")
+    coop.appoint(people.admin, "clem", "farmer")
     expect people.collect("urea", 1).status() == 404
   })
 }

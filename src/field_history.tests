@@ -143,7 +143,7 @@ test "a field's history is refused as the field is, and for a bad limit" {
     }
 
     expect history(anonymous(), it.hill).status() == 401
-    expect history(coop.log_in("admin"), it.hill).status() == 404
+    expect history(people.admin, it.hill).status() == 404
     expect history(people.bob, it.hill).status() == 404
     expect history(people.bob, it.hill).body == history(people.bob, it.hill, "nobody").body
     expect history(people.bob, it.hill, "bob").body == history(people.bob, "unknown", "bob").body
@@ -169,9 +169,9 @@ test "the staff follow a field to its earlier farm, but its new farmer sees only
     next = people.agnes.get(path(it.hill, "history?limit=3", "bob")).text_at("next")
     expect types(people.bob.get(path(it.hill, "history?from={next}", "bob"))) == ""
 
-    coop.appoint("bob", "agronomist")
+    coop.appoint(people.admin, "bob", "agronomist")
     expect history(people.bob, it.hill, "bob").body == page.body
-    coop.appoint("bob", "farmer")
+    coop.appoint(people.admin, "bob", "farmer")
     expect types(history(people.bob, it.hill, "bob")) == "spread transferred_in"
   })
 }

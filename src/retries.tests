@@ -98,7 +98,7 @@ test "a retry that can't have its first reply is refused, and not recorded" {
   with_people(people => {
     hill = people.plant(10_000, "maize")
     _ = collect_and_spread(hill)
-    coop.appoint("ann", "agronomist")
+    coop.appoint(people.admin, "ann", "agronomist")
     wait(29 * day)
     again = send(spreading(hill), "load")
     expect refusal(again) == "409 already_done"

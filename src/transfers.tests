@@ -206,7 +206,7 @@ test "an agronomist can't cancel a spreading while its land is on their own farm
   with_neighbors((people, it) => {
     seen = people.field(it.hill).body
     expect people.transfer("ann", "bob", [it.hill]).status() == 201
-    coop.appoint("bob", "agronomist")
+    coop.appoint(people.admin, "bob", "agronomist")
     expect coop.cancel(people.bob, it.manure).status() == 403
 
     expect people.transfer("bob", "ann", [it.hill]).status() == 201
@@ -223,7 +223,7 @@ test "land whose share was rounded to nothing still bars its farmer, but gets no
     gram = people.ann.post(path(it.hill, "other-fertilizer"), `{"product":"npk","kg":0.01}`)
     corner = part_ids(people.divide(it.hill, [1, 9_999]))[0]
     expect people.transfer("ann", "bob", [corner]).status() == 201
-    coop.appoint("bob", "agronomist")
+    coop.appoint(people.admin, "bob", "agronomist")
     expect coop.cancel(people.bob, gram).status() == 403
     expect coop.cancel(people.agnes, gram).int_at("event.removed_g") == 1
     expect people.history("bob").int_at("entries.size") == 1

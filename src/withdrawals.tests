@@ -54,7 +54,7 @@ test "an agronomist's own land is refused before withdrawn land, which is nobody
     his = each(0, 1)
     expect people.transfer("ann", "bob", [parts[his]]).status() == 201
     expect people.withdraw(parts[1 - his]).status() == 201
-    coop.appoint("bob", "agronomist")
+    coop.appoint(people.admin, "bob", "agronomist")
     before = people.both_farms()
     expect coop.cancel(people.bob, it.manure).status() == 403
     expect refusal(coop.cancel(people.agnes, it.manure)) == "409 land_withdrawn"
